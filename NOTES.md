@@ -1,0 +1,19 @@
+# Notes
+
+## Open questions about the spec
+- **What does a slide do to the items where it lands?** Here it overwrites them and returns them as
+  the removed block. It doesn't push them along or swap places with them.
+- **Is an item that equals the filler "real content"?** Here it isn't, whoever put it there. So a
+  block's trailing spaces aren't pasted at the end of a row.
+- **Should an edit trim filler that it leaves at the end of a row?** Here it doesn't, since that
+  filler is outside the rectangle. Cutting `b` from `a b` leaves the space.
+- **What if an excluded item is in the way of a paste?** Here the pasted items start after it, and
+  push the rest of that row right if they must. That row loses its alignment, but no item is lost.
+
+## Rules that must always hold
+1. Undoing an edit gives me back exactly the rows that I had, with their lengths and their number.
+2. An item is never divided, and one that straddles an edge is included or excluded by the same
+   policy in every row.
+3. Filler is added only where real content follows it in the row.
+4. None of my content is lost or doubled: it's either still in the rows or in the removed block.
+5. An undo that no longer fits my rows is refused, and changes nothing.
