@@ -3,7 +3,19 @@
 
 pub module
 
+import ./blocks
+import ./columns
+import ./editor
 import ./edits
+
+pub type Editor<T: Owned + Copy + Equal> = editor.Editor<T>
+pub type FillerNotOneColumn = editor.FillerNotOneColumn
+pub type Straddle = columns.Straddle
+
+pub type Position = blocks.Position
+pub type Rect = blocks.Rect
+pub type Block<T: Owned + Copy + Equal> = blocks.Block<T>
+pub type Strip<T: Owned + Copy + Equal> = blocks.Strip<T>
 
 pub type Edit<T: Owned + Copy + Equal> = edits.Edit<T>
 pub type Splice<T: Owned + Copy + Equal> = edits.Splice<T>

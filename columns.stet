@@ -1,0 +1,56 @@
+// Finds the items of a row that a range of columns selects.
+
+// What to do with a wide item that's partly inside a rectangle.
+pub type Straddle = include | exclude
+
+// A place where a row can be split, with `index` items before it, which take up `column` columns.
+pub data Boundary { index: Size, column: Int }
+
+// The items between two boundaries.
+pub data Span { start: Boundary, end: Boundary }
+
+// Returns the nearest boundaries on either side of a column's left edge. They're the same unless an
+// item straddles that edge, and both are the row's end if the row doesn't reach it.
+pub fn boundaries_around<T: Owned>(row: [T], column: Int, width_of: pure fn(T) -> Size) -> Span {
+  var previous = Boundary { index: 0, column: 0 }, reached = 0
+  if column <= 0 { return Span { start: previous, end: previous } }
+
+  for index, item in row {
+    // There's no boundary before an item of no width, so that an accent stays with its letter. If a
+    // row starts with such items, they stay with the item after them.
+    width = width_of(item)
+    if width > 0 and reached > 0 {
+      here = Boundary { index, column: reached }
+      if reached >= column { return nearest(previous, here, column) }
+      previous = here
+    }
+
+    reached += width
+  }
+
+  nearest(previous, Boundary { index: row.size, column: reached }, column)
+}
+
+fn nearest(previous: Boundary, next: Boundary, column: Int) -> Span {
+  Span { start: if next.column > column { previous } else { next }, end: next }
+}
+
+// Returns the items in the columns left..right. If there are none, the span is empty, and is at the
+// first boundary from `left` on.
+pub fn select<T: Owned>(
+  row: [T],
+  left: Int,
+  right: Int,
+  straddle: Straddle,
+  width_of: pure fn(T) -> Size,
+) -> Span {
+  at_left = boundaries_around(row, left, width_of)
+  at_right = boundaries_around(row, right, width_of)
+  span = match straddle {
+    :include => Span { start: at_left.start, end: at_right.end }
+    :exclude => Span { start: at_left.end, end: at_right.start }
+  }
+
+  if left < right and span.start.index < span.end.index { return span }
+  Span { start: at_left.end, end: at_left.end }
+}
