@@ -78,7 +78,7 @@ pub fn Edit.apply(self, edit rows: List<List<T>>) -> Edit<T> fails StaleEdit {
 }
 
 // Applies splices that were planned for these rows, adds any rows that they need at the bottom, and
-// returns the edit that undoes it all.
+// returns the edit that undoes it all. A splice that changes nothing is left out, and adds no row.
 pub fn commit<T: Owned + Copy + Equal>(
   edit rows: List<List<T>>,
   splices: Map<Size, Splice<T>>,
@@ -86,6 +86,7 @@ pub fn commit<T: Owned + Copy + Equal>(
   original_count = rows.size
   var inverses = Map<Size, Splice<T>>()
   for index, splice in splices {
+    if splice.removed == splice.inserted { continue }
     if index >= rows.size { rows.grow_to(index + 1, []) }
     inverses[index] = splice.apply(edit rows[index])
   }

@@ -17,6 +17,7 @@ pub type Rect = blocks.Rect
 pub type Block<T: Owned + Copy + Equal> = blocks.Block<T>
 pub type Strip<T: Owned + Copy + Equal> = blocks.Strip<T>
 
+pub type Change<T: Owned + Copy + Equal> = editor.Change<T>
 pub type Edit<T: Owned + Copy + Equal> = edits.Edit<T>
 pub type Splice<T: Owned + Copy + Equal> = edits.Splice<T>
 pub type StaleEdit = edits.StaleEdit

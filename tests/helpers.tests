@@ -1,6 +1,6 @@
 // Rows are written as text, with a | between them. A dot is the filler, a digit is an item of that
 // many columns, and a letter is an item of one.
-import ragged { Editor, Rect, Straddle }
+import ragged { Edit, Editor, Rect, Straddle }
 
 pub fn width_of(item: u8) -> Size {
   if item is '0'..='9' { item - '0' } else { 1 }
@@ -16,3 +16,8 @@ pub fn show(rows: [List<u8>]) -> Text { rows.map(row => row.utf8_lossy()).join("
 
 // These columns of every row.
 pub fn columns(left: Size, width: Size) -> Rect { Rect { top: 0, left, height: 1 << 56, width } }
+
+pub fn undone(take rows: List<List<u8>>, inverse: Edit<u8>) -> Text {
+  _ = inverse.apply(edit rows)
+  show(rows)
+}

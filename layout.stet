@@ -1,0 +1,52 @@
+// Puts runs of items at their columns. This is the only place where filler is added.
+
+import ./columns { Span }
+import ./edits { Splice }
+
+// A run of items that's `width` columns wide, and should start at `column`.
+pub data Piece<T: Owned + Copy + Equal> { column: Int, width: Int, items: [T] }
+
+pub fn Piece.end(self) -> Int { @column + @width }
+
+// The span's items, at the column where they are now.
+pub fn piece_of<T: Owned + Copy + Equal>(row: [T], span: Span) -> Piece<T> {
+  column = span.start.column
+  Piece { column, width: span.end.column - column, items: row[span.start.index..span.end.index] }
+}
+
+// Joins the pieces into a run that begins at the column `start`. Each goes at its own column, or if
+// that's taken, at the first free one.
+pub fn join<T: Owned + Copy + Equal>(start: Int, pieces: [Piece<T>], filler: T) -> Run<T> {
+  var run = Run<T> { items: [], end: start }
+  for piece in pieces {
+    run.pad_for(piece.items, piece.column, filler)
+    run.items.extend(piece.items)
+    run.end += piece.width
+  }
+
+  run
+}
+
+// Items, and the column that follows them.
+pub data Run<T: Owned + Copy + Equal> { items: List<T>, end: Int }
+
+// Pads up to the column where `next` should start, unless there's nothing in it but filler.
+fn Run.pad_for(edit self, next: [T], column: Int, filler: T) {
+  if column > @end and next.any(item => item != filler) {
+    @items.grow_by(column - @end, filler)
+    @end = column
+  }
+}
+
+// Plans to replace the span with the pieces, and to move the rest of the row `shift` columns right.
+pub fn replace_span<T: Owned + Copy + Equal>(
+  row: [T],
+  span: Span,
+  pieces: [Piece<T>],
+  shift: Int,
+  filler: T,
+) -> Splice<T> {
+  var run = join(span.start.column, pieces, filler)
+  run.pad_for(row[span.end.index..], span.end.column + shift, filler)
+  edits.splice_of(row, span.start.index, span.end.index, run.items)
+}
