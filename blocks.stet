@@ -12,9 +12,12 @@ pub fn Rect.bottom(self) -> Int { @top + @height }
 // The first column to the right of the rectangle.
 pub fn Rect.right(self) -> Int { @left + @width }
 
+// A distance in columns, either way. It has a Size's range, so that adding it can't overflow.
+pub type Offset = Int where -(1 << 56) <= it <= 1 << 56
+
 // One row of a block. Its first item is `offset` columns from the block's left edge. That's
 // negative for an included item that hangs over the edge, and positive after an excluded one.
-pub data Strip<T: Owned + Copy + Equal> { offset: Int = 0, items: List<T> = [] }
+pub data Strip<T: Owned + Copy + Equal> { offset: Offset = 0, items: List<T> = [] }
 
 // The contents of a rectangle. It has a strip for each row from the top, and the rest of its height
 // is blank, so a rectangle that reaches far below the last row costs no memory.

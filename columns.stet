@@ -54,3 +54,22 @@ pub fn select<T: Owned>(
   if left < right and span.start.index < span.end.index { return span }
   Span { start: at_left.end, end: at_left.end }
 }
+
+// Returns where to split a row for an insertion, and the column where the new items start. That's
+// the column that was asked for, unless an item straddles it.
+pub fn insertion_point<T: Owned>(
+  row: [T],
+  column: Int,
+  straddle: Straddle,
+  width_of: pure fn(T) -> Size,
+) -> (Boundary, Int) {
+  around = boundaries_around(row, column, width_of)
+  if around.end.column <= column { return (around.end, column) }
+
+  boundary = match straddle {
+    :include => around.start
+    :exclude => around.end
+  }
+
+  (boundary, boundary.column)
+}

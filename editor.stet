@@ -1,9 +1,9 @@
 // The operations on rectangles.
 
-import ./blocks { Block, Rect, Strip }
+import ./blocks { Block, Position, Rect, Strip }
 import ./columns { Span, Straddle }
-import ./edits { Edit, Splice }
-import ./layout
+import ./edits { Edit, RowIndex, Splice }
+import ./layout { Piece }
 
 // Says how to measure and pad rows. The rows stay with the caller, so one editor serves many.
 pub type Editor<T: Owned + Copy + Equal> {
@@ -32,6 +32,12 @@ pub fn Editor.new(take filler: T, take width_of: fn(T) -> Size, straddle: Stradd
 // The number of columns that the items take up.
 pub fn Editor.width(self, items: [T]) -> Int { items.sum(item => Int(@width_of(item))) }
 
+// Makes a block of these rows, lined up on the left, that's as wide as the widest.
+pub fn Editor.block_of(self, rows: [List<T>]) -> Block<T> {
+  width = rows.map(row => @width(row)).max() else 0
+  Block { width, height: rows.size, strips: rows.map(row => Strip<T> { items: row }) }
+}
+
 // Returns what's in the area, and changes nothing.
 pub fn Editor.copy_block(self, rows: [List<T>], area: Rect) -> Block<T> {
   var strips = List<Strip<T>>()
@@ -55,7 +61,7 @@ pub fn Editor.erase(self, edit rows: List<List<T>>, area: Rect) -> Change<T> {
 }
 
 fn Editor.remove(self, edit rows: List<List<T>>, area: Rect, shift: Int) -> Change<T> {
-  var strips = List<Strip<T>>(), splices = Map<Size, Splice<T>>()
+  var strips = List<Strip<T>>(), splices = Map<RowIndex, Splice<T>>()
   for index in area.top..min(area.bottom(), rows.size) {
     row = rows[index]
     span = @select(row, area.left, area.right())
@@ -67,6 +73,77 @@ fn Editor.remove(self, edit rows: List<List<T>>, area: Rect, shift: Int) -> Chan
   Change { removed, inverse: edits.commit(edit rows, splices) }
 }
 
+// Opens a gap that's wide enough for the block and anything that hangs over its edges, and puts the
+// block there. An item that straddles the column moves right if it's included, and stays if it's
+// excluded. Nothing is removed, so this returns just the inverse.
+pub fn Editor.insert(self, edit rows: List<List<T>>, at: Position, block: Block<T>) -> Edit<T> {
+  (first_offset, end_offset) = @extent(block)
+  var splices = Map<RowIndex, Splice<T>>()
+  for index in at.row..paste_bottom(rows.size, at.row, block) {
+    row = edits.row_at(rows, index)
+    (boundary, left) = columns.insertion_point(row, at.column, @straddle, item => @width_of(item))
+    piece = @content(block, index - at.row, left - first_offset)
+    gap = Span { start: boundary, end: boundary }
+    splices[index] = layout.replace_span(row, gap, [piece], end_offset - first_offset, @filler)
+  }
+
+  edits.commit(edit rows, splices)
+}
+
+// Replaces what's under the block, even where the block is blank, and under any item that hangs
+// over its edges. Other content keeps its columns, unless an excluded item leaves too little room.
+pub fn Editor.overwrite(
+  self,
+  edit rows: List<List<T>>,
+  at: Position,
+  block: Block<T>,
+) -> Change<T> {
+  var strips = List<Strip<T>>(), splices = Map<RowIndex, Splice<T>>()
+  for index in at.row..paste_bottom(rows.size, at.row, block) {
+    row = edits.row_at(rows, index)
+    piece = @content(block, index - at.row, at.column)
+    span = @select_under(row, at.column, block.width, piece)
+    if index < rows.size { strips.push(strip_of(row, span, at.column)) }
+    splices[index] = layout.replace_span(row, span, [piece], 0, @filler)
+  }
+
+  removed = Block { width: block.width, height: block.height, strips }
+  Change { removed, inverse: edits.commit(edit rows, splices) }
+}
+
+// One row of a block whose left edge is at `left`. Filler at its ends is left off, so that it's
+// only put back where something follows it.
+fn Editor.content(self, block: Block<T>, index: Int, left: Int) -> Piece<T> {
+  blank = Piece<T> { column: left, width: 0, items: [] }
+  strip = block.strips.get(index) else return blank
+  var first = strip.items.find_where(item => item != @filler) else return blank
+  last = strip.items.find_last_where(item => item != @filler) else return blank
+
+  // An item of no width stays with the one before it, even if that's filler.
+  if first > 0 and @width_of(strip.items[first]) == 0 { first -= 1 }
+
+  // Each filler that's skipped is one column wide.
+  items = strip.items[first..last + 1]
+  Piece { column: left + strip.offset + first, width: @width(items), items }
+}
+
+// The offsets where the block starts and ends, counting the items that hang over its edges.
+fn Editor.extent(self, block: Block<T>) -> (Int, Int) {
+  var start = 0, end: Int = block.width
+  for index in 0..block.strips.size {
+    piece = @content(block, index, 0)
+    start = min(start, piece.column)
+    end = max(end, piece.end())
+  }
+
+  (start, end)
+}
+
+// The items that one row of a block lands on.
+fn Editor.select_under(self, row: [T], left: Size, width: Size, piece: Piece<T>) -> Span {
+  @select(row, min(left, piece.column), max(left + width, piece.end()))
+}
+
 fn Editor.select(self, row: [T], left: Int, right: Int) -> Span {
   columns.select(row, left, right, @straddle, item => @width_of(item))
 }
@@ -75,4 +152,9 @@ fn Editor.select(self, row: [T], left: Int, right: Int) -> Span {
 fn strip_of<T: Owned + Copy + Equal>(row: [T], span: Span, left: Int) -> Strip<T> {
   if span.start.index == span.end.index { return Strip {} }
   Strip { offset: span.start.column - left, items: copy row[span.start.index..span.end.index] }
+}
+
+// The row where a paste can stop, since from there on a blank would land on nothing.
+fn paste_bottom<T: Owned + Copy + Equal>(row_count: Size, top: Size, block: Block<T>) -> Int {
+  max(top + block.strips.size, min(top + block.height, row_count))
 }

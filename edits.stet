@@ -1,5 +1,8 @@
 // Exact, reversible changes to rows. These count items, and know nothing of columns or filler.
 
+// A block's top row and its height are Sizes, so its last row can be past a Size's range.
+pub type RowIndex = Int where it >= 0
+
 // In a row of row_size items, replaces `removed`, which starts at the index `at`, with `inserted`.
 pub data Splice<T: Owned + Copy + Equal> {
   row_size: Size,
@@ -41,7 +44,7 @@ fn Splice.apply(self, edit row: List<T>) -> Splice<T> {
 pub type Edit<T: Owned + Copy + Equal> {
   pub readonly row_count: Size,
   pub readonly new_row_count: Size,
-  pub readonly splices: Map<Size, Splice<T>>,
+  pub readonly splices: Map<RowIndex, Splice<T>>,
 }
 
 // The rows aren't the ones that the edit was made for.
@@ -81,10 +84,10 @@ pub fn Edit.apply(self, edit rows: List<List<T>>) -> Edit<T> fails StaleEdit {
 // returns the edit that undoes it all. A splice that changes nothing is left out, and adds no row.
 pub fn commit<T: Owned + Copy + Equal>(
   edit rows: List<List<T>>,
-  splices: Map<Size, Splice<T>>,
+  splices: Map<RowIndex, Splice<T>>,
 ) -> Edit<T> {
   original_count = rows.size
-  var inverses = Map<Size, Splice<T>>()
+  var inverses = Map<RowIndex, Splice<T>>()
   for index, splice in splices {
     if splice.removed == splice.inserted { continue }
     if index >= rows.size { rows.grow_to(index + 1, []) }
@@ -95,6 +98,6 @@ pub fn commit<T: Owned + Copy + Equal>(
 }
 
 // Rows below the last one count as empty.
-pub fn row_at<T: Owned>(rows: [List<T>], index: Size) -> [T] {
+pub fn row_at<T: Owned>(rows: [List<T>], index: RowIndex) -> [T] {
   if index < rows.size { rows[index] } else { [] }
 }

@@ -2,7 +2,7 @@ fn sample() -> List<List<Int>> { [[1, 2, 3], [4]] }
 
 // Changes the first row, and writes a row that's two below the last.
 fn change(edit rows: List<List<Int>>) -> Edit<Int> {
-  var splices = Map<Size, Splice<Int>>()
+  var splices = Map<RowIndex, Splice<Int>>()
   splices[0] = splice_of(rows[0], 1, 2, [7, 8])
   splices[3] = splice_of(row_at(rows, 3), 0, 0, [9])
   commit(edit rows, splices)

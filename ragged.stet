@@ -8,12 +8,15 @@ import ./columns
 import ./editor
 import ./edits
 
+pub type RowIndex = edits.RowIndex
+
 pub type Editor<T: Owned + Copy + Equal> = editor.Editor<T>
 pub type FillerNotOneColumn = editor.FillerNotOneColumn
 pub type Straddle = columns.Straddle
 
 pub type Position = blocks.Position
 pub type Rect = blocks.Rect
+pub type Offset = blocks.Offset
 pub type Block<T: Owned + Copy + Equal> = blocks.Block<T>
 pub type Strip<T: Owned + Copy + Equal> = blocks.Strip<T>
 

@@ -1,0 +1,92 @@
+import ragged { Block, Position, Straddle }
+import ./helpers { at, columns, editor, parse, show, undone }
+
+fn block(text: Str) -> Block<u8> { editor().block_of(parse(text)) }
+
+// Two columns wide. Its first row hangs over the left edge, and its second over the right.
+fn overhanging() -> Block<u8> {
+  editor(:include).copy_block(parse("2x|.x2|.xy"), columns(1, 2))
+}
+
+// Returns the new rows, and checks the inverse.
+fn insert(text: Str, to: Position, pasted: Block<u8>, straddle: Straddle = :include) -> Text {
+  var rows = parse(text)
+  inverse = editor(straddle).insert(edit rows, to, pasted)
+  expect undone(rows, inverse) == text
+  show(rows)
+}
+
+// Returns the new rows and the removed block, and checks the inverse.
+fn overwrite(
+  text: Str,
+  to: Position,
+  pasted: Block<u8>,
+  straddle: Straddle = :include,
+) -> (Text, Text) {
+  var rows = parse(text)
+  change = editor(straddle).overwrite(edit rows, to, pasted)
+  expect undone(rows, change.inverse) == text
+  (show(rows), show(change.removed.rows()))
+}
+
+test "an insertion pads a short row only if it puts content there" {
+  expect insert("abcd|a|a|a|abcd", at(0, 3), block("xy|x||..|x")) == "abcxyd|a..x|a|a|abcx.d"
+}
+
+test "an insertion doesn't pad for a tail that's all filler" {
+  expect insert("a..|ab", at(0, 1), block("x|xyz")) == "ax..|axyzb"
+}
+
+test "rows are added only down to the last content" {
+  expect insert("a", at(2, 1), block("x||y|.|")) == "a||.x||.y"
+  expect overwrite("a", at(2, 1), block("x||y|.|")) == ("a||.x||.y", "")
+}
+
+test "a block can be pasted where there are no rows at all" {
+  var rows = List<List<u8>>()
+  inverse = editor().insert(edit rows, at(0, 1), block("x"))
+  expect show(rows) == ".x"
+  _ = inverse.apply(edit rows)
+  expect rows.is_empty()
+}
+
+test "an insertion goes before an included item, and after an excluded one" {
+  expect insert("a2b|abcd", at(0, 2), block("x|x"), :include) == "ax2b|abxcd"
+  expect insert("a2b|abcd", at(0, 2), block("x|x"), :exclude) == "a2xb|abxcd"
+}
+
+test "an insertion makes room in every row for items that hang over" {
+  expect insert("ab|ab|ab|ab", at(0, 1), overhanging()) == "a2x.b|a.x2b|a.xy.b|a....b"
+}
+
+test "a block's blanks overwrite too" {
+  expect overwrite("abcd|abcd|abc|", at(0, 1), block("xy|x||.y"))
+    == ("axyd|ax.d|a|..y", "bc|bc|bc|")
+}
+
+test "overwriting removes all of an included item, and moves nothing else" {
+  expect overwrite("22a", at(0, 1), block("xy"), :include) == (".xy.a", "22")
+}
+
+test "overwriting keeps an excluded item, and pushes the row only if it must" {
+  expect overwrite("2ab|2ab|2ab", at(0, 1), block("x|.y|xy"), :exclude) == ("2xb|2yb|2xyb", "a|a|a")
+  expect overwrite("4a", at(0, 1), block("xy"), :exclude) == ("4xya", "")
+}
+
+test "an item that hangs over overwrites only in its own row" {
+  expect overwrite("abcd|abcd|abcd", at(0, 1), overhanging()) == ("2xd|ax2|axyd", "abc|bcd|bc")
+}
+
+test "an item that would hang over column 0 starts there" {
+  expect overwrite("abcd", at(0, 0), overhanging()) == ("2xcd|x2|xy", "ab")
+}
+
+test "an item of no width keeps the filler that it's on" {
+  expect overwrite("2", at(0, 1), block(".0"), :exclude) == ("2.0", "")
+}
+
+test "a blank block adds nothing, however far away it's pasted" {
+  far = at(each(0, 1 << 56), 1 << 56)
+  expect insert("a", far, block("..|.")) == "a"
+  expect overwrite("a", far, block("..|.")) == ("a", "")
+}
