@@ -9,11 +9,36 @@ pub data Boundary { index: Size, column: Int }
 // The items between two boundaries.
 pub data Span { start: Boundary, end: Boundary }
 
+// The empty span at this boundary.
+pub fn Boundary.gap(self) -> Span { Span { start: self, end: self } }
+
+pub fn Span.is_empty(self) -> Bool { @start.index == @end.index }
+
+// The part of the span that's before the boundary, which may be anywhere in the row.
+pub fn Span.before(self, boundary: Boundary) -> Span { Span { ..self, end: @clamp(boundary) } }
+
+pub fn Span.after(self, boundary: Boundary) -> Span { Span { ..self, start: @clamp(boundary) } }
+
+fn Span.clamp(self, boundary: Boundary) -> Boundary { later(@start, earlier(boundary, @end)) }
+
+// Both spans, and whatever is between them.
+pub fn Span.hull(self, other: Span) -> Span {
+  Span { start: earlier(@start, other.start), end: later(@end, other.end) }
+}
+
+fn earlier(a: Boundary, b: Boundary) -> Boundary {
+  if a.index <= b.index { a } else { b }
+}
+
+fn later(a: Boundary, b: Boundary) -> Boundary {
+  if a.index >= b.index { a } else { b }
+}
+
 // Returns the nearest boundaries on either side of a column's left edge. They're the same unless an
 // item straddles that edge, and both are the row's end if the row doesn't reach it.
 pub fn boundaries_around<T: Owned>(row: [T], column: Int, width_of: pure fn(T) -> Size) -> Span {
   var previous = Boundary { index: 0, column: 0 }, reached = 0
-  if column <= 0 { return Span { start: previous, end: previous } }
+  if column <= 0 { return previous.gap() }
 
   for index, item in row {
     // There's no boundary before an item of no width, so that an accent stays with its letter. If a
@@ -52,7 +77,7 @@ pub fn select<T: Owned>(
   }
 
   if left < right and span.start.index < span.end.index { return span }
-  Span { start: at_left.end, end: at_left.end }
+  at_left.end.gap()
 }
 
 // Returns where to split a row for an insertion, and the column where the new items start. That's

@@ -83,7 +83,7 @@ pub fn Editor.insert(self, edit rows: List<List<T>>, at: Position, block: Block<
     row = edits.row_at(rows, index)
     (boundary, left) = columns.insertion_point(row, at.column, @straddle, item => @width_of(item))
     piece = @content(block, index - at.row, left - first_offset)
-    gap = Span { start: boundary, end: boundary }
+    gap = boundary.gap()
     splices[index] = layout.replace_span(row, gap, [piece], end_offset - first_offset, @filler)
   }
 
@@ -109,6 +109,46 @@ pub fn Editor.overwrite(
 
   removed = Block { width: block.width, height: block.height, strips }
   Change { removed, inverse: edits.commit(edit rows, splices) }
+}
+
+// Moves what's in the area so that its top left corner is at `to`. It's erased where it was, and
+// overwrites what it lands on, which is the removed block. The two places may overlap.
+pub fn Editor.slide(self, edit rows: List<List<T>>, area: Rect, to: Position) -> Change<T> {
+  block = @copy_block(rows, area)
+  var strips = List<Strip<T>>(), splices = Map<RowIndex, Splice<T>>()
+  for index in area.top..min(area.bottom(), rows.size) {
+    row = rows[index]
+    splices[index] = layout.replace_span(row, @select(row, area.left, area.right()), [], 0, @filler)
+  }
+
+  // A row that's in both places is planned again, in one step. Erasing it first could add filler
+  // before content that the block then overwrites with a blank.
+  for index in to.row..paste_bottom(rows.size, to.row, block) {
+    row = edits.row_at(rows, index)
+    piece = @content(block, index - to.row, to.column)
+    covered = @select_under(row, to.column, block.width, piece)
+    is_source = area.top <= index < area.bottom()
+    lifted = if is_source { @select(row, area.left, area.right()) } else { covered.start.gap() }
+    if index < rows.size { strips.push(@strip_without(row, covered, lifted, to.column)) }
+    splices[index] = layout.lift_and_cover(row, lifted, covered, piece, @filler)
+  }
+
+  // Otherwise a block that stays where it is would lose its trailing filler.
+  if to.row == area.top and to.column == area.left { splices.clear() }
+
+  removed = Block { width: block.width, height: block.height, strips }
+  Change { removed, inverse: edits.commit(edit rows, splices) }
+}
+
+// The items that were covered and not lifted, as a row of a block whose left edge is at `left`.
+fn Editor.strip_without(self, row: [T], covered: Span, lifted: Span, left: Int) -> Strip<T> {
+  before = covered.before(lifted.start)
+  after = covered.after(lifted.end)
+  if before.is_empty() { return strip_of(row, after, left) }
+
+  pieces = [layout.piece_of(row, before), layout.piece_of(row, after)]
+  run = layout.join(before.start.column, pieces, @filler)
+  Strip { offset: before.start.column - left, items: run.items }
 }
 
 // One row of a block whose left edge is at `left`. Filler at its ends is left off, so that it's
@@ -150,7 +190,7 @@ fn Editor.select(self, row: [T], left: Int, right: Int) -> Span {
 
 // The span's items, as a row of a block whose left edge is at `left`.
 fn strip_of<T: Owned + Copy + Equal>(row: [T], span: Span, left: Int) -> Strip<T> {
-  if span.start.index == span.end.index { return Strip {} }
+  if span.is_empty() { return Strip {} }
   Strip { offset: span.start.column - left, items: copy row[span.start.index..span.end.index] }
 }
 

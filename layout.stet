@@ -50,3 +50,20 @@ pub fn replace_span<T: Owned + Copy + Equal>(
   run.pad_for(row[span.end.index..], span.end.column + shift, filler)
   edits.splice_of(row, span.start.index, span.end.index, run.items)
 }
+
+// Plans to take out both spans, which may overlap, and to put the piece where `covered` was. What's
+// between and after them keeps its columns if it can.
+pub fn lift_and_cover<T: Owned + Copy + Equal>(
+  row: [T],
+  lifted: Span,
+  covered: Span,
+  piece: Piece<T>,
+  filler: T,
+) -> Splice<T> {
+  whole = lifted.hull(covered)
+
+  // At most one of these has any items.
+  kept_before = piece_of(row, whole.before(covered.start).after(lifted.end))
+  kept_after = piece_of(row, whole.after(covered.end).before(lifted.start))
+  replace_span(row, whole, [kept_before, piece, kept_after], 0, filler)
+}

@@ -1,0 +1,46 @@
+import ragged { Position, Rect, Straddle }
+import ./helpers { at, columns, editor, parse, show, undone }
+
+// Returns the new rows and the removed block, and checks the inverse.
+fn slide(text: Str, area: Rect, to: Position, straddle: Straddle = :include) -> (Text, Text) {
+  var rows = parse(text)
+  change = editor(straddle).slide(edit rows, area, to)
+  expect undone(rows, change.inverse) == text
+  (show(rows), show(change.removed.rows()))
+}
+
+test "a block slides past the ends of rows, and its blank rows add no filler" {
+  expect slide("axyb|ax|a", columns(1, 2), at(0, 5)) == ("a..b.xy|a....x|a", "||")
+}
+
+test "a block that overlaps its old place removes only what it lands on" {
+  expect slide("axybc", columns(1, 2), at(0, 2)) == ("a.xyc", "b")
+  expect slide("axybc|axy", columns(1, 2), at(0, 0)) == ("xy.bc|xy", "a|a")
+}
+
+test "a block slides down past the last row" {
+  expect slide("axb|cyd", columns(1, 1), at(1, 1)) == ("a.b|cxd|.y", "")
+}
+
+test "the part of a block that's below the last row is blank" {
+  area = Rect { top: 2, left: 0, height: 2, width: 1 }
+  expect slide("ab|cd|xe", area, at(0, 0)) == ("xb|.d|.e", "a|c")
+}
+
+test "no filler is left for content that the block's blank then overwrites" {
+  expect slide("x.ab", columns(0, 2), at(0, 2)) == ("..x", "ab")
+  expect slide("|xa", columns(0, 1), at(1, 1)) == ("||.x", "a")
+}
+
+test "a straddling item slides along if it's included, and stays if it's excluded" {
+  expect slide("2x|abx", columns(1, 2), at(0, 4), :include) == ("...2x|a...bx", "|")
+  expect slide("2x|abx", columns(1, 2), at(0, 4), :exclude) == ("2...x|a...bx", "|")
+}
+
+test "the removed block keeps a place for items that slid out of its middle" {
+  expect slide("3|axb", columns(1, 1), at(1, 1)) == ("|3|.x", "a.b")
+}
+
+test "a block that doesn't move changes nothing" {
+  expect slide("2a..|a3", columns(1, 4), at(0, 1), each(Straddle.all)) == ("2a..|a3", "|")
+}
