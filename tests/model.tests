@@ -1,0 +1,270 @@
+// Compares every operation with a slow model that gives each item a column, and checks the rules in
+// NOTES.md without the model.
+import ragged { Block, Edit, Position, Rect, Straddle }
+import ./helpers { at, editor, parse, show, width_of }
+
+// An item at its column. It's selected as if it covered left..right, which for an item of no width
+// are the columns of the item that it goes with.
+data Cell { item: u8, column: Int, left: Int, right: Int }
+
+fn cells_of(row: [u8], start: Int = 0) -> List<Cell> {
+  var cells = List<Cell>(), column = start, left = start
+  var right = start + (row.map(width_of).first_where(width => width > 0) else 0)
+  for item in row {
+    if width_of(item) > 0 {
+      left = column
+      right = column + width_of(item)
+    }
+
+    cells.push(Cell { item, column, left, right })
+    column += width_of(item)
+  }
+
+  cells
+}
+
+fn Cell.is_in(self, left: Int, right: Int, straddle: Straddle) -> Bool {
+  if @left == @right { return left <= @left < right }
+  inside = min(@right, right) - max(@left, left)
+  if straddle is :include { inside > 0 } else { inside == @right - @left }
+}
+
+fn moved(cells: [Cell], distance: Int) -> List<Cell> {
+  cells.map(cell => Cell { ..cell, column: cell.column + distance })
+}
+
+fn render(cells: [Cell]) -> List<u8> {
+  var row = List<u8>()
+  for cell in cells {
+    while cell.item != '.' and row.sum(width_of) < cell.column { row.push('.') }
+    row.push(cell.item)
+  }
+
+  row
+}
+
+// Drops the filler at both ends, unless it carries an item of no width.
+fn trimmed(take cells: List<Cell>) -> List<Cell> {
+  while cells.last()?.item == '.' { _ = cells.pop() }
+  while cells.first()?.item == '.' and cells[1].item != '0' { _ = cells.remove(0) }
+  cells
+}
+
+// The columns 0..width, widened to hold the cells.
+fn widened(cells: [Cell], width: Int) -> (Int, Int) {
+  left = cells.map(cell => cell.column).min() else 0
+  right = cells.map(cell => cell.column + width_of(cell.item)).max() else 0
+  (min(left, 0), max(right, width))
+}
+
+type Operation = cut | erase | insert | overwrite | slide
+
+// A paste takes its block from the area, and puts it at `to`.
+data Step { operation: Operation, straddle: Straddle, area: Rect, to: Position }
+
+fn Step.selects(self, index: Int, cell: Cell) -> Bool {
+  @area.top <= index < @area.top + @area.height
+    and cell.is_in(@area.left, @area.left + @area.width, @straddle)
+}
+
+// The block's rows, with columns counted from its left edge.
+fn Step.model_block(self, rows: [List<u8>]) -> List<List<Cell>> {
+  List.filled_by(@area.height, down => {
+    index = @area.top + down
+    cells = if index < rows.size { cells_of(rows[index]) } else { List<Cell>() }
+    trimmed(moved(cells.filter(cell => @selects(index, cell)), -@area.left))
+  })
+}
+
+// Returns a row's new cells, and those that were removed.
+fn Step.model_row(
+  self,
+  index: Int,
+  cells: [Cell],
+  block: [List<Cell>],
+) -> (List<Cell>, List<Cell>) {
+  selected = cells.filter(cell => @selects(index, cell))
+  unselected = cells.filter(cell => not @selects(index, cell))
+  match @operation {
+    :erase => (unselected, selected)
+    :cut => {
+      distance = if @area.top <= index < @area.top + @area.height { -@area.width } else { 0 }
+      tail = moved(unselected.filter(cell => cell.left >= @area.left), distance)
+      (unselected.filter(cell => cell.left < @area.left) + tail, selected)
+    }
+    :insert => (@model_insert(index, cells, block), [])
+    :overwrite => @model_overwrite(index, cells, block)
+    :slide => @model_overwrite(index, unselected, block)
+  }
+}
+
+fn Step.model_insert(self, index: Int, cells: [Cell], block: [List<Cell>]) -> List<Cell> {
+  pasted = block.get(index - @to.row) else return copy cells
+  (left, right) = widened(block.flat_map(row => row), @area.width)
+  var column: Int = @to.column
+  if cells.first_where(cell => cell.left < @to.column < cell.right) is some(wide) {
+    column = if @straddle is :include { wide.left } else { wide.right }
+  }
+
+  tail = moved(cells.filter(cell => cell.left >= column), right - left)
+  cells.filter(cell => cell.left < column) + moved(pasted, column - left) + tail
+}
+
+fn Step.model_overwrite(
+  self,
+  index: Int,
+  cells: [Cell],
+  block: [List<Cell>],
+) -> (List<Cell>, List<Cell>) {
+  pasted = block.get(index - @to.row) else return (copy cells, [])
+  (start, end) = widened(pasted, @area.width)
+  (left, right) = (@to.column + start, @to.column + end)
+  kept = cells.filter(cell => not cell.is_in(left, right, @straddle))
+  head = kept.filter(cell => cell.left < left)
+  tail = kept.filter(cell => cell.left >= left)
+  (
+    head + moved(pasted, @to.column) + tail,
+    cells.filter(cell => cell.is_in(left, right, @straddle)),
+  )
+}
+
+// Each item that isn't filler, with its row and column.
+type Content = List<(Int, Int, u8)>
+
+fn content_of(index: Int, cells: [Cell]) -> Content {
+  cells.filter(cell => cell.item != '.').map(cell => (index, cell.column, cell.item))
+}
+
+fn Step.model(self, rows: [List<u8>]) -> (List<List<u8>>, Content) {
+  if @operation is :slide and @to == at(@area.top, @area.left) { return (copy rows, []) }
+
+  block = @model_block(rows)
+  var new_rows = List<List<u8>>(), removed: Content = []
+  for index in 0..max(rows.size, @to.row + @area.height) {
+    cells = if index < rows.size { cells_of(rows[index]) } else { List<Cell>() }
+    (kept, gone) = @model_row(index, cells, block)
+    new_rows.push(render(kept))
+    removed += content_of(index, gone)
+  }
+
+  while new_rows.size > rows.size and new_rows[new_rows.size - 1].is_empty() { _ = new_rows.pop() }
+  (new_rows, removed)
+}
+
+fn content_at(block: Block<u8>, corner: Position) -> Content {
+  var content: Content = []
+  for down, strip in block.strips {
+    content += content_of(corner.row + down, cells_of(strip.items, corner.column + strip.offset))
+  }
+
+  content
+}
+
+// Runs the real operation, and returns its inverse and what it removed.
+fn Step.run(self, edit rows: List<List<u8>>) -> (Edit<u8>, Content) {
+  real = editor(@straddle)
+  block = real.copy_block(rows, @area)
+  corner = if @operation is :cut | :erase { at(@area.top, @area.left) } else { @to }
+  change = match @operation {
+    :cut => real.cut(edit rows, @area)
+    :erase => real.erase(edit rows, @area)
+    :insert => return (real.insert(edit rows, @to, block), [])
+    :overwrite => real.overwrite(edit rows, @to, block)
+    :slide => real.slide(edit rows, @area, @to)
+  }
+
+  (change.inverse, content_at(change.removed, corner))
+}
+
+fn without_filler(rows: [List<u8>]) -> List<u8> {
+  rows.flat_map(row => row.filter(item => item != '.'))
+}
+
+fn trailing_filler(row: [u8]) -> Int {
+  row.size - 1 - (row.find_last_where(item => item != '.') else -1)
+}
+
+fn Step.run_and_check(self, edit rows: List<List<u8>>) -> Edit<u8> {
+  before = rows
+  (inverse, removed) = @run(edit rows)
+  (expected_rows, expected_removed) = @model(before)
+  expect (show(rows), rows.size, removed)
+    == (show(expected_rows), expected_rows.size, expected_removed)
+
+  // No content is lost or doubled.
+  var supplied = without_filler(before)
+  if @operation is :insert | :overwrite {
+    supplied += without_filler(editor(@straddle).copy_block(before, @area).rows())
+  }
+
+  expect (without_filler(rows) + removed.map(entry => entry.2)).sorted() == supplied.sorted()
+
+  // A row can only end in filler that it already had.
+  for index, row in rows {
+    expect trailing_filler(row) <= (before.get(index)?.count(item => item == '.') else 0)
+  }
+
+  inverse
+}
+
+type Kind = Int where 0 <= it < 9
+type Down = Int where 0 <= it <= 3
+type Across = Int where 0 <= it <= 7
+type ShortRow = List<Kind> where it.size <= 8
+type FewRows = List<ShortRow> where it.size <= 4
+
+data SmallStep {
+  operation: Operation,
+  straddle: Straddle,
+  from: (Down, Across),
+  size: (Down, Across),
+  to: (Down, Across),
+}
+
+fn SmallStep.step(self) -> Step {
+  area = Rect { top: @from.0, left: @from.1, height: @size.0, width: @size.1 }
+  Step { operation: @operation, straddle: @straddle, area, to: at(@to.0, @to.1) }
+}
+
+test "a series of edits matches the model, and can be undone and redone" (
+  kinds: FewRows,
+  steps: List<SmallStep>,
+) {
+  var rows = kinds.map(row => row.map(kind => "abc..2340"[kind]))
+  var undos = List<(Edit<u8>, List<List<u8>>)>(), redos = List<Edit<u8>>()
+  for step in steps {
+    before = rows
+    undos.push((step.step().run_and_check(edit rows), before))
+  }
+
+  edited = rows
+  for (undo, before) in reverse undos {
+    redos.push(undo.apply(edit rows))
+    expect rows == before
+  }
+
+  for redo in reverse redos { _ = redo.apply(edit rows) }
+  expect rows == edited
+}
+
+// Every row of up to three items of five kinds.
+fn all_short_rows() -> List<List<u8>> {
+  var rows = parse("")
+  for _ in 0..3 {
+    rows = parse("") + rows.flat_map(row => "a.230".bytes.map(item => row + [item]))
+  }
+
+  rows
+}
+
+test "every small edit of every short row matches the model, and can be undone" {
+  original = all_short_rows()
+  area = Rect { top: 1, left: each(0..5), height: original.size, width: each(0..4) }
+  step = Step { operation: each(Operation.all), straddle: each(Straddle.all), area, to: at(0, 0) }
+  to = if step.operation is :cut | :erase { step.to } else { at(each(0..3), each(0..5)) }
+
+  var rows = copy original
+  inverse = Step { ..step, to }.run_and_check(edit rows)
+  _ = inverse.apply(edit rows)
+  expect rows == original
+}
