@@ -1,0 +1,25 @@
+import ./ragged { Rect }
+
+fn cut_line(line: Str, left: Size, width: Size, tool: Editor<Text>) -> (Text, Text) {
+  var rows = from_lines([line])
+  change = tool.cut(edit rows, Rect { top: 0, left, height: 1, width })
+  (to_lines(rows)[0], to_lines(change.removed.rows())[0])
+}
+
+test "lines read back as they were" (first: Text, second: Text) {
+  expect to_lines(from_lines([first, second])) == [first, second]
+}
+
+test "a wide character is taken whole or left whole" {
+  expect cut_line("日本語", 1, 4, editor(:include)) == ("", "日本語")
+  expect cut_line("日本語", 1, 4, editor(:exclude)) == ("日語", "本")
+}
+
+test "an accent or a joined emoji isn't divided" {
+  family = "\u{1f468}\u{200d}\u{1f469}\u{200d}\u{1f467}"
+  expect cut_line("ae\u{301}{family}", 1, 2, editor(:include)) == ("a", "e\u{301}{family}")
+}
+
+test "a tab has the width that was asked for" {
+  expect cut_line("\tab", 4, 1, editor(:include, tab_width: 4)) == ("\tb", "a")
+}
