@@ -1,0 +1,33 @@
+// Times each operation and its undo, on many rows and on very long ones.
+import ragged { Edit, Editor, Position, Rect }
+
+fn width_of(item: u8) -> Size {
+  if item == 'W' { 2 } else { 1 }
+}
+
+fn time(name: Str, edit rows: List<List<u8>>, operation: fn(edit List<List<u8>>) -> Edit<u8>) {
+  start = Clock.monotonic()
+  inverse = operation(edit rows)
+  done = Clock.monotonic()
+  _ = inverse.apply(edit rows)
+  Console.print("  {name}: {(done - start).ms()} ms, undo {(Clock.monotonic() - done).ms()} ms")
+}
+
+fn time_all(height: Size, length: Size) {
+  Console.print("{height} rows of up to {length} items")
+  editor = Editor<u8>.new(' ', width_of, :include)
+  var rows =
+    List.filled_by(height, row => List.filled_by(length / (1 + row % 4), at => "abW c"[at % 5]))
+  area = Rect { top: 0, left: length / 4, height, width: length / 4 }
+  to = Position { row: 1, column: length / 2 }
+  time("cut", edit rows, (edit edited) => editor.cut(edit edited, area).inverse)
+  block = editor.copy_block(rows, area)
+  time("insert", edit rows, (edit edited) => editor.insert(edit edited, to, block))
+  time("overwrite", edit rows, (edit edited) => editor.overwrite(edit edited, to, block).inverse)
+  time("slide", edit rows, (edit edited) => editor.slide(edit edited, area, to).inverse)
+}
+
+fn main() {
+  time_all(1_000_000, 80)
+  time_all(8, 10_000_000)
+}
