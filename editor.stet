@@ -52,15 +52,21 @@ pub fn Editor.copy_block(self, rows: [List<T>], area: Rect) -> Block<T> {
 // Removes what's in the area, and moves what's to its right left by the area's width, or as far as
 // an excluded item allows.
 pub fn Editor.cut(self, edit rows: List<List<T>>, area: Rect) -> Change<T> {
+  claim result.inverse.turns(rows, old rows)
+
   @remove(edit rows, area, shift: -area.width)
 }
 
 // Removes what's in the area, and leaves the rest of the content in its columns.
 pub fn Editor.erase(self, edit rows: List<List<T>>, area: Rect) -> Change<T> {
+  claim result.inverse.turns(rows, old rows)
+
   @remove(edit rows, area, shift: 0)
 }
 
 fn Editor.remove(self, edit rows: List<List<T>>, area: Rect, shift: Int) -> Change<T> {
+  claim result.inverse.turns(rows, old rows)
+
   var strips = List<Strip<T>>(), splices = Map<RowIndex, Splice<T>>()
   for index in area.top..min(area.bottom(), rows.size) {
     row = rows[index]
@@ -77,6 +83,8 @@ fn Editor.remove(self, edit rows: List<List<T>>, area: Rect, shift: Int) -> Chan
 // block there. An item that straddles the column moves right if it's included, and stays if it's
 // excluded. Nothing is removed, so this returns just the inverse.
 pub fn Editor.insert(self, edit rows: List<List<T>>, at: Position, block: Block<T>) -> Edit<T> {
+  claim result.turns(rows, old rows)
+
   (first_offset, end_offset) = @extent(block)
   var splices = Map<RowIndex, Splice<T>>()
   for index in at.row..paste_bottom(rows.size, at.row, block) {
@@ -98,6 +106,8 @@ pub fn Editor.overwrite(
   at: Position,
   block: Block<T>,
 ) -> Change<T> {
+  claim result.inverse.turns(rows, old rows)
+
   var strips = List<Strip<T>>(), splices = Map<RowIndex, Splice<T>>()
   for index in at.row..paste_bottom(rows.size, at.row, block) {
     row = edits.row_at(rows, index)
@@ -114,6 +124,8 @@ pub fn Editor.overwrite(
 // Moves what's in the area so that its top left corner is at `to`. It's erased where it was, and
 // overwrites what it lands on, which is the removed block. The two places may overlap.
 pub fn Editor.slide(self, edit rows: List<List<T>>, area: Rect, to: Position) -> Change<T> {
+  claim result.inverse.turns(rows, old rows)
+
   block = @copy_block(rows, area)
   var strips = List<Strip<T>>(), splices = Map<RowIndex, Splice<T>>()
   for index in area.top..min(area.bottom(), rows.size) {

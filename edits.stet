@@ -27,12 +27,17 @@ fn Splice.end(self) -> Int { @at + @removed.size }
 
 fn Splice.new_row_size(self) -> Int { @row_size - @removed.size + @inserted.size }
 
-fn Splice.fits(self, row: [T]) -> Bool {
+pub fn Splice.fits(self, row: [T]) -> Bool {
   row.size == @row_size and @end() <= row.size and row[@at..@end()] == @removed
 }
 
 // Makes the change, and returns the splice that undoes it.
 fn Splice.apply(self, edit row: List<T>) -> Splice<T> {
+  proved require @fits(row)
+
+  claim @turns(old row, row)
+  claim result.turns(row, old row)
+
   tail = row.split_off(@end())
   removed = row.split_off(@at)
   row.extend(@inserted)
@@ -54,28 +59,31 @@ StaleEdit is Shown {
   fn text(self) -> Text { "the rows have changed since this edit was made" }
 }
 
-// Whether `apply` would accept these rows.
+// Whether `apply` would accept these rows. A row may only be dropped once it's empty, or whatever
+// was put in it since would be lost.
 pub fn Edit.fits(self, rows: [List<T>]) -> Bool {
-  if rows.size != @row_count { return false }
+  rows.size == @row_count
+    and all_fit(@splices, rows)
+    and @splices.all((index, splice) => index < @new_row_count or splice.new_row_size() == 0)
+    and every index in @new_row_count..rows.size { @splices.has(index) or rows[index].is_empty() }
+}
 
-  // A row may only be dropped once it's empty, or whatever was put in it since would be lost.
-  for index in @new_row_count..rows.size {
-    size = if @splices.get(index) is some(splice) {
-      splice.new_row_size()
-    } else {
-      rows[index].size
-    }
-
-    if size != 0 { return false }
-  }
-
-  @splices.all((index, splice) => splice.fits(row_at(rows, index)))
+pub fn all_fit<T: Owned + Copy + Equal>(
+  splices: Map<RowIndex, Splice<T>>,
+  rows: [List<T>],
+) -> Bool {
+  splices.all((index, splice) => splice.fits(row_at(rows, index)))
 }
 
 // Makes the change, and returns its inverse. So applying an undo returns the redo.
 pub fn Edit.apply(self, edit rows: List<List<T>>) -> Edit<T> fails StaleEdit {
+  claim succeeds == @fits(old rows)
+  claim if succeeds { @turns(old rows, rows) } else { rows == old rows }
+  claim if succeeds { result.turns(rows, old rows) }
+
   if not @fits(rows) { fail StaleEdit {} }
   inverse = commit(edit rows, @splices)
+  rows.grow_to(@new_row_count, [])
   rows.truncate(@new_row_count)
   Edit { ..inverse, row_count: rows.size }
 }
@@ -86,9 +94,23 @@ pub fn commit<T: Owned + Copy + Equal>(
   edit rows: List<List<T>>,
   splices: Map<RowIndex, Splice<T>>,
 ) -> Edit<T> {
+  proved require all_fit(splices, rows)
+
+  claim splices_turn(splices, old rows, rows)
+  claim result.turns(rows, old rows)
+
   original_count = rows.size
   var inverses = Map<RowIndex, Splice<T>>()
   for index, splice in splices {
+    invariant splices_turn(inverses, rows, old rows)
+    invariant every other: RowIndex {
+      if splices.get(other) is some(done) and not _rest.has(other) {
+        done.turns(row_at(old rows, other), row_at(rows, other))
+      } else {
+        row_at(rows, other) == row_at(old rows, other)
+      }
+    }
+
     if splice.removed == splice.inserted { continue }
     if index >= rows.size { rows.grow_to(index + 1, []) }
     inverses[index] = splice.apply(edit rows[index])
@@ -100,4 +122,30 @@ pub fn commit<T: Owned + Copy + Equal>(
 // Rows below the last one count as empty.
 pub fn row_at<T: Owned>(rows: [List<T>], index: RowIndex) -> [T] {
   if index < rows.size { rows[index] } else { [] }
+}
+
+// The claims say what a change does with these definitions.
+
+pub spec fn Splice.turns(self, before: [T], after: [T]) -> Bool {
+  @fits(before) and after == before[..@at] + @inserted + before[@end()..]
+}
+
+pub spec fn splices_turn<T: Owned + Copy + Equal>(
+  splices: Map<RowIndex, Splice<T>>,
+  before: [List<T>],
+  after: [List<T>],
+) -> Bool {
+  every index: RowIndex {
+    if splices.get(index) is some(splice) {
+      splice.turns(row_at(before, index), row_at(after, index))
+    } else {
+      row_at(after, index) == row_at(before, index)
+    }
+  }
+}
+
+pub spec fn Edit.turns(self, before: [List<T>], after: [List<T>]) -> Bool {
+  before.size == @row_count
+    and after.size == @new_row_count
+    and splices_turn(@splices, before, after)
 }
