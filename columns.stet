@@ -37,10 +37,27 @@ fn later(a: Boundary, b: Boundary) -> Boundary {
 // Returns the nearest boundaries on either side of a column's left edge. They're the same unless an
 // item straddles that edge, and both are the row's end if the row doesn't reach it.
 pub fn boundaries_around<T: Owned>(row: [T], column: Int, width_of: pure fn(T) -> Size) -> Span {
+  claim result.start.is_in(row, width_of) and result.end.is_in(row, width_of)
+  claim every index, item in row {
+    if width_of(item) > 0 {
+      (index < result.start.index) == (column_of(row, index + 1, width_of) <= column)
+        and (index < result.end.index) == (column_of(row, index, width_of) < column)
+    }
+  }
+
   var previous = Boundary { index: 0, column: 0 }, reached = 0
   if column <= 0 { return previous.gap() }
 
   for index, item in row {
+    invariant reached == column_of(row, index, width_of)
+    invariant previous.is_in(row, width_of) and previous.index <= index and previous.column < column
+    invariant every other in previous.index..index {
+      if width_of(row[other]) > 0 {
+        column_of(row, other, width_of) == previous.column
+          and column_of(row, other + 1, width_of) == reached
+      }
+    }
+
     // There's no boundary before an item of no width, so that an accent stays with its letter. If a
     // row starts with such items, they stay with the item after them.
     width = width_of(item)
@@ -69,6 +86,18 @@ pub fn select<T: Owned>(
   straddle: Straddle,
   width_of: pure fn(T) -> Size,
 ) -> Span {
+  claim result.start.is_in(row, width_of) and result.end.is_in(row, width_of)
+  claim result.start.index <= result.end.index
+  claim every index, item in row {
+    width = width_of(item)
+    start = column_of(row, index, width_of)
+    inside = min(start + width, right) - max(start, left)
+    is_wanted = if straddle is :include { inside > 0 } else { inside == width }
+    if width > 0 {
+      (result.start.index <= index < result.end.index) == is_wanted
+    }
+  }
+
   at_left = boundaries_around(row, left, width_of)
   at_right = boundaries_around(row, right, width_of)
   span = match straddle {
@@ -97,4 +126,13 @@ pub fn insertion_point<T: Owned>(
   }
 
   (boundary, boundary.column)
+}
+
+// The column where the item at this index starts.
+pub spec fn column_of<T: Owned>(row: [T], index: Int, width_of: pure fn(T) -> Size) -> Int {
+  row[..index].sum(width_of)
+}
+
+pub spec fn Boundary.is_in<T: Owned>(self, row: [T], width_of: pure fn(T) -> Size) -> Bool {
+  @index <= row.size and @column == column_of(row, @index, width_of)
 }
