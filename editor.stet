@@ -53,6 +53,7 @@ pub fn Editor.copy_block(self, rows: [List<T>], area: Rect) -> Block<T> {
 // an excluded item allows.
 pub fn Editor.cut(self, edit rows: List<List<T>>, area: Rect) -> Change<T> {
   claim result.inverse.turns(rows, old rows)
+  claim @wrote_no_loose_filler(rows, result.inverse)
 
   @remove(edit rows, area, shift: -area.width)
 }
@@ -60,15 +61,19 @@ pub fn Editor.cut(self, edit rows: List<List<T>>, area: Rect) -> Change<T> {
 // Removes what's in the area, and leaves the rest of the content in its columns.
 pub fn Editor.erase(self, edit rows: List<List<T>>, area: Rect) -> Change<T> {
   claim result.inverse.turns(rows, old rows)
+  claim @wrote_no_loose_filler(rows, result.inverse)
 
   @remove(edit rows, area, shift: 0)
 }
 
 fn Editor.remove(self, edit rows: List<List<T>>, area: Rect, shift: Int) -> Change<T> {
   claim result.inverse.turns(rows, old rows)
+  claim @wrote_no_loose_filler(rows, result.inverse)
 
   var strips = List<Strip<T>>(), splices = Map<RowIndex, Splice<T>>()
   for index in area.top..min(area.bottom(), rows.size) {
+    invariant @plans_no_loose_filler(rows, splices)
+
     row = rows[index]
     span = @select(row, area.left, area.right())
     strips.push(strip_of(row, span, area.left))
@@ -84,10 +89,13 @@ fn Editor.remove(self, edit rows: List<List<T>>, area: Rect, shift: Int) -> Chan
 // excluded. Nothing is removed, so this returns just the inverse.
 pub fn Editor.insert(self, edit rows: List<List<T>>, at: Position, block: Block<T>) -> Edit<T> {
   claim result.turns(rows, old rows)
+  claim @wrote_no_loose_filler(rows, result)
 
   (first_offset, end_offset) = @extent(block)
   var splices = Map<RowIndex, Splice<T>>()
   for index in at.row..paste_bottom(rows.size, at.row, block) {
+    invariant @plans_no_loose_filler(rows, splices)
+
     row = edits.row_at(rows, index)
     (boundary, left) = columns.insertion_point(row, at.column, @straddle, item => @width_of(item))
     piece = @content(block, index - at.row, left - first_offset)
@@ -107,9 +115,12 @@ pub fn Editor.overwrite(
   block: Block<T>,
 ) -> Change<T> {
   claim result.inverse.turns(rows, old rows)
+  claim @wrote_no_loose_filler(rows, result.inverse)
 
   var strips = List<Strip<T>>(), splices = Map<RowIndex, Splice<T>>()
   for index in at.row..paste_bottom(rows.size, at.row, block) {
+    invariant @plans_no_loose_filler(rows, splices)
+
     row = edits.row_at(rows, index)
     piece = @content(block, index - at.row, at.column)
     span = @select_under(row, at.column, block.width, piece)
@@ -209,4 +220,23 @@ fn strip_of<T: Owned + Copy + Equal>(row: [T], span: Span, left: Int) -> Strip<T
 // The row where a paste can stop, since from there on a blank would land on nothing.
 fn paste_bottom<T: Owned + Copy + Equal>(row_count: Size, top: Size, block: Block<T>) -> Int {
   max(top + block.strips.size, min(top + block.height, row_count))
+}
+
+// What an operation wrote is what its inverse would remove.
+pub spec fn Editor.wrote_no_loose_filler(self, rows: [List<T>], inverse: Edit<T>) -> Bool {
+  every index, splice in inverse.splices {
+    row = edits.row_at(rows, index)
+    splice.fits(row) and layout.has_no_loose_filler(splice.removed, row[splice.end()..], @filler)
+  }
+}
+
+spec fn Editor.plans_no_loose_filler(
+  self,
+  rows: [List<T>],
+  splices: Map<RowIndex, Splice<T>>,
+) -> Bool {
+  every index, splice in splices {
+    row = edits.row_at(rows, index)
+    splice.fits(row) and layout.has_no_loose_filler(splice.inserted, row[splice.end()..], @filler)
+  }
 }

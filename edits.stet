@@ -23,7 +23,8 @@ pub fn splice_of<T: Owned + Copy + Equal>(
   Splice { row_size: row.size, at: from, removed: copy row[from..to], inserted }
 }
 
-fn Splice.end(self) -> Int { @at + @removed.size }
+// The index that follows the removed items.
+pub fn Splice.end(self) -> Int { @at + @removed.size }
 
 fn Splice.new_row_size(self) -> Int { @row_size - @removed.size + @inserted.size }
 
@@ -98,11 +99,13 @@ pub fn commit<T: Owned + Copy + Equal>(
 
   claim splices_turn(splices, old rows, rows)
   claim result.turns(rows, old rows)
+  claim removes_what_was_inserted(result.splices, splices)
 
   original_count = rows.size
   var inverses = Map<RowIndex, Splice<T>>()
   for index, splice in splices {
     invariant splices_turn(inverses, rows, old rows)
+    invariant removes_what_was_inserted(inverses, splices)
     invariant every other: RowIndex {
       if splices.get(other) is some(done) and not _rest.has(other) {
         done.turns(row_at(old rows, other), row_at(rows, other))
@@ -148,4 +151,15 @@ pub spec fn Edit.turns(self, before: [List<T>], after: [List<T>]) -> Bool {
   before.size == @row_count
     and after.size == @new_row_count
     and splices_turn(@splices, before, after)
+}
+
+pub spec fn removes_what_was_inserted<T: Owned + Copy + Equal>(
+  inverses: Map<RowIndex, Splice<T>>,
+  splices: Map<RowIndex, Splice<T>>,
+) -> Bool {
+  every index, inverse in inverses {
+    splices.get(index) is some(splice)
+      and inverse.at == splice.at
+      and inverse.removed == splice.inserted
+  }
 }

@@ -17,6 +17,8 @@ pub fn piece_of<T: Owned + Copy + Equal>(row: [T], span: Span) -> Piece<T> {
 // Joins the pieces into a run that begins at the column `start`. Each goes at its own column, or if
 // that's taken, at the first free one.
 pub fn join<T: Owned + Copy + Equal>(start: Int, pieces: [Piece<T>], filler: T) -> Run<T> {
+  claim if pieces.all(piece => piece.items.last() != filler) { result.items.last() != filler }
+
   var run = Run<T> { items: [], end: start }
   for piece in pieces {
     run.pad_for(piece.items, piece.column, filler)
@@ -46,6 +48,11 @@ pub fn replace_span<T: Owned + Copy + Equal>(
   shift: Int,
   filler: T,
 ) -> Splice<T> {
+  claim result.fits(row)
+  claim if pieces.all(piece => piece.items.last() != filler) {
+    has_no_loose_filler(result.inserted, row[result.end()..], filler)
+  }
+
   var run = join(span.start.column, pieces, filler)
   run.pad_for(row[span.end.index..], span.end.column + shift, filler)
   edits.splice_of(row, span.start.index, span.end.index, run.items)
@@ -66,4 +73,13 @@ pub fn lift_and_cover<T: Owned + Copy + Equal>(
   kept_before = piece_of(row, whole.before(covered.start).after(lifted.end))
   kept_after = piece_of(row, whole.after(covered.end).before(lifted.start))
   replace_span(row, whole, [kept_before, piece, kept_after], 0, filler)
+}
+
+// Every filler that was written has content somewhere after it, there or in the rest of the row.
+pub spec fn has_no_loose_filler<T: Owned + Copy + Equal>(
+  written: [T],
+  rest: [T],
+  filler: T,
+) -> Bool {
+  written.last() != filler or rest.any(item => item != filler)
 }
