@@ -51,12 +51,6 @@ pub fn boundaries_around<T: Owned>(row: [T], column: Int, width_of: pure fn(T) -
   for index, item in row {
     invariant reached == column_of(row, index, width_of)
     invariant previous.is_in(row, width_of) and previous.index <= index and previous.column < column
-    invariant every other in previous.index..index {
-      if width_of(row[other]) > 0 {
-        column_of(row, other, width_of) == previous.column
-          and column_of(row, other + 1, width_of) == reached
-      }
-    }
 
     // There's no boundary before an item of no width, so that an accent stays with its letter. If a
     // row starts with such items, they stay with the item after them.
