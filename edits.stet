@@ -29,15 +29,18 @@ pub fn Splice.end(self) -> Int { @at + @removed.size }
 fn Splice.new_row_size(self) -> Int { @row_size - @removed.size + @inserted.size }
 
 pub fn Splice.fits(self, row: [T]) -> Bool {
-  row.size == @row_size and @end() <= row.size and row[@at..@end()] == @removed
+  row.size == @row_size and @end() <= row.size and items_match(row[@at..@end()], @removed)
+}
+
+// An item that holds a NaN doesn't equal itself, so `==` alone would refuse to undo moving one.
+fn items_match<T: Owned + Copy + Equal>(a: [T], b: [T]) -> Bool {
+  a.size == b.size
+    and every at in 0..a.size { a[at] == b[at] or (a[at] != a[at] and b[at] != b[at]) }
 }
 
 // Makes the change, and returns the splice that undoes it.
 fn Splice.apply(self, edit row: List<T>) -> Splice<T> {
-  proved require @fits(row)
-
-  claim @turns(old row, row)
-  claim result.turns(row, old row)
+  claim if @fits(old row) { @turns(old row, row) and result.turns(row, old row) }
 
   tail = row.split_off(@end())
   removed = row.split_off(@at)
@@ -69,10 +72,7 @@ pub fn Edit.fits(self, rows: [List<T>]) -> Bool {
     and every index in @new_row_count..rows.size { @splices.has(index) or rows[index].is_empty() }
 }
 
-pub fn all_fit<T: Owned + Copy + Equal>(
-  splices: Map<RowIndex, Splice<T>>,
-  rows: [List<T>],
-) -> Bool {
+fn all_fit<T: Owned + Copy + Equal>(splices: Map<RowIndex, Splice<T>>, rows: [List<T>]) -> Bool {
   splices.all((index, splice) => splice.fits(row_at(rows, index)))
 }
 
@@ -95,18 +95,22 @@ pub fn commit<T: Owned + Copy + Equal>(
   edit rows: List<List<T>>,
   splices: Map<RowIndex, Splice<T>>,
 ) -> Edit<T> {
-  proved require all_fit(splices, rows)
+  // As a `proved require`, this would have to be proved in each user's program, for their own type
+  // of item, and that fails for one that holds a float.
+  spec were_planned = all_fit(splices, old rows)
 
-  claim splices_turn(splices, old rows, rows)
-  claim result.turns(rows, old rows)
+  claim if were_planned {
+    splices_turn(splices, old rows, rows) and result.turns(rows, old rows)
+  }
+
   claim removes_what_was_inserted(result.splices, splices)
 
   original_count = rows.size
   var inverses = Map<RowIndex, Splice<T>>()
   for index, splice in splices {
-    invariant splices_turn(inverses, rows, old rows)
+    invariant if were_planned { splices_turn(inverses, rows, old rows) }
     invariant removes_what_was_inserted(inverses, splices)
-    invariant every other: RowIndex {
+    invariant not were_planned or every other: RowIndex {
       if splices.get(other) is some(done) and not _rest.has(other) {
         done.turns(row_at(old rows, other), row_at(rows, other))
       } else {

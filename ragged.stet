@@ -8,8 +8,6 @@ import ./columns
 import ./editor
 import ./edits
 
-pub type RowIndex = edits.RowIndex
-
 pub type Editor<T: Owned + Copy + Equal> = editor.Editor<T>
 pub type FillerNotOneColumn = editor.FillerNotOneColumn
 pub type Straddle = columns.Straddle
@@ -23,4 +21,5 @@ pub type Strip<T: Owned + Copy + Equal> = blocks.Strip<T>
 pub type Change<T: Owned + Copy + Equal> = editor.Change<T>
 pub type Edit<T: Owned + Copy + Equal> = edits.Edit<T>
 pub type Splice<T: Owned + Copy + Equal> = edits.Splice<T>
+pub type RowIndex = edits.RowIndex
 pub type StaleEdit = edits.StaleEdit

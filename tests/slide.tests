@@ -1,4 +1,4 @@
-import ragged { Position, Rect, Straddle }
+import ragged { Editor, Position, Rect, Straddle }
 import ./helpers { at, columns, editor, parse, show, undone }
 
 // Returns the new rows and the removed block, and checks the inverse.
@@ -43,4 +43,14 @@ test "the removed block keeps a place for items that slid out of its middle" {
 
 test "a block that doesn't move changes nothing" {
   expect slide("2a..|a3", columns(1, 4), at(0, 1), each(Straddle.all)) == ("2a..|a3", "|")
+}
+
+fn one_step(_level: F64) -> Size { 1 }
+
+test "sliding an item that doesn't equal itself can be undone" {
+  levels = Editor<F64>.new(0.0, one_step, :include)
+  var rows: List<List<F64>> = [[0.0 / 0.0, 1.0]]
+  change = levels.slide(edit rows, columns(0, 1), at(0, 3))
+  _ = change.inverse.apply(edit rows)
+  expect rows[0].size == 2 and rows[0][0].is_nan() and rows[0][1] == 1.0
 }
