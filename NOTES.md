@@ -17,3 +17,9 @@
 3. Filler is added only where real content follows it in the row.
 4. None of my content is lost or doubled: it's either still in the rows or in the removed block.
 5. An undo that no longer fits my rows is refused, and changes nothing.
+
+## Other rules
+- A rectangle of no width selects nothing, even in the middle of a wide item.
+- A slide to the place where the block already is changes nothing.
+- Only an undo removes rows. A cut that empties a row leaves it there.
+- A removed block has its rectangle's width and height, but strips only for the rows that existed.

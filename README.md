@@ -1,2 +1,107 @@
 # ragged
-A Stet package that cuts, pastes and slides rectangular blocks in rows of unequal length.
+A Stet package for column editing, as in a text editor or a step sequencer. It cuts, inserts,
+overwrites and slides rectangular blocks in rows of unequal length, even past a row's end or below
+the last row. Items may be several columns wide, and every edit returns its exact inverse.
+
+Add it with `stet add DIR you/ragged`, where DIR is this folder.
+
+## With text
+```stet
+import you/ragged { Position, Rect }
+import you/ragged/text_rows
+
+fn main() {
+  editor = text_rows.editor(:include)
+  var rows = text_rows.from_lines(["a12z", "b", "c日"])
+
+  cut = editor.cut(edit rows, Rect { top: 0, left: 1, height: 3, width: 2 })
+  undo_insert = editor.insert(edit rows, Position { row: 0, column: 4 }, cut.removed)
+  Console.print(text_rows.to_lines(rows).join("|"))  // az  12|b|c   日
+
+  _ = undo_insert.apply(edit rows)
+  _ = cut.inverse.apply(edit rows)
+  Console.print(text_rows.to_lines(rows).join("|"))  // a12z|b|c日
+}
+```
+An item here is a grapheme, with its width in a terminal. A tab has a fixed width, `tab_width`, which
+is right for indentation. Expand other tabs first.
+
+## With your own items
+Keep your rows in a `List<List<T>>`, for any T that can be copied and compared. Give the editor a
+filler that's one column wide, a function that measures an item, and a policy.
+```stet
+import you/ragged { Editor, Position, Rect }
+
+type Sound = rest | note(Size)
+
+fn steps(sound: Sound) -> Size { if sound is :note(length) { length } else { 1 } }
+
+fn main() {
+  editor = Editor<Sound>.new(:rest, steps, :exclude)
+  var tracks: List<List<Sound>> = [[:note(2)], [:note(3)]]
+
+  first_beat = Rect { top: 0, left: 0, height: 2, width: 2 }
+  _ = editor.slide(edit tracks, first_beat, Position { row: 0, column: 2 })
+  Console.print("{tracks}")  // [[rest, rest, note(2)], [note(3)]]
+}
+```
+demo/main.stet has a longer example of each kind.
+
+## Operations
+| An editor's method | What it does |
+|-|-|
+| `copy_block(rows, area)` | Returns the block that's in a rectangle. |
+| `block_of(rows)` | Makes a block to paste from your own rows. |
+| `cut(edit rows, area)` | Removes the block, and moves the rest of each row left by its width. |
+| `erase(edit rows, area)` | Removes the block, and leaves other content in its columns. |
+| `insert(edit rows, at, block)` | Moves the rest of each row right, and puts the block in the gap. |
+| `overwrite(edit rows, at, block)` | Replaces what's under the block, even where the block is blank. |
+| `slide(edit rows, area, to)` | Erases the block and overwrites with it at `to`, in any direction. |
+
+An edit returns a `Change`, with the `removed` block and the `inverse`. For a slide, `removed` is what
+the block landed on. `insert` removes nothing, so it returns just the inverse.
+
+`inverse.apply(edit rows)` undoes the edit, and returns the redo. Undo the latest edit first. It fails
+with `StaleEdit` if the number of rows, the length of a row that it changes or the items that it
+would remove aren't what it expects, or if it would drop a row that's been written to. It doesn't
+notice other changes. `inverse.splices` says which rows changed and where, for redrawing. To drag a
+block, undo the last slide and slide again from the start, so that what it passes over comes back.
+
+An edit's time grows with the lengths of the rows that it touches, which bench/main.stet measures.
+Padding is stored as items, so pasting content a billion columns out takes a billion items of memory.
+
+## Wide items
+An item is never divided. The editor's policy, `straddle`, settles those that cross an edge.
+
+| | `:include` | `:exclude` |
+|-|-|-|
+| Copying, cutting, erasing or sliding | It's taken whole, and hangs over the block's edge. | It stays, and what follows moves only as far as it can. |
+| Inserting in its middle | That row of the block goes before it. | That row of the block goes after it. |
+| Overwriting or landing on part of it | It's removed whole. | It's kept, and if the pasted items don't fit beside it, they push the rest of the row right. |
+
+Each row of a block keeps its offset, so the rows still line up when they're pasted. For items that
+hang over, `insert` widens the gap in every row, while `overwrite` and `slide` cover more of just their
+own row. Anything whose column is taken, or is left of column 0, goes in the first free one.
+
+An item of no width, such as an accent, goes with the item before it, or at the start of a row with
+the one after it.
+
+## Filler
+Filler is added only where content follows it in the row, and content is any item that doesn't equal
+the filler. Rows are added at the bottom only down to the last one that gets content. Filler that's
+already outside the rectangle is never trimmed.
+
+## What's proved
+- The inverse of a cut, an erase, an insert, an overwrite or a slide is accepted by the rows that it
+  left, and restores every row, its length and the number of rows. An undo can always be redone.
+- An undo that's refused changes nothing.
+- In any row, a range of columns selects exactly the items that overlap it under `:include`, and
+  exactly those inside it under `:exclude`. That leaves out items of no width.
+- Every filler that a cut, an erase, an insert or an overwrite writes has content after it in its row.
+
+The proofs are checked for rows of Int with any function for their widths, and cover calls that
+return. Indexes and sums that aren't proved safe are checked at run time.
+
+The rest is only tested, by examples and against a slow model: that each operation selects the right
+columns and puts items in the right ones, what the removed block holds, that no content is lost or
+doubled, a slide's filler, items of no width, which stale undos are refused, and `text_rows`.
