@@ -23,3 +23,9 @@ test "an accent or a joined emoji isn't divided" {
 test "a tab has the width that was asked for" {
   expect cut_line("\tab", 4, 1, editor(:include, tab_width: 4)) == ("\tb", "a")
 }
+
+test "a tab is 8 columns wide by default" {
+  expect editor(:include).width(["\t"]) == 8
+  expect cut_line("\tab", 7, 1, editor(:include)) == (" ".repeat(7) + "ab", "\t")
+  expect cut_line("\tab", 8, 1, editor(:include)) == ("\tb", "a")
+}
