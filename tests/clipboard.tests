@@ -1,0 +1,75 @@
+// Pastes the blocks that edits return.
+import ragged { Block, Rect, Straddle, Strip }
+import ./helpers { at, columns, editor, parse, show }
+
+fn strip(offset: Int, text: Str) -> Strip<u8> { Strip { offset, items: copy text.bytes } }
+
+type Removal = cut | erase | overwrite | slide
+
+test "a removed block has its rectangle's size, and strips for the rows that existed" {
+  var rows = parse("wxyz|2ab|c")
+  area = Rect { top: 1, left: 1, height: 4, width: 5 }
+  pasted = editor().block_of(parse("p|p|p|ppppp"))
+  change = match each(Removal.all) {
+    :cut => editor().cut(edit rows, area)
+    :erase => editor().erase(edit rows, area)
+    :overwrite => editor().overwrite(edit rows, at(1, 1), pasted)
+    :slide => editor().slide(edit rows, Rect { ..area, top: 0, left: 9 }, at(1, 1))
+  }
+
+  expect change.removed == Block { width: 5, height: 4, strips: [strip(-1, "2ab"), strip(0, "")] }
+}
+
+test "a block of a user's rows is as wide as the widest, in columns" {
+  expect editor().block_of(parse("abc|4|"))
+    == Block { width: 4, height: 3, strips: [strip(0, "abc"), strip(0, "4"), strip(0, "")] }
+  expect editor().block_of([]) == Block<u8> { width: 0, height: 0, strips: [] }
+}
+
+test "inserting a cut block where it was puts the rows back" {
+  var rows = parse("abcde|a2b|a..b|ab|a|")
+  either = editor(each(Straddle.all))
+  cut = either.cut(edit rows, columns(1, 2))
+  expect show(rows) == "ade|ab|ab|a|a|"
+  _ = either.insert(edit rows, at(0, 1), cut.removed)
+  expect show(rows) == "abcde|a2b|a..b|ab|a|"
+}
+
+test "a cut block opens a gap of its whole size, even where it's blank" {
+  var source = parse("ax"), rows = parse("ab|cd|ef|gh")
+  cut = editor().cut(edit source, Rect { top: 0, left: 1, height: 3, width: 3 })
+  _ = editor().insert(edit rows, at(0, 1), cut.removed)
+  expect show(rows) == "ax..b|c...d|e...f|gh"
+}
+
+test "an erased block overwrites its whole size, even where it's blank" {
+  var source = parse("ax"), rows = parse("abcd|efgh|ijkl")
+  erased = editor().erase(edit source, Rect { top: 0, left: 1, height: 2, width: 2 })
+  _ = editor().overwrite(edit rows, at(0, 1), erased.removed)
+  expect show(rows) == "ax.d|e..h|ijkl"
+}
+
+test "the rows of a cut block still line up when they're pasted, under either policy" {
+  (straddle, expected) =
+    each((Straddle.include, "..2x|...ax|...a2"), (:exclude, "....x|...ax|...a"))
+  var source = parse("2x|.ax|.a2"), rows = parse("")
+  cut = editor(straddle).cut(edit source, columns(1, 2))
+  _ = editor(each(Straddle.all)).overwrite(edit rows, at(0, 3), cut.removed)
+  expect show(rows) == expected
+}
+
+test "overwriting with what was overwritten puts it back, blanks and all" {
+  var rows = parse("ab|c")
+  change = editor().overwrite(edit rows, at(0, 1), editor().block_of(parse("xyz|xyz")))
+  expect show(rows) == "axyz|cxyz"
+  _ = editor().overwrite(edit rows, at(0, 1), change.removed)
+  expect show(rows) == "ab|c"
+}
+
+test "what a slide landed on can be pasted back beside it" {
+  var rows = parse("xya|zw")
+  change = editor().slide(edit rows, columns(0, 2), at(0, 2))
+  expect show(rows) == "..xy|..zw"
+  _ = editor().insert(edit rows, at(0, 2), change.removed)
+  expect show(rows) == "..a.xy|....zw"
+}
