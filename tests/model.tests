@@ -1,6 +1,6 @@
 // Compares every operation with a slow model that gives each item a column, and checks the rules in
 // NOTES.md without the model.
-import ragged { Block, Edit, Position, Rect, Straddle }
+import ragged { Block, Edit, Position, Rect, Straddle, Strip }
 import ./helpers { at, editor, parse, show, width_of }
 
 // An item at its column. It's selected as if it covered left..right, which for an item of no width
@@ -33,14 +33,20 @@ fn moved(cells: [Cell], distance: Int) -> List<Cell> {
   cells.map(cell => Cell { ..cell, column: cell.column + distance })
 }
 
-fn render(cells: [Cell]) -> List<u8> {
+fn render(cells: [Cell], start: Int = 0) -> List<u8> {
   var row = List<u8>()
   for cell in cells {
-    while cell.item != '.' and row.sum(width_of) < cell.column { row.push('.') }
+    while cell.item != '.' and start + row.sum(width_of) < cell.column { row.push('.') }
     row.push(cell.item)
   }
 
   row
+}
+
+// The cells, as a row of a block whose left edge is at `left`.
+fn strip_of(cells: [Cell], left: Int) -> Strip<u8> {
+  first = cells.first() else return Strip {}
+  Strip { offset: first.column - left, items: render(cells, first.column) }
 }
 
 // Drops the filler at both ends, unless it carries an item of no width.
@@ -67,13 +73,22 @@ fn Step.selects(self, index: Int, cell: Cell) -> Bool {
     and cell.is_in(@area.left, @area.left + @area.width, @straddle)
 }
 
-// The block's rows, with columns counted from its left edge.
-fn Step.model_block(self, rows: [List<u8>]) -> List<List<Cell>> {
-  List.filled_by(@area.height, down => {
-    index = @area.top + down
-    cells = if index < rows.size { cells_of(rows[index]) } else { List<Cell>() }
-    trimmed(moved(cells.filter(cell => @selects(index, cell)), -@area.left))
-  })
+fn Step.model_copy(self, rows: [List<u8>]) -> Block<u8> {
+  var strips = List<Strip<u8>>()
+  for index, row in rows {
+    if @area.top <= index < @area.top + @area.height {
+      strips.push(strip_of(cells_of(row).filter(cell => @selects(index, cell)), @area.left))
+    }
+  }
+
+  Block { width: @area.width, height: @area.height, strips }
+}
+
+// What each row of the block pastes, with columns counted from its left edge.
+fn pasted_cells(block: Block<u8>) -> List<List<Cell>> {
+  var rows = block.strips.map(strip => trimmed(cells_of(strip.items, strip.offset)))
+  rows.grow_to(block.height, [])
+  rows
 }
 
 // Returns a row's new cells, and those that were removed.
@@ -128,52 +143,40 @@ fn Step.model_overwrite(
   )
 }
 
-// Each item that isn't filler, with its row and column.
-type Content = List<(Int, Int, u8)>
-
-fn content_of(index: Int, cells: [Cell]) -> Content {
-  cells.filter(cell => cell.item != '.').map(cell => (index, cell.column, cell.item))
-}
-
-fn Step.model(self, rows: [List<u8>]) -> (List<List<u8>>, Content) {
-  if @operation is :slide and @to == at(@area.top, @area.left) { return (copy rows, []) }
-
-  block = @model_block(rows)
-  var new_rows = List<List<u8>>(), removed: Content = []
+// Returns the new rows, and the removed block.
+fn Step.model(self, rows: [List<u8>]) -> (List<List<u8>>, Block<u8>?) {
+  block = pasted_cells(@model_copy(rows))
+  corner = if @operation is :cut | :erase { at(@area.top, @area.left) } else { @to }
+  var new_rows = List<List<u8>>(), strips = List<Strip<u8>>()
   for index in 0..max(rows.size, @to.row + @area.height) {
     cells = if index < rows.size { cells_of(rows[index]) } else { List<Cell>() }
     (kept, gone) = @model_row(index, cells, block)
     new_rows.push(render(kept))
-    removed += content_of(index, gone)
+    if corner.row <= index < min(corner.row + @area.height, rows.size) {
+      strips.push(strip_of(gone, corner.column))
+    }
   }
 
   while new_rows.size > rows.size and new_rows[new_rows.size - 1].is_empty() { _ = new_rows.pop() }
-  (new_rows, removed)
-}
-
-fn content_at(block: Block<u8>, corner: Position) -> Content {
-  var content: Content = []
-  for down, strip in block.strips {
-    content += content_of(corner.row + down, cells_of(strip.items, corner.column + strip.offset))
-  }
-
-  content
+  if @operation is :slide and @to == at(@area.top, @area.left) { new_rows = copy rows }
+  if @operation is :insert { return (new_rows, none) }
+  (new_rows, Block { width: @area.width, height: @area.height, strips })
 }
 
 // Runs the real operation, and returns its inverse and what it removed.
-fn Step.run(self, edit rows: List<List<u8>>) -> (Edit<u8>, Content) {
+fn Step.run(self, edit rows: List<List<u8>>) -> (Edit<u8>, Block<u8>?) {
   real = editor(@straddle)
   block = real.copy_block(rows, @area)
-  corner = if @operation is :cut | :erase { at(@area.top, @area.left) } else { @to }
+  expect block == @model_copy(rows)
   change = match @operation {
     :cut => real.cut(edit rows, @area)
     :erase => real.erase(edit rows, @area)
-    :insert => return (real.insert(edit rows, @to, block), [])
+    :insert => return (real.insert(edit rows, @to, block), none)
     :overwrite => real.overwrite(edit rows, @to, block)
     :slide => real.slide(edit rows, @area, @to)
   }
 
-  (change.inverse, content_at(change.removed, corner))
+  (change.inverse, change.removed)
 }
 
 fn without_filler(rows: [List<u8>]) -> List<u8> {
@@ -197,7 +200,9 @@ fn Step.run_and_check(self, edit rows: List<List<u8>>) -> Edit<u8> {
     supplied += without_filler(editor(@straddle).copy_block(before, @area).rows())
   }
 
-  expect (without_filler(rows) + removed.map(entry => entry.2)).sorted() == supplied.sorted()
+  var found = without_filler(rows)
+  if removed is some(block) { found += without_filler(block.rows()) }
+  expect found.sorted() == supplied.sorted()
 
   // A row can only end in filler that it already had.
   for index, row in rows {
