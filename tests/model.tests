@@ -65,8 +65,20 @@ fn widened(cells: [Cell], width: Int) -> (Int, Int) {
 
 type Operation = cut | erase | insert | overwrite | slide
 
-// A paste takes its block from the area, and puts it at `to`.
-data Step { operation: Operation, straddle: Straddle, area: Rect, to: Position }
+// A paste puts the clipboard at `to`, or if there's none, a copy of the area.
+data Step {
+  operation: Operation,
+  straddle: Straddle,
+  area: Rect,
+  to: Position,
+  clipboard: Block<u8>? = none,
+}
+
+// The block that the step removes, pastes or slides.
+fn Step.block(self, rows: [List<u8>]) -> Block<u8> {
+  if @operation is :insert | :overwrite and @clipboard is some(block) { return block }
+  @model_copy(rows)
+}
 
 fn Step.selects(self, index: Int, cell: Cell) -> Bool {
   @area.top <= index < @area.top + @area.height
@@ -84,20 +96,17 @@ fn Step.model_copy(self, rows: [List<u8>]) -> Block<u8> {
   Block { width: @area.width, height: @area.height, strips }
 }
 
-// What each row of the block pastes, with columns counted from its left edge.
-fn pasted_cells(block: Block<u8>) -> List<List<Cell>> {
+// What each row of a block pastes, with columns counted from its left edge.
+data Pasted { width: Size, rows: List<List<Cell>> }
+
+fn pasted_of(block: Block<u8>) -> Pasted {
   var rows = block.strips.map(strip => trimmed(cells_of(strip.items, strip.offset)))
   rows.grow_to(block.height, [])
-  rows
+  Pasted { width: block.width, rows }
 }
 
 // Returns a row's new cells, and those that were removed.
-fn Step.model_row(
-  self,
-  index: Int,
-  cells: [Cell],
-  block: [List<Cell>],
-) -> (List<Cell>, List<Cell>) {
+fn Step.model_row(self, index: Int, cells: [Cell], block: Pasted) -> (List<Cell>, List<Cell>) {
   selected = cells.filter(cell => @selects(index, cell))
   unselected = cells.filter(cell => not @selects(index, cell))
   match @operation {
@@ -113,9 +122,9 @@ fn Step.model_row(
   }
 }
 
-fn Step.model_insert(self, index: Int, cells: [Cell], block: [List<Cell>]) -> List<Cell> {
-  pasted = block.get(index - @to.row) else return copy cells
-  (left, right) = widened(block.flat_map(row => row), @area.width)
+fn Step.model_insert(self, index: Int, cells: [Cell], block: Pasted) -> List<Cell> {
+  pasted = block.rows.get(index - @to.row) else return copy cells
+  (left, right) = widened(block.rows.flat_map(row => row), block.width)
   var column: Int = @to.column
   if cells.first_where(cell => cell.left < @to.column < cell.right) is some(wide) {
     column = if @straddle is :include { wide.left } else { wide.right }
@@ -129,10 +138,10 @@ fn Step.model_overwrite(
   self,
   index: Int,
   cells: [Cell],
-  block: [List<Cell>],
+  block: Pasted,
 ) -> (List<Cell>, List<Cell>) {
-  pasted = block.get(index - @to.row) else return (copy cells, [])
-  (start, end) = widened(pasted, @area.width)
+  pasted = block.rows.get(index - @to.row) else return (copy cells, [])
+  (start, end) = widened(pasted, block.width)
   (left, right) = (@to.column + start, @to.column + end)
   kept = cells.filter(cell => not cell.is_in(left, right, @straddle))
   head = kept.filter(cell => cell.left < left)
@@ -145,14 +154,15 @@ fn Step.model_overwrite(
 
 // Returns the new rows, and the removed block.
 fn Step.model(self, rows: [List<u8>]) -> (List<List<u8>>, Block<u8>?) {
-  block = pasted_cells(@model_copy(rows))
+  block = @block(rows)
+  pasted = pasted_of(block)
   corner = if @operation is :cut | :erase { at(@area.top, @area.left) } else { @to }
   var new_rows = List<List<u8>>(), strips = List<Strip<u8>>()
-  for index in 0..max(rows.size, @to.row + @area.height) {
+  for index in 0..max(rows.size, @to.row + block.height) {
     cells = if index < rows.size { cells_of(rows[index]) } else { List<Cell>() }
-    (kept, gone) = @model_row(index, cells, block)
+    (kept, gone) = @model_row(index, cells, pasted)
     new_rows.push(render(kept))
-    if corner.row <= index < min(corner.row + @area.height, rows.size) {
+    if corner.row <= index < min(corner.row + block.height, rows.size) {
       strips.push(strip_of(gone, corner.column))
     }
   }
@@ -160,14 +170,13 @@ fn Step.model(self, rows: [List<u8>]) -> (List<List<u8>>, Block<u8>?) {
   while new_rows.size > rows.size and new_rows[new_rows.size - 1].is_empty() { _ = new_rows.pop() }
   if @operation is :slide and @to == at(@area.top, @area.left) { new_rows = copy rows }
   if @operation is :insert { return (new_rows, none) }
-  (new_rows, Block { width: @area.width, height: @area.height, strips })
+  (new_rows, Block { ..block, strips })
 }
 
 // Runs the real operation, and returns its inverse and what it removed.
 fn Step.run(self, edit rows: List<List<u8>>) -> (Edit<u8>, Block<u8>?) {
   real = editor(@straddle)
-  block = real.copy_block(rows, @area)
-  expect block == @model_copy(rows)
+  block = @block(rows)
   change = match @operation {
     :cut => real.cut(edit rows, @area)
     :erase => real.erase(edit rows, @area)
@@ -187,7 +196,9 @@ fn trailing_filler(row: [u8]) -> Int {
   row.size - 1 - (row.find_last_where(item => item != '.') else -1)
 }
 
-fn Step.run_and_check(self, edit rows: List<List<u8>>) -> Edit<u8> {
+fn Step.run_and_check(self, edit rows: List<List<u8>>) -> (Edit<u8>, Block<u8>?) {
+  expect editor(@straddle).copy_block(rows, @area) == @model_copy(rows)
+
   before = rows
   (inverse, removed) = @run(edit rows)
   (expected_rows, expected_removed) = @model(before)
@@ -196,9 +207,7 @@ fn Step.run_and_check(self, edit rows: List<List<u8>>) -> Edit<u8> {
 
   // No content is lost or doubled.
   var supplied = without_filler(before)
-  if @operation is :insert | :overwrite {
-    supplied += without_filler(editor(@straddle).copy_block(before, @area).rows())
-  }
+  if @operation is :insert | :overwrite { supplied += without_filler(@block(before).rows()) }
 
   var found = without_filler(rows)
   if removed is some(block) { found += without_filler(block.rows()) }
@@ -209,7 +218,7 @@ fn Step.run_and_check(self, edit rows: List<List<u8>>) -> Edit<u8> {
     expect trailing_filler(row) <= (before.get(index)?.count(item => item == '.') else 0)
   }
 
-  inverse
+  (inverse, removed)
 }
 
 type Kind = Int where 0 <= it < 9
@@ -218,7 +227,21 @@ type Across = Int where 0 <= it <= 7
 type ShortRow = List<Kind> where it.size <= 8
 type FewRows = List<ShortRow> where it.size <= 4
 
+type Sideways = Int where -9 <= it <= 9
+type FewStrips = List<(Sideways, ShortRow)> where it.size <= 4
+
+fn row_of(kinds: [Kind]) -> List<u8> { kinds.map(kind => "abc..2340"[kind]) }
+
+// Each way that a user can come by a block.
+type Source =
+  | fresh_copy
+  | copy_under(Straddle)
+  | last_removed
+  | own_rows(FewRows)
+  | by_hand(FewStrips)
+
 data SmallStep {
+  source: Source,
   operation: Operation,
   straddle: Straddle,
   from: (Down, Across),
@@ -226,20 +249,33 @@ data SmallStep {
   to: (Down, Across),
 }
 
-fn SmallStep.step(self) -> Step {
+fn SmallStep.step(self, rows: [List<u8>], last_removed: Block<u8>?) -> Step {
   area = Rect { top: @from.0, left: @from.1, height: @size.0, width: @size.1 }
-  Step { operation: @operation, straddle: @straddle, area, to: at(@to.0, @to.1) }
+  clipboard: Block<u8>? = match @source {
+    :fresh_copy => none
+    :copy_under(straddle) => editor(straddle).copy_block(rows, area)
+    :last_removed => last_removed
+    :own_rows(kinds) => editor().block_of(kinds.map(row => row_of(row)))
+    :by_hand(pairs) => {
+      strips = pairs.map(((offset, kinds)) => Strip<u8> { offset, items: row_of(kinds) })
+      Block { width: area.width, height: max(area.height, strips.size), strips }
+    }
+  }
+
+  Step { operation: @operation, straddle: @straddle, area, to: at(@to.0, @to.1), clipboard }
 }
 
 test "a series of edits matches the model, and can be undone and redone" (
   kinds: FewRows,
   steps: List<SmallStep>,
 ) {
-  var rows = kinds.map(row => row.map(kind => "abc..2340"[kind]))
+  var rows = kinds.map(row => row_of(row)), last_removed: Block<u8>? = none
   var undos = List<(Edit<u8>, List<List<u8>>)>(), redos = List<Edit<u8>>()
   for step in steps {
     before = rows
-    undos.push((step.step().run_and_check(edit rows), before))
+    (undo, removed) = step.step(rows, last_removed).run_and_check(edit rows)
+    undos.push((undo, before))
+    if removed is not none { last_removed = removed }
   }
 
   edited = rows
@@ -269,7 +305,37 @@ test "every small edit of every short row matches the model, and can be undone" 
   to = if step.operation is :cut | :erase { step.to } else { at(each(0..3), each(0..5)) }
 
   var rows = copy original
-  inverse = Step { ..step, to }.run_and_check(edit rows)
+  (inverse, _) = Step { ..step, to }.run_and_check(edit rows)
   _ = inverse.apply(edit rows)
   expect rows == original
+}
+
+test "a block with any offset can be pasted on every short row, and be undone" {
+  original = all_short_rows()
+  items = copy each("x", "2", ".x.", "x.2", "0x", "..0", "..").bytes
+  strips = List.filled(original.size, Strip<u8> { offset: each(-4..5), items })
+  step = Step {
+    operation: each(Operation.insert, :overwrite),
+    straddle: each(Straddle.all),
+    area: Rect { top: 0, left: 0, height: 0, width: 0 },
+    to: at(1, each(0..4)),
+    clipboard: Block { width: each(0..3), height: strips.size, strips },
+  }
+
+  var rows = copy original
+  (inverse, _) = step.run_and_check(edit rows)
+  _ = inverse.apply(edit rows)
+  expect rows == original
+}
+
+test "erasing a block and overwriting with it puts all content back in its columns" {
+  original = all_short_rows()
+  area = Rect { top: 0, left: each(0..6), height: original.size, width: each(0..6) }
+  real = editor(each(Straddle.all))
+
+  var rows = copy original
+  erased = real.erase(edit rows, area)
+  _ = real.overwrite(edit rows, at(0, area.left), erased.removed)
+  expect rows.map(row => row[..row.size - trailing_filler(row)])
+    == original.map(row => row[..row.size - trailing_filler(row)])
 }

@@ -1,4 +1,4 @@
-import ragged { Block, Position, Straddle }
+import ragged { Block, Position, Straddle, Strip }
 import ./helpers { at, columns, editor, parse, show, undone }
 
 fn block(text: Str) -> Block<u8> { editor().block_of(parse(text)) }
@@ -89,4 +89,19 @@ test "a blank block adds nothing, however far away it's pasted" {
   far = at(each(0, 1 << 56), 1 << 56)
   expect insert("a", far, block("..|.")) == "a"
   expect overwrite("a", far, block("..|.")) == ("a", "")
+}
+
+test "a strip that's clear of its block covers the columns between them too" {
+  detached = Block<u8> { width: 1, height: 2, strips: [Strip { offset: 3, items: ['x'] }] }
+  expect overwrite("abcdef|abcdef", at(0, 1), detached) == ("a...xf|a.cdef", "bcde|b")
+  expect insert("ab|ab", at(0, 1), detached) == "a...xb|a....b"
+}
+
+test "the furthest offsets cost nothing where they need no padding" {
+  far = 1 << 56
+  blank = Strip<u8> { offset: each(-far, far), items: ['.'] }
+  expect insert("ab", at(0, 1), Block { width: 1, height: 1, strips: [blank] }) == "a.b"
+
+  leftmost = Block<u8> { width: 1, height: 1, strips: [Strip { offset: -far, items: ['x'] }] }
+  expect overwrite("abc", at(0, 1), leftmost) == ("x.c", "ab")
 }
