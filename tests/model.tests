@@ -1,6 +1,6 @@
 // Compares every operation with a slow model that gives each item a column, and checks the rules in
 // NOTES.md without the model.
-import ragged { Block, Edit, Position, Rect, Straddle, Strip }
+import ragged { Block, Edit, Editor, Position, Rect, Straddle, Strip }
 import ./helpers { at, editor, parse, show, width_of }
 
 // An item at its column. It's selected as if it covered left..right, which for an item of no width
@@ -174,9 +174,12 @@ fn Step.model(self, rows: [List<u8>]) -> (List<List<u8>>, Block<u8>?) {
 }
 
 // Runs the real operation, and returns its inverse and what it removed.
-fn Step.run(self, edit rows: List<List<u8>>) -> (Edit<u8>, Block<u8>?) {
-  real = editor(@straddle)
-  block = @block(rows)
+fn Step.run<T: Owned + Copy + Equal>(
+  self,
+  real: Editor<T>,
+  edit rows: List<List<T>>,
+  block: Block<T>,
+) -> (Edit<T>, Block<T>?) {
   change = match @operation {
     :cut => real.cut(edit rows, @area)
     :erase => real.erase(edit rows, @area)
@@ -196,11 +199,41 @@ fn trailing_filler(row: [u8]) -> Int {
   row.size - 1 - (row.find_last_where(item => item != '.') else -1)
 }
 
+// An item that knows whether it was in the rows before the edit. The editor can't see the mark.
+type Marked { item: u8, is_old: Bool }
+
+Marked is Equal {
+  fn equals(self, other: Marked) -> Bool { @item == other.item }
+}
+
+fn marked_width(marked: Marked) -> Size { width_of(marked.item) }
+
+fn mark(items: [u8], is_old: Bool) -> List<Marked> { items.map(item => Marked { item, is_old }) }
+
+// Whether the step leaves any padding, or any of a pasted block's filler, with no content after it.
+fn Step.adds_loose_filler(self, before: [List<u8>]) -> Bool {
+  real = Editor<Marked>.new(Marked { item: '.', is_old: false }, marked_width, @straddle)
+  block = @block(before)
+  strips =
+    block.strips.map(strip => Strip { offset: strip.offset, items: mark(strip.items, false) })
+
+  // What a slide moves counts as new too.
+  var rows = before.map(row => mark(row, true))
+  if @operation is :slide and @to != at(@area.top, @area.left) {
+    for index, row in before {
+      for place, cell in cells_of(row) { rows[index][place].is_old = not @selects(index, cell) }
+    }
+  }
+
+  _ = @run(real, edit rows, Block { width: block.width, height: block.height, strips })
+  rows.any(row => row.last_where(marked => marked.item != '.' or not marked.is_old)?.item == '.')
+}
+
 fn Step.run_and_check(self, edit rows: List<List<u8>>) -> (Edit<u8>, Block<u8>?) {
   expect editor(@straddle).copy_block(rows, @area) == @model_copy(rows)
 
   before = rows
-  (inverse, removed) = @run(edit rows)
+  (inverse, removed) = @run(editor(@straddle), edit rows, @block(before))
   (expected_rows, expected_removed) = @model(before)
   expect (show(rows), rows.size, removed)
     == (show(expected_rows), expected_rows.size, expected_removed)
@@ -214,6 +247,7 @@ fn Step.run_and_check(self, edit rows: List<List<u8>>) -> (Edit<u8>, Block<u8>?)
   expect found.sorted() == supplied.sorted()
 
   // A row can only end in filler that it already had.
+  expect not @adds_loose_filler(before)
   for index, row in rows {
     expect trailing_filler(row) <= (before.get(index)?.count(item => item == '.') else 0)
   }
