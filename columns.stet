@@ -34,14 +34,18 @@ fn later(a: Boundary, b: Boundary) -> Boundary {
   if a.index >= b.index { a } else { b }
 }
 
+// Measures items. The function is kept in a value, and isn't passed as a closure, so that a proof
+// can tell that two calls measure alike.
+pub data Ruler<T: Owned> { width_of: fn(T) -> Size }
+
 // Returns the nearest boundaries on either side of a column's left edge. They're the same unless an
 // item straddles that edge, and both are the row's end if the row doesn't reach it.
-pub fn boundaries_around<T: Owned>(row: [T], column: Int, width_of: pure fn(T) -> Size) -> Span {
-  claim result.start.is_in(row, width_of) and result.end.is_in(row, width_of)
+pub fn Ruler.boundaries_around(self, row: [T], column: Int) -> Span {
+  claim result.start.is_in(row, self) and result.end.is_in(row, self)
   claim every index, item in row {
-    if width_of(item) > 0 {
-      (index < result.start.index) == (column_of(row, index + 1, width_of) <= column)
-        and (index < result.end.index) == (column_of(row, index, width_of) < column)
+    if @width_of(item) > 0 {
+      (index < result.start.index) == (@column_of(row, index + 1) <= column)
+        and (index < result.end.index) == (@column_of(row, index) < column)
     }
   }
 
@@ -49,12 +53,12 @@ pub fn boundaries_around<T: Owned>(row: [T], column: Int, width_of: pure fn(T) -
   if column <= 0 { return previous.gap() }
 
   for index, item in row {
-    invariant reached == column_of(row, index, width_of)
-    invariant previous.is_in(row, width_of) and previous.index <= index and previous.column < column
+    invariant reached == @column_of(row, index)
+    invariant previous.is_in(row, self) and previous.index <= index and previous.column < column
 
     // There's no boundary before an item of no width, so that an accent stays with its letter. If a
     // row starts with such items, they stay with the item after them.
-    width = width_of(item)
+    width = @width_of(item)
     if width > 0 and reached > 0 {
       here = Boundary { index, column: reached }
       if reached >= column { return nearest(previous, here, column) }
@@ -73,18 +77,12 @@ fn nearest(previous: Boundary, next: Boundary, column: Int) -> Span {
 
 // Returns the items in the columns left..right. If there are none, the span is empty, and is at the
 // first boundary from `left` on.
-pub fn select<T: Owned>(
-  row: [T],
-  left: Int,
-  right: Int,
-  straddle: Straddle,
-  width_of: pure fn(T) -> Size,
-) -> Span {
-  claim result.start.is_in(row, width_of) and result.end.is_in(row, width_of)
+pub fn Ruler.select(self, row: [T], left: Int, right: Int, straddle: Straddle) -> Span {
+  claim result.start.is_in(row, self) and result.end.is_in(row, self)
   claim result.start.index <= result.end.index
   claim every index, item in row {
-    width = width_of(item)
-    start = column_of(row, index, width_of)
+    width = @width_of(item)
+    start = @column_of(row, index)
     inside = min(start + width, right) - max(start, left)
     is_wanted = if straddle is :include { inside > 0 } else { inside == width }
     if width > 0 {
@@ -92,8 +90,8 @@ pub fn select<T: Owned>(
     }
   }
 
-  at_left = boundaries_around(row, left, width_of)
-  at_right = boundaries_around(row, right, width_of)
+  at_left = @boundaries_around(row, left)
+  at_right = @boundaries_around(row, right)
   span = match straddle {
     :include => Span { start: at_left.start, end: at_right.end }
     :exclude => Span { start: at_left.end, end: at_right.start }
@@ -105,13 +103,8 @@ pub fn select<T: Owned>(
 
 // Returns where to split a row for an insertion, and the column where the new items start. That's
 // the column that was asked for, unless an item straddles it.
-pub fn insertion_point<T: Owned>(
-  row: [T],
-  column: Int,
-  straddle: Straddle,
-  width_of: pure fn(T) -> Size,
-) -> (Boundary, Int) {
-  around = boundaries_around(row, column, width_of)
+pub fn Ruler.insertion_point(self, row: [T], column: Int, straddle: Straddle) -> (Boundary, Int) {
+  around = @boundaries_around(row, column)
   if around.end.column <= column { return (around.end, column) }
 
   boundary = match straddle {
@@ -123,10 +116,10 @@ pub fn insertion_point<T: Owned>(
 }
 
 // The column where the item at this index starts.
-pub spec fn column_of<T: Owned>(row: [T], index: Int, width_of: pure fn(T) -> Size) -> Int {
-  row[..index].sum(width_of)
+pub spec fn Ruler.column_of(self, row: [T], index: Int) -> Int {
+  row[..index].sum(item => @width_of(item))
 }
 
-pub spec fn Boundary.is_in<T: Owned>(self, row: [T], width_of: pure fn(T) -> Size) -> Bool {
-  @index <= row.size and @column == column_of(row, @index, width_of)
+pub spec fn Boundary.is_in<T: Owned>(self, row: [T], ruler: Ruler<T>) -> Bool {
+  @index <= row.size and @column == ruler.column_of(row, @index)
 }

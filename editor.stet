@@ -1,7 +1,7 @@
 // The operations on rectangles.
 
 import ./blocks { Block, Position, Rect, Strip }
-import ./columns { Span, Straddle }
+import ./columns { Ruler, Span, Straddle }
 import ./edits { Edit, RowIndex, Splice }
 import ./layout { Piece }
 
@@ -9,7 +9,7 @@ import ./layout { Piece }
 pub type Editor<T: Owned + Copy + Equal> {
   pub readonly filler: T,
   pub straddle: Straddle,
-  width_of: fn(T) -> Size,
+  ruler: Ruler<T>,
 }
 
 // What an operation took out of the rows, and the edit that undoes the operation.
@@ -26,11 +26,11 @@ pub fn Editor.new(take filler: T, take width_of: fn(T) -> Size, straddle: Stradd
     fails FillerNotOneColumn {
   width = width_of(filler)
   if width != 1 { fail FillerNotOneColumn { width } }
-  Editor { filler, straddle, width_of }
+  Editor { filler, straddle, ruler: Ruler { width_of } }
 }
 
 // The number of columns that the items take up.
-pub fn Editor.width(self, items: [T]) -> Int { items.sum(item => Int(@width_of(item))) }
+pub fn Editor.width(self, items: [T]) -> Int { items.sum(item => Int(@ruler.width_of(item))) }
 
 // Makes a block of these rows, lined up on the left, that's as wide as the widest.
 pub fn Editor.block_of(self, rows: [List<T>]) -> Block<T> {
@@ -97,7 +97,7 @@ pub fn Editor.insert(self, edit rows: List<List<T>>, at: Position, block: Block<
     invariant @plans_no_loose_filler(rows, splices)
 
     row = edits.row_at(rows, index)
-    (boundary, left) = columns.insertion_point(row, at.column, @straddle, item => @width_of(item))
+    (boundary, left) = @ruler.insertion_point(row, at.column, @straddle)
     piece = @content(block, index - at.row, left - first_offset)
     gap = boundary.gap()
     splices[index] = layout.replace_span(row, gap, [piece], end_offset - first_offset, @filler)
@@ -183,7 +183,7 @@ fn Editor.content(self, block: Block<T>, index: Int, left: Int) -> Piece<T> {
   last = strip.items.find_last_where(item => item != @filler) else return blank
 
   // An item of no width stays with the one before it, even if that's filler.
-  if first > 0 and @width_of(strip.items[first]) == 0 { first -= 1 }
+  if first > 0 and @ruler.width_of(strip.items[first]) == 0 { first -= 1 }
 
   // Each filler that's skipped is one column wide.
   items = strip.items[first..last + 1]
@@ -208,7 +208,7 @@ fn Editor.select_under(self, row: [T], left: Size, width: Size, piece: Piece<T>)
 }
 
 fn Editor.select(self, row: [T], left: Int, right: Int) -> Span {
-  columns.select(row, left, right, @straddle, item => @width_of(item))
+  @ruler.select(row, left, right, @straddle)
 }
 
 // The span's items, as a row of a block whose left edge is at `left`.
