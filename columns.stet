@@ -42,12 +42,8 @@ pub data Ruler<T: Owned> { width_of: fn(T) -> Size }
 // item straddles that edge, and both are the row's end if the row doesn't reach it.
 pub fn Ruler.boundaries_around(self, row: [T], column: Int) -> Span {
   claim result.start.is_in(row, self) and result.end.is_in(row, self)
-  claim every index, item in row {
-    if @width_of(item) > 0 {
-      (index < result.start.index) == (@column_of(row, index + 1) <= column)
-        and (index < result.end.index) == (@column_of(row, index) < column)
-    }
-  }
+  claim result.start.index == @split_up_to(row, column)
+  claim result.end.index == @split_from(row, column)
 
   var previous = Boundary { index: 0, column: 0 }, reached = 0
   if column <= 0 { return previous.gap() }
@@ -55,6 +51,8 @@ pub fn Ruler.boundaries_around(self, row: [T], column: Int) -> Span {
   for index, item in row {
     invariant reached == @column_of(row, index)
     invariant previous.is_in(row, self) and previous.index <= index and previous.column < column
+    invariant @can_split(row, previous.index)
+    invariant every other in previous.index + 1..index { not @can_split(row, other) }
 
     // There's no boundary before an item of no width, so that an accent stays with its letter. If a
     // row starts with such items, they stay with the item after them.
@@ -80,15 +78,7 @@ fn nearest(previous: Boundary, next: Boundary, column: Int) -> Span {
 pub fn Ruler.select(self, row: [T], left: Int, right: Int, straddle: Straddle) -> Span {
   claim result.start.is_in(row, self) and result.end.is_in(row, self)
   claim result.start.index <= result.end.index
-  claim every index, item in row {
-    width = @width_of(item)
-    start = @column_of(row, index)
-    inside = min(start + width, right) - max(start, left)
-    is_wanted = if straddle is :include { inside > 0 } else { inside == width }
-    if width > 0 {
-      (result.start.index <= index < result.end.index) == is_wanted
-    }
-  }
+  claim result.range() == @selection(row, left, right, straddle)
 
   at_left = @boundaries_around(row, left)
   at_right = @boundaries_around(row, right)
@@ -115,11 +105,124 @@ pub fn Ruler.insertion_point(self, row: [T], column: Int, straddle: Straddle) ->
   (boundary, boundary.column)
 }
 
+// An item's width, for claims, which need one even for an item that makes `width_of` panic.
+pub spec fn Ruler.width(self, item: T) -> Size { @try_width(item) else 0 }
+
+// To a proof, this is none if the call doesn't return.
+fn Ruler.try_width(self, item: T) -> Size? { @width_of(item) }
+
 // The column where the item at this index starts.
 pub spec fn Ruler.column_of(self, row: [T], index: Int) -> Int {
-  row[..index].sum(item => @width_of(item))
+  row[..index].sum(item => @width(item))
 }
 
 pub spec fn Boundary.is_in<T: Owned>(self, row: [T], ruler: Ruler<T>) -> Bool {
   @index <= row.size and @column == ruler.column_of(row, @index)
+}
+
+// The items from..to of a row.
+pub spec data Range { from: Int, to: Int }
+
+pub spec fn Span.range(self) -> Range { Range { from: @start.index, to: @end.index } }
+
+// The items that the columns left..right select. Every operation's claims are in terms of this.
+pub spec fn Ruler.selection(self, row: [T], left: Int, right: Int, straddle: Straddle) -> Range {
+  opaque
+
+  claim 0 <= result.from <= result.to <= row.size
+
+  first_inside = @split_from(row, left)
+  range = match straddle {
+    :include => Range { from: @split_up_to(row, left), to: @split_from(row, right) }
+    :exclude => Range { from: first_inside, to: @split_up_to(row, right) }
+  }
+
+  if left < right and range.from < range.to { return range }
+  Range { from: first_inside, to: first_inside }
+}
+
+// The policy, item by item, and that an item of no width stays with its neighbor.
+pub proof fn Ruler.selection_follows_policy(
+  self,
+  row: [T],
+  left: Int,
+  right: Int,
+  straddle: Straddle,
+) {
+  spec range = @selection(row, left, right, straddle)
+
+  claim @can_split(row, range.from) and @can_split(row, range.to)
+  claim every index, item in row {
+    width = @width(item)
+    start = @column_of(row, index)
+    inside = min(start + width, right) - max(start, left)
+    is_wanted = if straddle is :include { inside > 0 } else { inside == width }
+    if width > 0 { (range.from <= index < range.to) == is_wanted }
+  } by {
+    @splits_around_item(row, left, index)
+    @splits_around_item(row, right, index)
+  }
+}
+
+proof fn Ruler.splits_around_item(self, row: [T], column: Int, index: Int) {
+  require 0 <= index < row.size
+
+  claim if @width(row[index]) > 0 {
+    (index < @split_up_to(row, column)) == (@column_of(row, index + 1) <= column)
+      and (index < @split_from(row, column)) == (@column_of(row, index) < column)
+  }
+
+  // Only items of no width come between this one and the next split.
+  if @width(row[index]) > 0 {
+    end = @column_of(row, index + 1)
+    next = @split_from(row, end)
+    prove next > index
+    prove every other in index + 1..next { @width(row[other]) == 0 } by {
+      prove not @can_split(row, other)
+    }
+
+    prove @column_of(row, next) == end
+    prove @column_of(row, index) == 0 or @can_split(row, index)
+  }
+}
+
+// A row isn't split before an item of no width, or after any that it starts with.
+pub spec fn Ruler.can_split(self, row: [T], index: Int) -> Bool {
+  if not 0 < index < row.size { return index == 0 or index == row.size }
+  @width(row[index]) > 0 and @column_of(row, index) > 0
+}
+
+// The first place to split the row that's at the column or right of it, or else the row's end.
+pub spec fn Ruler.split_from(self, row: [T], column: Int) -> Int {
+  opaque
+
+  claim 0 <= result <= row.size and @can_split(row, result)
+  claim result == row.size or @column_of(row, result) >= column
+  claim every index in 0..result {
+    not @can_split(row, index) or @column_of(row, index) < column
+  }
+
+  for index in 0..row.size {
+    if @can_split(row, index) and @column_of(row, index) >= column { return index }
+  }
+
+  row.size
+}
+
+// The last place to split the row that's at the column or left of it. Nothing is left of column 0.
+pub spec fn Ruler.split_up_to(self, row: [T], column: Int) -> Int {
+  opaque
+
+  claim 0 <= result <= row.size and @can_split(row, result)
+  claim if column <= 0 { result == 0 } else { @column_of(row, result) <= column }
+  claim column <= 0 or every index in result + 1..row.size + 1 {
+    not @can_split(row, index) or @column_of(row, index) > column
+  }
+
+  if column <= 0 { return 0 }
+  for index in reverse 0..row.size + 1 {
+    if @can_split(row, index) and @column_of(row, index) <= column { return index }
+  }
+
+  0
 }

@@ -1,7 +1,9 @@
 // The operations on rectangles.
 
+part rules
+
 import ./blocks { Block, Position, Rect, Strip }
-import ./columns { Ruler, Span, Straddle }
+import ./columns { Range, Ruler, Span, Straddle }
 import ./edits { Edit, RowIndex, Splice }
 import ./layout { Piece }
 
@@ -40,8 +42,13 @@ pub fn Editor.block_of(self, rows: [List<T>]) -> Block<T> {
 
 // Returns what's in the area, and changes nothing.
 pub fn Editor.copy_block(self, rows: [List<T>], area: Rect) -> Block<T> {
+  claim @is_copy(result, rows, area)
+
   var strips = List<Strip<T>>()
   for index in area.top..min(area.bottom(), rows.size) {
+    invariant strips.size == index - area.top
+    invariant every down, strip in strips { @is_row_copy(strip, rows[area.top + down], area) }
+
     row = rows[index]
     strips.push(strip_of(row, @select(row, area.left, area.right()), area.left))
   }
@@ -54,6 +61,7 @@ pub fn Editor.copy_block(self, rows: [List<T>], area: Rect) -> Block<T> {
 pub fn Editor.cut(self, edit rows: List<List<T>>, area: Rect) -> Change<T> {
   claim result.inverse.turns(rows, old rows)
   claim @wrote_no_loose_filler(rows, result.inverse)
+  claim @is_copy(result.removed, old rows, area)
 
   @remove(edit rows, area, shift: -area.width)
 }
@@ -62,6 +70,7 @@ pub fn Editor.cut(self, edit rows: List<List<T>>, area: Rect) -> Change<T> {
 pub fn Editor.erase(self, edit rows: List<List<T>>, area: Rect) -> Change<T> {
   claim result.inverse.turns(rows, old rows)
   claim @wrote_no_loose_filler(rows, result.inverse)
+  claim @is_copy(result.removed, old rows, area)
 
   @remove(edit rows, area, shift: 0)
 }
@@ -69,9 +78,12 @@ pub fn Editor.erase(self, edit rows: List<List<T>>, area: Rect) -> Change<T> {
 fn Editor.remove(self, edit rows: List<List<T>>, area: Rect, shift: Int) -> Change<T> {
   claim result.inverse.turns(rows, old rows)
   claim @wrote_no_loose_filler(rows, result.inverse)
+  claim @is_copy(result.removed, old rows, area)
 
   var strips = List<Strip<T>>(), splices = Map<RowIndex, Splice<T>>()
   for index in area.top..min(area.bottom(), rows.size) {
+    invariant strips.size == index - area.top
+    invariant every down, strip in strips { @is_row_copy(strip, rows[area.top + down], area) }
     invariant @plans_no_loose_filler(rows, splices)
 
     row = rows[index]
@@ -220,23 +232,4 @@ fn strip_of<T: Owned + Copy + Equal>(row: [T], span: Span, left: Int) -> Strip<T
 // The row where a paste can stop, since from there on a blank would land on nothing.
 fn paste_bottom<T: Owned + Copy + Equal>(row_count: Size, top: Size, block: Block<T>) -> Int {
   max(top + block.strips.size, min(top + block.height, row_count))
-}
-
-// What an operation wrote is what its inverse would remove.
-pub spec fn Editor.wrote_no_loose_filler(self, rows: [List<T>], inverse: Edit<T>) -> Bool {
-  every index, splice in inverse.splices {
-    row = edits.row_at(rows, index)
-    splice.fits(row) and layout.has_no_loose_filler(splice.removed, row[splice.end()..], @filler)
-  }
-}
-
-spec fn Editor.plans_no_loose_filler(
-  self,
-  rows: [List<T>],
-  splices: Map<RowIndex, Splice<T>>,
-) -> Bool {
-  every index, splice in splices {
-    row = edits.row_at(rows, index)
-    splice.fits(row) and layout.has_no_loose_filler(splice.inserted, row[splice.end()..], @filler)
-  }
 }
