@@ -4,8 +4,9 @@ part rules
 
 import ./blocks { Block, Position, Rect, Strip }
 import ./columns { Range, Ruler, Span, Straddle }
-import ./edits { Edit, RowIndex, Splice }
+import ./edits { Edit, RowIndex, Splice, planned_row, row_at }
 import ./layout { Piece }
+import ./padding { is_padded }
 
 // Says how to measure and pad rows. The rows stay with the caller, so one editor serves many.
 pub type Editor<T: Owned + Copy + Equal> {
@@ -62,6 +63,7 @@ pub fn Editor.cut(self, edit rows: List<List<T>>, area: Rect) -> Change<T> {
   claim result.inverse.turns(rows, old rows)
   claim @wrote_no_loose_filler(rows, result.inverse)
   claim @is_copy(result.removed, old rows, area)
+  claim every index: RowIndex { @is_cleared(row_at(rows, index), old rows, index, area) }
 
   @remove(edit rows, area, shift: -area.width)
 }
@@ -71,6 +73,7 @@ pub fn Editor.erase(self, edit rows: List<List<T>>, area: Rect) -> Change<T> {
   claim result.inverse.turns(rows, old rows)
   claim @wrote_no_loose_filler(rows, result.inverse)
   claim @is_copy(result.removed, old rows, area)
+  claim every index: RowIndex { @is_cleared(row_at(rows, index), old rows, index, area) }
 
   @remove(edit rows, area, shift: 0)
 }
@@ -79,12 +82,20 @@ fn Editor.remove(self, edit rows: List<List<T>>, area: Rect, shift: Int) -> Chan
   claim result.inverse.turns(rows, old rows)
   claim @wrote_no_loose_filler(rows, result.inverse)
   claim @is_copy(result.removed, old rows, area)
+  claim every index: RowIndex { @is_cleared(row_at(rows, index), old rows, index, area) }
 
   var strips = List<Strip<T>>(), splices = Map<RowIndex, Splice<T>>()
   for index in area.top..min(area.bottom(), rows.size) {
     invariant strips.size == index - area.top
     invariant every down, strip in strips { @is_row_copy(strip, rows[area.top + down], area) }
     invariant @plans_no_loose_filler(rows, splices)
+    invariant every other: RowIndex {
+      if other < index {
+        @is_cleared(planned_row(rows, splices, other), rows, other, area)
+      } else {
+        not splices.has(other)
+      }
+    }
 
     row = rows[index]
     span = @select(row, area.left, area.right())
@@ -108,7 +119,7 @@ pub fn Editor.insert(self, edit rows: List<List<T>>, at: Position, block: Block<
   for index in at.row..paste_bottom(rows.size, at.row, block) {
     invariant @plans_no_loose_filler(rows, splices)
 
-    row = edits.row_at(rows, index)
+    row = row_at(rows, index)
     (boundary, left) = @ruler.insertion_point(row, at.column, @straddle)
     piece = @content(block, index - at.row, left - first_offset)
     gap = boundary.gap()
@@ -133,7 +144,7 @@ pub fn Editor.overwrite(
   for index in at.row..paste_bottom(rows.size, at.row, block) {
     invariant @plans_no_loose_filler(rows, splices)
 
-    row = edits.row_at(rows, index)
+    row = row_at(rows, index)
     piece = @content(block, index - at.row, at.column)
     span = @select_under(row, at.column, block.width, piece)
     if index < rows.size { strips.push(strip_of(row, span, at.column)) }
@@ -159,7 +170,7 @@ pub fn Editor.slide(self, edit rows: List<List<T>>, area: Rect, to: Position) ->
   // A row that's in both places is planned again, in one step. Erasing it first could add filler
   // before content that the block then overwrites with a blank.
   for index in to.row..paste_bottom(rows.size, to.row, block) {
-    row = edits.row_at(rows, index)
+    row = row_at(rows, index)
     piece = @content(block, index - to.row, to.column)
     covered = @select_under(row, to.column, block.width, piece)
     is_source = area.top <= index < area.bottom()

@@ -103,6 +103,8 @@ pub fn commit<T: Owned + Copy + Equal>(
     splices_turn(splices, old rows, rows) and result.turns(rows, old rows)
   }
 
+  claim not were_planned
+    or every index: RowIndex { row_at(rows, index) == planned_row(old rows, splices, index) }
   claim removes_what_was_inserted(result.splices, splices)
 
   original_count = rows.size
@@ -135,6 +137,21 @@ pub fn row_at<T: Owned>(rows: [List<T>], index: RowIndex) -> [T] {
 
 pub spec fn Splice.turns(self, before: [T], after: [T]) -> Bool {
   @fits(before) and after == before[..@at] + @inserted + before[@end()..]
+}
+
+pub spec fn Splice.applied_to(self, row: [T]) -> [T] {
+  end = @at + @removed.size
+  if end <= row.size { row[..@at] + @inserted + row[end..] } else { row }
+}
+
+// What a row will be once the splices are committed.
+pub spec fn planned_row<T: Owned + Copy + Equal>(
+  rows: [List<T>],
+  splices: Map<RowIndex, Splice<T>>,
+  index: RowIndex,
+) -> [T] {
+  splice = splices.get(index) else return row_at(rows, index)
+  splice.applied_to(row_at(rows, index))
 }
 
 pub spec fn splices_turn<T: Owned + Copy + Equal>(

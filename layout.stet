@@ -2,6 +2,7 @@
 
 import ./columns { Span }
 import ./edits { Splice }
+import ./padding { is_padded }
 
 // A run of items that's `width` columns wide, and should start at `column`.
 pub data Piece<T: Owned + Copy + Equal> { column: Int, width: Int, items: [T] }
@@ -18,9 +19,14 @@ pub fn piece_of<T: Owned + Copy + Equal>(row: [T], span: Span) -> Piece<T> {
 // that's taken, at the first free one.
 pub fn join<T: Owned + Copy + Equal>(start: Int, pieces: [Piece<T>], filler: T) -> Run<T> {
   claim if pieces.all(piece => piece.items.last() != filler) { result.items.last() != filler }
+  claim is_padded(result.items, items_of(pieces), filler)
 
   var run = Run<T> { items: [], end: start }
-  for piece in pieces {
+  for at, piece in pieces {
+    invariant is_padded(run.items, items_of(pieces[..at]), filler)
+
+    proof padding.padded_join(run.items, items_of(pieces[..at]), piece.items, piece.items, filler)
+    prove items_of(pieces[..at + 1]) == items_of(pieces[..at]) + piece.items
     run.pad_for(piece.items, piece.column, filler)
     run.items.extend(piece.items)
     run.end += piece.width
@@ -34,9 +40,14 @@ pub data Run<T: Owned + Copy + Equal> { items: List<T>, end: Int }
 
 // Pads up to the column where `next` should start, unless there's nothing in it but filler.
 fn Run.pad_for(edit self, next: [T], column: Int, filler: T) {
+  claim is_padded(@items + next, old @items + next, filler)
+
   if column > @end and next.any(item => item != filler) {
     @items.grow_by(column - @end, filler)
     @end = column
+    spec gap = @items[(old @items).size..]
+    prove @items == old @items + gap
+    proof padding.padded_before_content(old @items, gap, next, filler)
   }
 }
 
@@ -49,12 +60,26 @@ pub fn replace_span<T: Owned + Copy + Equal>(
   filler: T,
 ) -> Splice<T> {
   claim result.fits(row)
+  claim is_padded(
+    result.applied_to(row),
+    row[..span.start.index] + items_of(pieces) + row[span.end.index..],
+    filler,
+  ) by {
+    head = row[..span.start.index]
+    tail = row[span.end.index..]
+    padding.padded_join(head, head, result.inserted + tail, items_of(pieces) + tail, filler)
+    prove result.applied_to(row) == head + (result.inserted + tail)
+    prove head + items_of(pieces) + tail == head + (items_of(pieces) + tail)
+  }
+
   claim if pieces.all(piece => piece.items.last() != filler) {
     has_no_loose_filler(result.inserted, row[result.end()..], filler)
   }
 
   var run = join(span.start.column, pieces, filler)
-  run.pad_for(row[span.end.index..], span.end.column + shift, filler)
+  tail = row[span.end.index..]
+  proof padding.padded_join(run.items, items_of(pieces), tail, tail, filler)
+  run.pad_for(tail, span.end.column + shift, filler)
   edits.splice_of(row, span.start.index, span.end.index, run.items)
 }
 
@@ -73,6 +98,10 @@ pub fn lift_and_cover<T: Owned + Copy + Equal>(
   kept_before = piece_of(row, whole.before(covered.start).after(lifted.end))
   kept_after = piece_of(row, whole.after(covered.end).before(lifted.start))
   replace_span(row, whole, [kept_before, piece, kept_after], 0, filler)
+}
+
+pub spec fn items_of<T: Owned + Copy + Equal>(pieces: [Piece<T>]) -> [T] {
+  pieces.flat_map(piece => piece.items)
 }
 
 // Every filler that was written has content somewhere after it, there or in the rest of the row.

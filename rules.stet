@@ -30,10 +30,25 @@ spec fn Editor.is_row_copy(self, strip: Strip<T>, row: [T], area: Rect) -> Bool 
   strip.items == row[range.from..range.to] and strip.offset == offset
 }
 
+// A row of the area has lost just its selected items. Any other row is as it was.
+pub spec fn Editor.is_cleared(
+  self,
+  after: [T],
+  rows: [List<T>],
+  index: RowIndex,
+  area: Rect,
+) -> Bool {
+  row = row_at(rows, index)
+  if not area.top <= index < min(area.top + area.height, rows.size) { return after == row }
+
+  taken = @selection(row, area.left, area.left + area.width)
+  is_padded(after, row[..taken.from] + row[taken.to..], @filler)
+}
+
 // What an operation wrote is what its inverse would remove.
 pub spec fn Editor.wrote_no_loose_filler(self, rows: [List<T>], inverse: Edit<T>) -> Bool {
   every index, splice in inverse.splices {
-    row = edits.row_at(rows, index)
+    row = row_at(rows, index)
     splice.fits(row) and layout.has_no_loose_filler(splice.removed, row[splice.end()..], @filler)
   }
 }
@@ -44,7 +59,7 @@ spec fn Editor.plans_no_loose_filler(
   splices: Map<RowIndex, Splice<T>>,
 ) -> Bool {
   every index, splice in splices {
-    row = edits.row_at(rows, index)
+    row = row_at(rows, index)
     splice.fits(row) and layout.has_no_loose_filler(splice.inserted, row[splice.end()..], @filler)
   }
 }
