@@ -94,6 +94,8 @@ pub fn Ruler.select(self, row: [T], left: Int, right: Int, straddle: Straddle) -
 // Returns where to split a row for an insertion, and the column where the new items start. That's
 // the column that was asked for, unless an item straddles it.
 pub fn Ruler.insertion_point(self, row: [T], column: Int, straddle: Straddle) -> (Boundary, Int) {
+  claim result.0.index == @insertion_index(row, column, straddle)
+
   around = @boundaries_around(row, column)
   if around.end.column <= column { return (around.end, column) }
 
@@ -161,6 +163,28 @@ pub proof fn Ruler.selection_follows_policy(
   } by {
     @splits_around_item(row, left, index)
     @splits_around_item(row, right, index)
+  }
+}
+
+// The number of a row's items that stay left of an insertion.
+pub spec fn Ruler.insertion_index(self, row: [T], column: Int, straddle: Straddle) -> Int {
+  opaque
+
+  claim 0 <= result <= row.size
+
+  if straddle is :include { @split_up_to(row, column) } else { @split_from(row, column) }
+}
+
+pub proof fn Ruler.insertion_follows_policy(self, row: [T], column: Int, straddle: Straddle) {
+  spec split = @insertion_index(row, column, straddle)
+
+  claim @can_split(row, split)
+  claim every index, item in row {
+    start = @column_of(row, index)
+    stays = if straddle is :include { start + @width(item) <= column } else { start < column }
+    if @width(item) > 0 { (index < split) == stays }
+  } by {
+    @splits_around_item(row, column, index)
   }
 }
 

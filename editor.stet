@@ -14,6 +14,7 @@ pub type Editor<T: Owned + Copy + Equal> {
   pub straddle: Straddle,
   ruler: Ruler<T>,
 }
+  claim @ruler.width(@filler) == 1
 
 // What an operation took out of the rows, and the edit that undoes the operation.
 pub data Change<T: Owned + Copy + Equal> { removed: Block<T>, inverse: Edit<T> }
@@ -113,17 +114,28 @@ fn Editor.remove(self, edit rows: List<List<T>>, area: Rect, shift: Int) -> Chan
 pub fn Editor.insert(self, edit rows: List<List<T>>, at: Position, block: Block<T>) -> Edit<T> {
   claim result.turns(rows, old rows)
   claim @wrote_no_loose_filler(rows, result)
+  claim every index: RowIndex {
+    @is_inserted(row_at(rows, index), old rows, index, at, block)
+  }
 
   (first_offset, end_offset) = @extent(block)
   var splices = Map<RowIndex, Splice<T>>()
   for index in at.row..paste_bottom(rows.size, at.row, block) {
     invariant @plans_no_loose_filler(rows, splices)
+    invariant every other: RowIndex {
+      if other < index {
+        @is_inserted(planned_row(rows, splices, other), rows, other, at, block)
+      } else {
+        not splices.has(other)
+      }
+    }
 
     row = row_at(rows, index)
     (boundary, left) = @ruler.insertion_point(row, at.column, @straddle)
     piece = @content(block, index - at.row, left - first_offset)
     gap = boundary.gap()
     splices[index] = layout.replace_span(row, gap, [piece], end_offset - first_offset, @filler)
+    proof layout.one_piece(row, gap, piece, @pasted(block, index - at.row), @filler)
   }
 
   edits.commit(edit rows, splices)
@@ -139,16 +151,33 @@ pub fn Editor.overwrite(
 ) -> Change<T> {
   claim result.inverse.turns(rows, old rows)
   claim @wrote_no_loose_filler(rows, result.inverse)
+  claim @is_under(result.removed, old rows, at, block)
+  claim every index: RowIndex {
+    @is_overwritten(row_at(rows, index), old rows, index, at, block)
+  }
 
   var strips = List<Strip<T>>(), splices = Map<RowIndex, Splice<T>>()
   for index in at.row..paste_bottom(rows.size, at.row, block) {
+    invariant strips.size == max(0, min(index, rows.size) - at.row)
+    invariant every down, strip in strips {
+      @is_row_under(strip, rows[at.row + down], at.column, block, down)
+    }
+
     invariant @plans_no_loose_filler(rows, splices)
+    invariant every other: RowIndex {
+      if other < index {
+        @is_overwritten(planned_row(rows, splices, other), rows, other, at, block)
+      } else {
+        not splices.has(other)
+      }
+    }
 
     row = row_at(rows, index)
     piece = @content(block, index - at.row, at.column)
     span = @select_under(row, at.column, block.width, piece)
     if index < rows.size { strips.push(strip_of(row, span, at.column)) }
     splices[index] = layout.replace_span(row, span, [piece], 0, @filler)
+    proof layout.one_piece(row, span, piece, @pasted(block, index - at.row), @filler)
   }
 
   removed = Block { width: block.width, height: block.height, strips }
@@ -200,8 +229,16 @@ fn Editor.strip_without(self, row: [T], covered: Span, lifted: Span, left: Int) 
 // One row of a block whose left edge is at `left`. Filler at its ends is left off, so that it's
 // only put back where something follows it.
 fn Editor.content(self, block: Block<T>, index: Int, left: Int) -> Piece<T> {
+  claim is_padded(result.items, @pasted(block, index), @filler) and result.items.last() != @filler
+  claim result.column == left + @reach(block, index).from
+  claim result.column + result.width == left + @reach(block, index).to
+
   blank = Piece<T> { column: left, width: 0, items: [] }
   strip = block.strips.get(index) else return blank
+  proof if strip.items.all(item => item == @filler) {
+    padding.trimmed_is_padded(strip.items, 0, 0, @filler)
+  }
+
   var first = strip.items.find_where(item => item != @filler) else return blank
   last = strip.items.find_last_where(item => item != @filler) else return blank
 
@@ -210,6 +247,8 @@ fn Editor.content(self, block: Block<T>, index: Int, left: Int) -> Piece<T> {
 
   // Each filler that's skipped is one column wide.
   items = strip.items[first..last + 1]
+  proof padding.trimmed_is_padded(strip.items, first, last + 1, @filler)
+  prove @ruler.column_of(strip.items, first) == first
   Piece { column: left + strip.offset + first, width: @width(items), items }
 }
 

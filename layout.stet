@@ -104,6 +104,24 @@ pub spec fn items_of<T: Owned + Copy + Equal>(pieces: [Piece<T>]) -> [T] {
   pieces.flat_map(piece => piece.items)
 }
 
+pub proof fn one_piece<T: Owned + Copy + Equal>(
+  row: [T],
+  span: Span,
+  piece: Piece<T>,
+  plain: [T],
+  filler: T,
+) {
+  require span.start.index <= span.end.index <= row.size, is_padded(piece.items, plain, filler)
+
+  spec head = row[..span.start.index]
+  spec tail = row[span.end.index..]
+
+  claim is_padded(head + items_of([piece]) + tail, head + plain + tail, filler)
+
+  prove items_of([piece]) == piece.items
+  padding.padded_between(head, piece.items, plain, tail, filler)
+}
+
 // Every filler that was written has content somewhere after it, there or in the rest of the row.
 pub spec fn has_no_loose_filler<T: Owned + Copy + Equal>(
   written: [T],

@@ -67,3 +67,39 @@ pub proof fn padded_before_content<T: Owned + Copy + Equal>(
   padded_join(head, head, gap + tail, tail, filler)
   prove head + gap + tail == head + (gap + tail)
 }
+
+// Leaving the filler off both ends of a strip loses none of its content.
+pub proof fn trimmed_is_padded<T: Owned + Copy + Equal>(items: [T], from: Int, to: Int, filler: T) {
+  require 0 <= from <= to <= items.size, items[from..to].last() != filler
+  require every index, item in items { from <= index < to or item == filler }
+
+  claim is_padded(items[from..to], content(items, filler), filler)
+
+  prove content(items[..from], filler).size == 0
+  prove content(items[to..], filler).size == 0
+
+  content_of_join(items[..from], items[from..to], filler)
+  content_of_join(items[..from] + items[from..to], items[to..], filler)
+  prove items == items[..from] + items[from..to] + items[to..]
+  content_is_bare(items, filler)
+}
+
+pub proof fn content_is_bare<T: Owned + Copy + Equal>(items: [T], filler: T) {
+  claim content(content(items, filler), filler) == content(items, filler)
+  claim trailing_filler(content(items, filler), filler) == 0
+}
+
+pub proof fn padded_between<T: Owned + Copy + Equal>(
+  head: [T],
+  middle: [T],
+  plain: [T],
+  tail: [T],
+  filler: T,
+) {
+  require is_padded(middle, plain, filler)
+
+  claim is_padded(head + middle + tail, head + plain + tail, filler)
+
+  padded_join(head, head, middle, plain, filler)
+  padded_join(head + middle, head + plain, tail, tail, filler)
+}

@@ -25,8 +25,12 @@ pub spec fn Editor.is_copy(self, block: Block<T>, rows: [List<T>], area: Rect) -
 }
 
 spec fn Editor.is_row_copy(self, strip: Strip<T>, row: [T], area: Rect) -> Bool {
-  range = @selection(row, area.left, area.left + area.width)
-  offset = if range.from < range.to { @ruler.column_of(row, range.from) - area.left } else { 0 }
+  @is_strip_of(strip, row, @selection(row, area.left, area.left + area.width), area.left)
+}
+
+// The strip is these items of the row, where they were, in a block whose left edge is at `left`.
+spec fn Editor.is_strip_of(self, strip: Strip<T>, row: [T], range: Range, left: Int) -> Bool {
+  offset = if range.from < range.to { @ruler.column_of(row, range.from) - left } else { 0 }
   strip.items == row[range.from..range.to] and strip.offset == offset
 }
 
@@ -43,6 +47,98 @@ pub spec fn Editor.is_cleared(
 
   taken = @selection(row, area.left, area.left + area.width)
   is_padded(after, row[..taken.from] + row[taken.to..], @filler)
+}
+
+// A row beside the block has all of its items, and the block's content. Any other row is as it was.
+pub spec fn Editor.is_inserted(
+  self,
+  after: [T],
+  rows: [List<T>],
+  index: RowIndex,
+  at: Position,
+  block: Block<T>,
+) -> Bool {
+  row = row_at(rows, index)
+  if not at.row <= index < at.row + block.height { return after == row }
+
+  split = @ruler.insertion_index(row, at.column, @straddle)
+  is_padded(after, row[..split] + @pasted(block, index - at.row) + row[split..], @filler)
+}
+
+// A row under the block has its content in place of the covered items. Any other row is as it was.
+pub spec fn Editor.is_overwritten(
+  self,
+  after: [T],
+  rows: [List<T>],
+  index: RowIndex,
+  at: Position,
+  block: Block<T>,
+) -> Bool {
+  row = row_at(rows, index)
+  if not at.row <= index < at.row + block.height { return after == row }
+
+  covered = @covered(row, at.column, block, index - at.row)
+  is_padded(
+    after,
+    row[..covered.from] + @pasted(block, index - at.row) + row[covered.to..],
+    @filler,
+  )
+}
+
+// `removed` holds exactly what the block covers in each row.
+pub spec fn Editor.is_under(
+  self,
+  removed: Block<T>,
+  rows: [List<T>],
+  at: Position,
+  block: Block<T>,
+) -> Bool {
+  has_shape(removed, area_of(block, at), rows.size) and every down, strip in removed.strips {
+    @is_row_under(strip, rows[at.row + down], at.column, block, down)
+  }
+}
+
+spec fn Editor.is_row_under(
+  self,
+  strip: Strip<T>,
+  row: [T],
+  left: Int,
+  block: Block<T>,
+  down: Int,
+) -> Bool {
+  @is_strip_of(strip, row, @covered(row, left, block, down), left)
+}
+
+spec fn area_of<T: Owned + Copy + Equal>(block: Block<T>, at: Position) -> Rect {
+  Rect { top: at.row, left: at.column, height: block.height, width: block.width }
+}
+
+// The content of one row of a block.
+pub spec fn Editor.pasted(self, block: Block<T>, down: Int) -> [T] {
+  strip = block.strips.get(down) else return []
+  padding.content(strip.items, @filler)
+}
+
+// The items that the policy selects under one row of a block, and under whatever hangs over it.
+spec fn Editor.covered(self, row: [T], left: Int, block: Block<T>, down: Int) -> Range {
+  reach = @reach(block, down)
+  @selection(row, left + min(0, reach.from), left + max(block.width, reach.to))
+}
+
+// The columns that one row's content takes up, counted from the block's left edge.
+spec fn Editor.reach(self, block: Block<T>, down: Int) -> Range {
+  opaque
+  blank = Range { from: 0, to: 0 }
+  strip = block.strips.get(down) else return blank
+  first = strip.items.find_where(item => item != @filler) else return blank
+  last = strip.items.find_last_where(item => item != @filler) else return blank
+
+  is_on_filler = first > 0 and @ruler.width(strip.items[first]) == 0
+  Range {
+    from: strip.offset
+      + @ruler.column_of(strip.items, if is_on_filler { first - 1 } else { first }),
+    to: strip.offset + @ruler.column_of(strip.items, last + 1),
+  }
 }
 
 // What an operation wrote is what its inverse would remove.
