@@ -127,6 +127,11 @@ pub spec data Range { from: Int, to: Int }
 
 pub spec fn Span.range(self) -> Range { Range { from: @start.index, to: @end.index } }
 
+// The items from..to, without any that are in the hole.
+pub spec fn without<T: Owned + Copy>(row: [T], from: Int, to: Int, hole: Range) -> [T] {
+  row[from..max(from, min(hole.from, to))] + row[max(from, min(hole.to, to))..to]
+}
+
 // The items that the columns left..right select. Every operation's claims are in terms of this.
 pub spec fn Ruler.selection(self, row: [T], left: Int, right: Int, straddle: Straddle) -> Range {
   opaque

@@ -3,7 +3,7 @@
 part rules
 
 import ./blocks { Block, Position, Rect, Strip }
-import ./columns { Range, Ruler, Span, Straddle }
+import ./columns { Range, Ruler, Span, Straddle, without }
 import ./edits { Edit, RowIndex, Splice, planned_row, row_at }
 import ./layout { Piece }
 import ./padding { is_padded }
@@ -188,10 +188,30 @@ pub fn Editor.overwrite(
 // overwrites what it lands on, which is the removed block. The two places may overlap.
 pub fn Editor.slide(self, edit rows: List<List<T>>, area: Rect, to: Position) -> Change<T> {
   claim result.inverse.turns(rows, old rows)
+  claim @is_landed_on(result.removed, old rows, area, to, @copy_block(old rows, area))
+  claim every index: RowIndex {
+    @is_slid(row_at(rows, index), old rows, index, area, to, @copy_block(old rows, area))
+  }
 
   block = @copy_block(rows, area)
   var strips = List<Strip<T>>(), splices = Map<RowIndex, Splice<T>>()
+
+  // Otherwise a block that stays where it is would lose its trailing filler.
+  if to.row == area.top and to.column == area.left {
+    strips.grow_to(block.strips.size, Strip {})
+    return Change { removed: Block { ..block, strips }, inverse: edits.commit(edit rows, splices) }
+  }
+
   for index in area.top..min(area.bottom(), rows.size) {
+    invariant every other, splice in splices { splice.fits(row_at(rows, other)) }
+    invariant every other: RowIndex {
+      if other < index {
+        @is_cleared(planned_row(rows, splices, other), rows, other, area)
+      } else {
+        not splices.has(other)
+      }
+    }
+
     row = rows[index]
     splices[index] = layout.replace_span(row, @select(row, area.left, area.right()), [], 0, @filler)
   }
@@ -199,6 +219,21 @@ pub fn Editor.slide(self, edit rows: List<List<T>>, area: Rect, to: Position) ->
   // A row that's in both places is planned again, in one step. Erasing it first could add filler
   // before content that the block then overwrites with a blank.
   for index in to.row..paste_bottom(rows.size, to.row, block) {
+    invariant every other, splice in splices { splice.fits(row_at(rows, other)) }
+    invariant strips.size == max(0, min(index, rows.size) - to.row)
+    invariant every down, strip in strips {
+      @is_row_landed_on(strip, rows[to.row + down], area, to, block, down)
+    }
+
+    invariant every other: RowIndex {
+      planned = planned_row(rows, splices, other)
+      if other < index {
+        @is_slid(planned, rows, other, area, to, block)
+      } else {
+        @is_cleared(planned, rows, other, area)
+      }
+    }
+
     row = row_at(rows, index)
     piece = @content(block, index - to.row, to.column)
     covered = @select_under(row, to.column, block.width, piece)
@@ -206,10 +241,15 @@ pub fn Editor.slide(self, edit rows: List<List<T>>, area: Rect, to: Position) ->
     lifted = if is_source { @select(row, area.left, area.right()) } else { covered.start.gap() }
     if index < rows.size { strips.push(@strip_without(row, covered, lifted, to.column)) }
     splices[index] = layout.lift_and_cover(row, lifted, covered, piece, @filler)
+    prove @is_slid(splices[index].applied_to(row), rows, index, area, to, block) by {
+      head = without(row, 0, covered.start.index, @lifted(row, index, area))
+      tail = without(row, covered.end.index, row.size, @lifted(row, index, area))
+      prove head == without(row, 0, covered.start.index, lifted.range())
+      prove tail == without(row, covered.end.index, row.size, lifted.range())
+      prove covered.range() == @covered(row, to.column, block, index - to.row)
+      padding.padded_between(head, piece.items, @pasted(block, index - to.row), tail, @filler)
+    }
   }
-
-  // Otherwise a block that stays where it is would lose its trailing filler.
-  if to.row == area.top and to.column == area.left { splices.clear() }
 
   removed = Block { width: block.width, height: block.height, strips }
   Change { removed, inverse: edits.commit(edit rows, splices) }
@@ -217,11 +257,20 @@ pub fn Editor.slide(self, edit rows: List<List<T>>, area: Rect, to: Position) ->
 
 // The items that were covered and not lifted, as a row of a block whose left edge is at `left`.
 fn Editor.strip_without(self, row: [T], covered: Span, lifted: Span, left: Int) -> Strip<T> {
+  claim if covered.start.index <= covered.end.index <= row.size {
+    is_padded(
+      result.items,
+      without(row, covered.start.index, covered.end.index, lifted.range()),
+      @filler,
+    )
+  }
+
   before = covered.before(lifted.start)
   after = covered.after(lifted.end)
   if before.is_empty() { return strip_of(row, after, left) }
 
   pieces = [layout.piece_of(row, before), layout.piece_of(row, after)]
+  prove layout.items_of(pieces) == pieces[0].items + pieces[1].items
   run = layout.join(before.start.column, pieces, @filler)
   Strip { offset: before.start.column - left, items: run.items }
 }

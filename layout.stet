@@ -1,6 +1,6 @@
 // Puts runs of items at their columns. This is the only place where filler is added.
 
-import ./columns { Span }
+import ./columns { Span, without }
 import ./edits { Splice }
 import ./padding { is_padded }
 
@@ -92,11 +92,31 @@ pub fn lift_and_cover<T: Owned + Copy + Equal>(
   piece: Piece<T>,
   filler: T,
 ) -> Splice<T> {
+  claim result.fits(row)
+  claim if lifted.start.index <= lifted.end.index <= row.size
+      and covered.start.index <= covered.end.index <= row.size {
+    head = without(row, 0, covered.start.index, lifted.range())
+    tail = without(row, covered.end.index, row.size, lifted.range())
+    is_padded(result.applied_to(row), head + piece.items + tail, filler)
+  }
+
   whole = lifted.hull(covered)
 
   // At most one of these has any items.
   kept_before = piece_of(row, whole.before(covered.start).after(lifted.end))
   kept_after = piece_of(row, whole.after(covered.end).before(lifted.start))
+  proof if lifted.start.index <= lifted.end.index <= row.size
+      and covered.start.index <= covered.end.index <= row.size {
+    head = row[..whole.start.index]
+    tail = row[whole.end.index..]
+    prove without(row, 0, covered.start.index, lifted.range()) == head + kept_before.items
+    prove without(row, covered.end.index, row.size, lifted.range()) == kept_after.items + tail
+    prove items_of([kept_before, piece, kept_after])
+      == kept_before.items + piece.items + kept_after.items
+    prove head + items_of([kept_before, piece, kept_after]) + tail
+      == head + kept_before.items + piece.items + (kept_after.items + tail)
+  }
+
   replace_span(row, whole, [kept_before, piece, kept_after], 0, filler)
 }
 

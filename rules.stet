@@ -109,6 +109,68 @@ spec fn Editor.is_row_under(
   @is_strip_of(strip, row, @covered(row, left, block, down), left)
 }
 
+// A row where the block lands has its content, and has lost just the items that slid away and those
+// that were covered. `block` is the copy of the area.
+pub spec fn Editor.is_slid(
+  self,
+  after: [T],
+  rows: [List<T>],
+  index: RowIndex,
+  area: Rect,
+  to: Position,
+  block: Block<T>,
+) -> Bool {
+  row = row_at(rows, index)
+  if to.row == area.top and to.column == area.left { return after == row }
+  if not to.row <= index < to.row + area.height { return @is_cleared(after, rows, index, area) }
+
+  covered = @covered(row, to.column, block, index - to.row)
+  lifted = @lifted(row, index, area)
+  head = without(row, 0, covered.from, lifted)
+  tail = without(row, covered.to, row.size, lifted)
+  is_padded(after, head + @pasted(block, index - to.row) + tail, @filler)
+}
+
+// `removed` holds what the block covers in each row, apart from the items that slid away.
+pub spec fn Editor.is_landed_on(
+  self,
+  removed: Block<T>,
+  rows: [List<T>],
+  area: Rect,
+  to: Position,
+  block: Block<T>,
+) -> Bool {
+  has_shape(removed, Rect { ..area, top: to.row }, rows.size)
+    and every down, strip in removed.strips {
+      @is_row_landed_on(strip, rows[to.row + down], area, to, block, down)
+    }
+}
+
+spec fn Editor.is_row_landed_on(
+  self,
+  strip: Strip<T>,
+  row: [T],
+  area: Rect,
+  to: Position,
+  block: Block<T>,
+  down: Int,
+) -> Bool {
+  if to.row == area.top and to.column == area.left { return strip.items.size == 0 }
+
+  covered = @covered(row, to.column, block, down)
+  is_padded(
+    strip.items,
+    without(row, covered.from, covered.to, @lifted(row, to.row + down, area)),
+    @filler,
+  )
+}
+
+// The items that slide away from the row at this index.
+spec fn Editor.lifted(self, row: [T], index: Int, area: Rect) -> Range {
+  if not area.top <= index < area.top + area.height { return Range { from: 0, to: 0 } }
+  @selection(row, area.left, area.left + area.width)
+}
+
 spec fn area_of<T: Owned + Copy + Equal>(block: Block<T>, at: Position) -> Rect {
   Rect { top: at.row, left: at.column, height: block.height, width: block.width }
 }
