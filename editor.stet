@@ -1,6 +1,6 @@
 // The operations on rectangles.
 
-part rules
+part rules, proofs/conservation
 
 import ./blocks { Block, Position, Rect, Strip }
 import ./columns { Range, Ruler, Span, Straddle, without }

@@ -1,4 +1,5 @@
 // Laws about several calls. This file is only here for its proofs, and users can't import it.
+import ./editor as lemmas { count_in_block, count_in_rows }
 import ./ragged { Block, Edit, Editor, Position, Rect }
 
 pub type Operation =
@@ -35,4 +36,53 @@ pub fn redo_restores(undo: Edit<Int>, edit rows: List<List<Int>>) {
 
   redo = undo.apply(edit rows)
   _ = redo.apply(edit rows)
+}
+
+// No content is lost or doubled. An item occurs as often in the new rows and the removed block,
+// which this returns, as it did in the old rows and any pasted block.
+pub fn content_is_conserved(
+  editor: Editor<Int>,
+  edit rows: List<List<Int>>,
+  operation: Operation,
+  item: Int,
+) -> Block<Int> {
+  require item != editor.filler
+
+  spec pasted = if operation is :insert(_, block) | :overwrite(_, block) {
+    count_in_block(block, item)
+  } else {
+    0
+  }
+
+  claim count_in_rows(rows, item) + count_in_block(result, item)
+    == count_in_rows(old rows, item) + pasted
+
+  match operation {
+    :cut(area) => {
+      removed = editor.cut(edit rows, area).removed
+      proof lemmas.clearing_conserves(editor, old rows, rows, area, removed, item)
+      removed
+    }
+    :erase(area) => {
+      removed = editor.erase(edit rows, area).removed
+      proof lemmas.clearing_conserves(editor, old rows, rows, area, removed, item)
+      removed
+    }
+    :insert(at, block) => {
+      _ = editor.insert(edit rows, at, block)
+      proof lemmas.inserting_conserves(editor, old rows, rows, at, block, item)
+      Block { width: 0, height: 0, strips: [] }
+    }
+    :overwrite(at, block) => {
+      removed = editor.overwrite(edit rows, at, block).removed
+      proof lemmas.overwriting_conserves(editor, old rows, rows, at, block, removed, item)
+      removed
+    }
+    :slide(area, to) => {
+      block = editor.copy_block(rows, area)
+      removed = editor.slide(edit rows, area, to).removed
+      proof lemmas.sliding_conserves(editor, old rows, rows, area, to, block, removed, item)
+      removed
+    }
+  }
 }

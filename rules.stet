@@ -221,3 +221,11 @@ spec fn Editor.plans_no_loose_filler(
     splice.fits(row) and layout.has_no_loose_filler(splice.inserted, row[splice.end()..], @filler)
   }
 }
+
+pub spec fn count_in_rows(rows: [List<Int>], item: Int) -> Int {
+  rows.sum(row => row.count_of(item))
+}
+
+pub spec fn count_in_block(block: Block<Int>, item: Int) -> Int {
+  block.strips.sum(strip => strip.items.count_of(item))
+}
