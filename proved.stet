@@ -86,3 +86,19 @@ pub fn content_is_conserved(
     }
   }
 }
+
+// Which undos are refused, without the `fits` that decides it in the code.
+pub fn stale_undo_is_refused(undo: Edit<Int>, edit rows: List<List<Int>>) {
+  // The rows that it changes are as long as the edit left them, and hold what the edit wrote.
+  claim fails or (old rows).size == undo.row_count
+  claim fails or every index, splice in undo.splices {
+    row = (old rows).get(index) else []
+    end = splice.at + splice.removed.size
+    row.size == splice.row_size and end <= row.size and row[splice.at..end] == splice.removed
+  }
+
+  // Nothing in any other row is lost, even if the edit added that row.
+  claim every index, row in old rows { undo.splices.has(index) or row == (rows.get(index) else []) }
+
+  _ = undo.apply(edit rows)
+}
