@@ -48,9 +48,6 @@ pub fn Editor.copy_block(self, rows: [List<T>], area: Rect) -> Block<T> {
 
   var strips = List<Strip<T>>()
   for index in area.top..min(area.bottom(), rows.size) {
-    invariant strips.size == index - area.top
-    invariant every down, strip in strips { @is_row_copy(strip, rows[area.top + down], area) }
-
     row = rows[index]
     strips.push(strip_of(row, @select(row, area.left, area.right()), area.left))
   }

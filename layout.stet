@@ -23,10 +23,10 @@ pub fn join<T: Owned + Copy + Equal>(start: Int, pieces: [Piece<T>], filler: T) 
 
   var run = Run<T> { items: [], end: start }
   for at, piece in pieces {
+    // The run is the pieces so far, with padding only before content.
     invariant is_padded(run.items, items_of(pieces[..at]), filler)
 
     proof padding.padded_join(run.items, items_of(pieces[..at]), piece.items, piece.items, filler)
-    prove items_of(pieces[..at + 1]) == items_of(pieces[..at]) + piece.items
     run.pad_for(piece.items, piece.column, filler)
     run.items.extend(piece.items)
     run.end += piece.width
@@ -46,7 +46,6 @@ fn Run.pad_for(edit self, next: [T], column: Int, filler: T) {
     @items.grow_by(column - @end, filler)
     @end = column
     spec gap = @items[(old @items).size..]
-    prove @items == old @items + gap
     proof padding.padded_before_content(old @items, gap, next, filler)
   }
 }
@@ -68,8 +67,6 @@ pub fn replace_span<T: Owned + Copy + Equal>(
     head = row[..span.start.index]
     tail = row[span.end.index..]
     padding.padded_join(head, head, result.inserted + tail, items_of(pieces) + tail, filler)
-    prove result.applied_to(row) == head + (result.inserted + tail)
-    prove head + items_of(pieces) + tail == head + (items_of(pieces) + tail)
   }
 
   claim if pieces.all(piece => piece.items.last() != filler) {
@@ -105,17 +102,6 @@ pub fn lift_and_cover<T: Owned + Copy + Equal>(
   // At most one of these has any items.
   kept_before = piece_of(row, whole.before(covered.start).after(lifted.end))
   kept_after = piece_of(row, whole.after(covered.end).before(lifted.start))
-  proof if lifted.start.index <= lifted.end.index <= row.size
-      and covered.start.index <= covered.end.index <= row.size {
-    head = row[..whole.start.index]
-    tail = row[whole.end.index..]
-    prove without(row, 0, covered.start.index, lifted.range()) == head + kept_before.items
-    prove without(row, covered.end.index, row.size, lifted.range()) == kept_after.items + tail
-    prove items_of([kept_before, piece, kept_after])
-      == kept_before.items + piece.items + kept_after.items
-    prove head + items_of([kept_before, piece, kept_after]) + tail
-      == head + kept_before.items + piece.items + (kept_after.items + tail)
-  }
 
   replace_span(row, whole, [kept_before, piece, kept_after], 0, filler)
 }
@@ -138,7 +124,6 @@ pub proof fn one_piece<T: Owned + Copy + Equal>(
 
   claim is_padded(head + items_of([piece]) + tail, head + plain + tail, filler)
 
-  prove items_of([piece]) == piece.items
   padding.padded_between(head, piece.items, plain, tail, filler)
 }
 

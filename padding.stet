@@ -17,19 +17,12 @@ pub spec fn trailing_filler<T: Owned + Copy + Equal>(items: [T], filler: T) -> I
   if items.last() == filler { trailing_filler(items[..items.size - 1], filler) + 1 } else { 0 }
 }
 
-pub proof fn content_of_join<T: Owned + Copy + Equal>(a: [T], b: [T], filler: T) {
-  claim content(a + b, filler) == content(a, filler) + content(b, filler)
-}
-
 proof fn trailing_filler_of_join<T: Owned + Copy + Equal>(a: [T], b: [T], filler: T) {
   claim trailing_filler(a + b, filler)
     == trailing_filler(b, filler)
       + if content(b, filler).size == 0 { trailing_filler(a, filler) } else { 0 }
 
-  if b.size > 0 {
-    trailing_filler_of_join(a, b[..b.size - 1], filler)
-    prove (a + b)[..(a + b).size - 1] == a + b[..b.size - 1]
-  }
+  if b.size > 0 { trailing_filler_of_join(a, b[..b.size - 1], filler) }
 }
 
 pub proof fn padded_join<T: Owned + Copy + Equal>(
@@ -43,10 +36,7 @@ pub proof fn padded_join<T: Owned + Copy + Equal>(
 
   claim is_padded(a + b, plain_a + plain_b, filler)
 
-  content_of_join(a, b, filler)
-  content_of_join(plain_a, plain_b, filler)
   trailing_filler_of_join(a, b, filler)
-  trailing_filler_of_join(plain_a, plain_b, filler)
 }
 
 pub proof fn padded_before_content<T: Owned + Copy + Equal>(
@@ -62,10 +52,7 @@ pub proof fn padded_before_content<T: Owned + Copy + Equal>(
   prove content(gap, filler).size == 0
   prove content(tail, filler).size > 0
 
-  content_of_join(gap, tail, filler)
   trailing_filler_of_join(gap, tail, filler)
-  padded_join(head, head, gap + tail, tail, filler)
-  prove head + gap + tail == head + (gap + tail)
 }
 
 // Leaving the filler off both ends of a strip loses none of its content.
@@ -76,15 +63,11 @@ pub proof fn trimmed_is_padded<T: Owned + Copy + Equal>(items: [T], from: Int, t
   claim is_padded(items[from..to], content(items, filler), filler)
 
   prove content(items[..from], filler).size == 0
-  prove content(items[to..], filler).size == 0
 
-  content_of_join(items[..from], items[from..to], filler)
-  content_of_join(items[..from] + items[from..to], items[to..], filler)
-  prove items == items[..from] + items[from..to] + items[to..]
   content_is_bare(items, filler)
 }
 
-pub proof fn content_is_bare<T: Owned + Copy + Equal>(items: [T], filler: T) {
+proof fn content_is_bare<T: Owned + Copy + Equal>(items: [T], filler: T) {
   claim content(content(items, filler), filler) == content(items, filler)
   claim trailing_filler(content(items, filler), filler) == 0
 }
@@ -101,5 +84,4 @@ pub proof fn padded_between<T: Owned + Copy + Equal>(
   claim is_padded(head + middle + tail, head + plain + tail, filler)
 
   padded_join(head, head, middle, plain, filler)
-  padded_join(head + middle, head + plain, tail, tail, filler)
 }

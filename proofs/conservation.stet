@@ -63,15 +63,8 @@ proof fn Ledger.add_up_to(self, bottom: Int) {
   if bottom > 0 {
     @add_up_to(bottom - 1)
     prove @balances_at(bottom - 1)
-    @before.add_row(bottom - 1)
-    @after.add_row(bottom - 1)
-    @pasted.add_row(bottom - 1)
-    @removed.add_row(bottom - 1)
-    @lifted.add_row(bottom - 1)
   }
 }
-
-proof fn Tally.add_row(self, index: Int) { claim @above(index + 1) == @above(index) + @at(index) }
 
 proof fn count_of_content(items: [Int], filler: Int, item: Int) {
   require item != filler
@@ -85,7 +78,6 @@ proof fn count_of_padded(padded: [Int], plain: [Int], filler: Int, item: Int) {
   claim padded.count_of(item) == plain.count_of(item)
 
   count_of_content(padded, filler, item)
-  count_of_content(plain, filler, item)
 }
 
 // Counts an item in a row whose range was replaced.
@@ -104,17 +96,12 @@ proof fn count_of_replaced(
     == row.count_of(item) + pasted.count_of(item)
 
   count_of_padded(after, row[..range.from] + pasted + row[range.to..], filler, item)
-  prove row == row[..range.from] + row[range.from..range.to] + row[range.to..]
 }
 
 proof fn count_of_pasted(editor: Editor<Int>, block: Block<Int>, top: Int, index: Int, item: Int) {
   require item != editor.filler
 
   claim editor.pasted(block, index - top).count_of(item) == block_tally(block, top, item).at(index)
-
-  if block.strips.get(index - top) is some(strip) {
-    count_of_content(strip.items, editor.filler, item)
-  }
 }
 
 pub proof fn clearing_conserves(
@@ -137,7 +124,6 @@ pub proof fn clearing_conserves(
   }
 
   prove every index in 0..below_all_rows { ledger.balances_at(index) } by {
-    prove editor.is_cleared(row_at(after, index), before, index, area)
     if area.top <= index < min(area.top + area.height, before.size) {
       taken = editor.selection(before[index], area.left, area.left + area.width)
       count_of_replaced(row_at(after, index), before[index], taken, [], editor.filler, item)
@@ -170,8 +156,6 @@ pub proof fn inserting_conserves(
   }
 
   prove every index in 0..below_all_rows { ledger.balances_at(index) } by {
-    prove editor.is_inserted(row_at(after, index), before, index, at, block)
-    count_of_pasted(editor, block, at.row, index, item)
     if at.row <= index < at.row + block.height {
       row = row_at(before, index)
       split = editor.ruler.insertion_index(row, at.column, editor.straddle)
@@ -209,8 +193,6 @@ pub proof fn overwriting_conserves(
   }
 
   prove every index in 0..below_all_rows { ledger.balances_at(index) } by {
-    prove editor.is_overwritten(row_at(after, index), before, index, at, block)
-    count_of_pasted(editor, block, at.row, index, item)
     if at.row <= index < at.row + block.height {
       row = row_at(before, index)
       down = index - at.row
@@ -273,12 +255,8 @@ pub proof fn sliding_conserves(
         gone = without(row, covered.from, covered.to, lifted)
         tail = without(row, covered.to, row.size, lifted)
         count_of_padded(slid, head + editor.pasted(block, down) + tail, editor.filler, item)
-        if index < before.size {
-          count_of_padded(removed.strips[down].items, gone, editor.filler, item)
-        }
 
         prove ledger.removed.at(index) == gone.count_of(item)
-        count_without(row, 0, covered.from, lifted, item)
         count_without(row, covered.from, covered.to, lifted, item)
         count_without(row, covered.to, row.size, lifted, item)
       } else {
@@ -296,6 +274,4 @@ proof fn count_without(row: [Int], from: Int, to: Int, hole: Range, item: Int) {
 
   claim without(row, from, to, hole).count_of(item)
     == without(row, 0, to, hole).count_of(item) - without(row, 0, from, hole).count_of(item)
-
-  prove without(row, 0, to, hole) == without(row, 0, from, hole) + without(row, from, to, hole)
 }
