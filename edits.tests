@@ -19,13 +19,20 @@ test "an inverse restores the rows, and its own inverse redoes the change" {
   expect rows == changed
 }
 
-type Meddling = change_item | lengthen_row | add_row | drop_row | write_in_added_row
+type Meddling =
+  | change_item
+  | change_later_item
+  | lengthen_row
+  | add_row
+  | drop_row
+  | write_in_added_row
 
 test "an inverse that no longer fits is refused, and changes nothing" {
   var rows = sample()
   undo = change(edit rows)
   match each(Meddling.all) {
     :change_item => rows[3][0] = 0
+    :change_later_item => rows[0][2] = 0
     :lengthen_row => rows[0].push(0)
     :add_row => rows.push([])
     :drop_row => rows.truncate(3)
