@@ -9,6 +9,8 @@
   filler is outside the rectangle. Cutting `b` from `a b` leaves the space.
 - **What if an excluded item is in the way of a paste?** Here the pasted items start after it, and
   push the rest of that row right if they must. That row loses its alignment, but no item is lost.
+- **What does a hand-built strip overwrite if its offset puts it clear of its block?** Here it covers
+  the columns between the two as well, and what was there goes in the removed block.
 
 ## Rules that must always hold
 1. Undoing an edit gives me back exactly the rows that I had, with their lengths and their number.

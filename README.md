@@ -92,16 +92,37 @@ the filler. Rows are added at the bottom only down to the last one that gets con
 already outside the rectangle is never trimmed.
 
 ## What's proved
-- The inverse of a cut, an erase, an insert, an overwrite or a slide is accepted by the rows that it
-  left, and restores every row, its length and the number of rows. An undo can always be redone.
-- An undo that's refused changes nothing.
-- In any row, a range of columns selects exactly the items that overlap it under `:include`, and
-  exactly those inside it under `:exclude`. That leaves out items of no width.
-- Every filler that a cut, an erase, an insert or an overwrite writes has content after it in its row.
+An edit here is a cut, an erase, an insert, an overwrite or a slide, with any rectangle or block.
+- **Undo.** An edit's inverse is accepted by the rows that it left, and restores every row, its length
+  and the number of rows. An undo can always be redone.
+- **Stale undos.** An undo is refused if the number of rows, the length of a row that it changes or the
+  items that it would remove have changed, and then it changes nothing. It never loses an item from
+  any other row.
+- **No content is lost or doubled.** Each item that isn't filler occurs as often in the new rows and
+  the removed block as it did in the old rows and any pasted block.
+- **The policy.** In every row, a rectangle selects exactly the items that overlap it under `:include`,
+  and exactly those inside it under `:exclude`. Items of no width are selected with their neighbor.
+  Where a block lands, the rectangle is widened in each row by the content that hangs over it. An
+  insertion goes before an included item, and after an excluded one.
+- **Each row.** An edit takes just the selected content out of a row, puts the block's content in its
+  place, and keeps the rest in order. It leaves the items of other rows alone.
+- **The returned block.** A copied or removed block has its rectangle's width and height, and a strip
+  for each row that existed. Each strip is exactly the selected items, at their offset. For a slide,
+  the proof only says that it has the content that was landed on and didn't slide away, in order.
+- **Filler.** No edit adds filler after a row's last content. A row ends in just as much as it would
+  if the items that it kept and the pasted content were joined with no padding.
 
-The proofs are checked for rows of Int with any function for their widths, and cover calls that
-return. Indexes and sums that aren't proved safe are checked at run time.
+proved.stet has the laws, and rules.stet defines the words in the claims on the editor's methods. The
+proofs are checked for rows of Int with any function for their widths, and cover calls that return.
+Indexes and sums that aren't proved safe are checked at run time, and so is the filler's width.
 
-The rest is only tested, by examples and against a slow model: that each operation selects the right
-columns and puts items in the right ones, what the removed block holds, that no content is lost or
-doubled, a slide's filler, items of no width, which stale undos are refused, and `text_rows`.
+## What's only tested
+- The columns that items end up in, which is how much filler is between them. So the proofs can't
+  tell a cut from an erase.
+- The offsets in a slide's removed block.
+- That an edit drops no empty row, and adds rows only down to the last content.
+- `block_of`, `text_rows`, and items such as floats, whose `==` is unusual.
+
+The first three are compared with a slow model, on every short row and on generated series of edits.
+Those paste blocks that were copied under either policy, returned by an earlier edit, made by
+`block_of` or built by hand.

@@ -139,7 +139,8 @@ pub fn Editor.insert(self, edit rows: List<List<T>>, at: Position, block: Block<
 }
 
 // Replaces what's under the block, even where the block is blank, and under any item that hangs
-// over its edges. Other content keeps its columns, unless an excluded item leaves too little room.
+// over its edges. Other content keeps its columns, unless an excluded item or the row's start
+// leaves too little room.
 pub fn Editor.overwrite(
   self,
   edit rows: List<List<T>>,

@@ -102,7 +102,6 @@ pub fn lift_and_cover<T: Owned + Copy + Equal>(
   // At most one of these has any items.
   kept_before = piece_of(row, whole.before(covered.start).after(lifted.end))
   kept_after = piece_of(row, whole.after(covered.end).before(lifted.start))
-
   replace_span(row, whole, [kept_before, piece, kept_after], 0, filler)
 }
 
@@ -110,6 +109,7 @@ pub spec fn items_of<T: Owned + Copy + Equal>(pieces: [Piece<T>]) -> [T] {
   pieces.flat_map(piece => piece.items)
 }
 
+// What replace_span's claim comes to when it's given a single piece.
 pub proof fn one_piece<T: Owned + Copy + Equal>(
   row: [T],
   span: Span,

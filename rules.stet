@@ -1,4 +1,5 @@
-// The definitions that the editor's claims use. They don't call the code that they judge.
+// The definitions that the editor's claims use. They work out a selection for themselves, and
+// mustn't call the code that does, or one slip would change both.
 
 part of editor
 
