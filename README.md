@@ -64,8 +64,8 @@ the block landed on. `insert` removes nothing, so it returns just the inverse.
 `inverse.apply(edit rows)` undoes the edit, and returns the redo. Undo the latest edit first. It fails
 with `StaleEdit` if the number of rows, the length of a row that it changes or the items that it
 would remove aren't what it expects, or if it would drop a row that's been written to. It doesn't
-notice other changes. `inverse.splices` says which rows changed and where, for redrawing. To drag a
-block, undo the last slide and slide again from the start, so that what it passes over comes back.
+notice other changes. `inverse.splices` says which rows were written and where, for redrawing. To drag
+a block, undo the last slide and slide again from the start, so that what it passes over comes back.
 
 An edit's time grows with the lengths of the rows that it touches, which bench/main.stet measures.
 Padding is stored as items, so pasting content a billion columns out takes a billion items of memory.

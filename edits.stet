@@ -90,7 +90,7 @@ pub fn Edit.apply(self, edit rows: List<List<T>>) -> Edit<T> fails StaleEdit {
 }
 
 // Applies splices that were planned for these rows, adds any rows that they need at the bottom, and
-// returns the edit that undoes it all. A splice that changes nothing is left out, and adds no row.
+// returns the edit that undoes it all. An empty splice is left out, and adds no row.
 pub fn commit<T: Owned + Copy + Equal>(
   edit rows: List<List<T>>,
   splices: Map<RowIndex, Splice<T>>,
@@ -120,7 +120,8 @@ pub fn commit<T: Owned + Copy + Equal>(
       }
     }
 
-    if splice.removed == splice.inserted { continue }
+    // Equal items are still written, since they may differ in ways that `==` doesn't see.
+    if splice.removed.is_empty() and splice.inserted.is_empty() { continue }
     if index >= rows.size { rows.grow_to(index + 1, []) }
     inverses[index] = splice.apply(edit rows[index])
   }
