@@ -24,6 +24,12 @@ test "a note that slides onto an equal one takes its place" {
   expect ids(change.removed.rows()) == [[2]]
 }
 
+test "a note keeps its place after a long rest that equals the filler" {
+  var rows: List<List<Note>> = [[Note { pitch: 0, length: 4 }, Note { pitch: 60 }]]
+  _ = sequencer().slide(edit rows, Rect { top: 0, left: 0, height: 1, width: 5 }, at(1, 0))
+  expect sequencer().width(rows[1]) == 5
+}
+
 // There are just two pitches, so that equal notes often meet.
 type Pitch = Int where 0 <= it <= 1
 type Small = Int where 0 <= it <= 3
