@@ -98,3 +98,54 @@ test "no edit, undo or redo takes a note for an equal one" (
   _ = redo.apply(edit rows)
   expect ids(rows) == edited
 }
+
+// Where each note that isn't filler starts, by its id, once it's moved down and right.
+fn places(rows: [List<Note>], down: Int = 0, right: Int = 0) -> Map<Int, (Int, Int)> {
+  var found = Map<Int, (Int, Int)>()
+  for index, row in rows {
+    var column = right
+    for note in row {
+      if note.pitch != 0 { found[note.id] = (index + down, column) }
+      column += note.length
+    }
+  }
+
+  found
+}
+
+test "an overwrite puts each note at its place in the block, and moves no other" (
+  pattern: Pattern,
+  clipboard: Pattern,
+  row: Small,
+  column: Small,
+) {
+  before = numbered(pattern, 1)
+  pasted = numbered(clipboard, 100)
+
+  // A block of no width wouldn't remove a wide note that's in its way.
+  var block = sequencer().block_of(pasted)
+  block.width = max(block.width, 1)
+
+  var rows = copy before
+  _ = sequencer().overwrite(edit rows, at(row, column), block)
+  for id, place in places(rows) {
+    expect place == (places(pasted, row, column).get(id) else places(before)[id])
+  }
+}
+
+test "a slide moves each of its notes equally far, and moves no other" (
+  pattern: Pattern,
+  area: SmallRect,
+  down: Small,
+  right: Small,
+) {
+  before = numbered(pattern, 1)
+  sliding = content_ids(sequencer().copy_block(before, area.rect()).rows())
+
+  var rows = copy before
+  _ = sequencer().slide(edit rows, area.rect(), at(area.top + down, area.left + right))
+  for id, place in places(rows) {
+    expect place
+      == if sliding.has(id) { places(before, down, right)[id] } else { places(before)[id] }
+  }
+}
