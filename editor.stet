@@ -292,11 +292,11 @@ fn Editor.content(self, block: Block<T>, index: Int, left: Int) -> Piece<T> {
   // An item of no width stays with the one before it, even if that's filler.
   if first > 0 and @ruler.width_of(strip.items[first]) == 0 { first -= 1 }
 
-  // Each filler that's skipped is one column wide.
+  // An item can equal the filler and still have another width.
+  skipped = @width(strip.items[..first])
   items = strip.items[first..last + 1]
   proof padding.trimmed_is_padded(strip.items, first, last + 1, @filler)
-  prove @ruler.column_of(strip.items, first) == first
-  Piece { column: left + strip.offset + first, width: @width(items), items }
+  Piece { column: left + strip.offset + skipped, width: @width(items), items }
 }
 
 // The offsets where the block starts and ends, counting the items that hang over its edges.
