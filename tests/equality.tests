@@ -30,6 +30,12 @@ test "a note keeps its place after a long rest that equals the filler" {
   expect sequencer().width(rows[1]) == 5
 }
 
+fn one_step(_level: F64) -> Size { 1 }
+
+test "a filler that doesn't equal itself is refused" {
+  expect Editor<F64>.new(0.0 / 0.0, one_step, :include) fails _
+}
+
 // There are just two pitches, so that equal notes often meet.
 type Pitch = Int where 0 <= it <= 1
 type Small = Int where 0 <= it <= 3
