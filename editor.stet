@@ -15,6 +15,8 @@ pub type Editor<T: Owned + Copy + Equal> {
   ruler: Ruler<T>,
 }
   claim @ruler.width(@filler) == 1
+  // Padding is never taken for content, as a NaN would be.
+  claim @filler == @filler
 
 // What an operation took out of the rows, and the edit that undoes the operation.
 pub data Change<T: Owned + Copy + Equal> { removed: Block<T>, inverse: Edit<T> }

@@ -102,3 +102,10 @@ pub fn stale_undo_is_refused(undo: Edit<Int>, edit rows: List<List<Int>>) {
 
   _ = undo.apply(edit rows)
 }
+
+// Which fillers are refused. This also has Editor's own claims checked for a type that has a NaN.
+pub fn only_bad_filler_is_refused(filler: F64, take width_of: fn(F64) -> Size) -> Editor<F64> {
+  claim fails == (filler.is_nan() or width_of(filler) != 1)
+
+  Editor<F64>.new(filler, width_of, :include)
+}
