@@ -28,7 +28,8 @@ is right for indentation. Expand other tabs first.
 
 ## With your own items
 Keep your rows in a `List<List<T>>`, for any T that can be copied and compared. Give the editor a
-filler that's one column wide, a function that measures an item, and a policy.
+filler that's one column wide, a function that measures an item, and a policy. The filler has to equal
+itself, so NaN is refused. For "no value", use an optional and `none`.
 ```stet
 import you/ragged { Editor, Position, Rect }
 

@@ -28,10 +28,18 @@ FillerNotOneColumn is Shown {
   fn text(self) -> Text { "the filler has to be 1 column wide, but it's {@width}" }
 }
 
+// Filler is recognized by `==`, so one that holds a NaN would count as content.
+pub data FillerNotEqualToItself {}
+
+FillerNotEqualToItself is Shown {
+  fn text(self) -> Text { "the filler has to equal itself, so it can't hold a NaN" }
+}
+
 pub fn Editor.new(take filler: T, take width_of: fn(T) -> Size, straddle: Straddle) -> Editor<T>
-    fails FillerNotOneColumn {
+    fails FillerNotOneColumn | FillerNotEqualToItself {
   width = width_of(filler)
   if width != 1 { fail FillerNotOneColumn { width } }
+  if filler != filler { fail FillerNotEqualToItself {} }
   Editor { filler, straddle, ruler: Ruler { width_of } }
 }
 

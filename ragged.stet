@@ -10,6 +10,7 @@ import ./edits
 
 pub type Editor<T: Owned + Copy + Equal> = editor.Editor<T>
 pub type FillerNotOneColumn = editor.FillerNotOneColumn
+pub type FillerNotEqualToItself = editor.FillerNotEqualToItself
 pub type Straddle = columns.Straddle
 
 pub type Position = blocks.Position

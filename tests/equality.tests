@@ -1,5 +1,5 @@
 // Items whose `==` doesn't tell the whole story.
-import ragged { Change, Editor, Position, Rect, Straddle }
+import ragged { Change, Editor, FillerNotEqualToItself, Position, Rect, Straddle }
 import ./helpers { at }
 
 // Notes are equal if they have the same pitch, so every note of pitch 0 is filler.
@@ -33,7 +33,7 @@ test "a note keeps its place after a long rest that equals the filler" {
 fn one_step(_level: F64) -> Size { 1 }
 
 test "a filler that doesn't equal itself is refused" {
-  expect Editor<F64>.new(0.0 / 0.0, one_step, :include) fails _
+  expect Editor<F64>.new(0.0 / 0.0, one_step, :include) fails FillerNotEqualToItself {}
 }
 
 // There are just two pitches, so that equal notes often meet.
