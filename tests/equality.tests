@@ -1,5 +1,5 @@
 // Items whose `==` doesn't tell the whole story.
-import ragged { Change, Editor, FillerNotEqualToItself, Position, Rect, Straddle }
+import ragged { Change, Editor, FillerNotEqualToItself, Rect, StaleEdit, Straddle }
 import ./helpers { at }
 
 // Notes are equal if they have the same pitch, so every note of pitch 0 is filler.
@@ -34,6 +34,18 @@ fn one_step(_level: F64) -> Size { 1 }
 
 test "a filler that doesn't equal itself is refused" {
   expect Editor<F64>.new(0.0 / 0.0, one_step, :include) fails FillerNotEqualToItself {}
+}
+
+fn one_step_or_blank(_level: F64?) -> Size { 1 }
+
+test "an undo is refused once a NaN has replaced a number, or a number a NaN" {
+  (written, later) = each((0.0 / 0.0, 1.0), (1.0, 0.0 / 0.0))
+  levels = Editor<F64?>.new(none, one_step_or_blank, :include)
+  var rows = List<List<F64?>>()
+  undo = levels.insert(edit rows, at(0, 1), levels.block_of([[written, none]]))
+  expect rows[0].size == 2 and undo.fits(rows)
+  rows[0][1] = later
+  expect undo.apply(edit rows) fails StaleEdit {}
 }
 
 // There are just two pitches, so that equal notes often meet.
