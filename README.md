@@ -110,6 +110,7 @@ An edit here is a cut, an erase, an insert, an overwrite or a slide, with any re
 - **The returned block.** A copied or removed block has its rectangle's width and height, and a strip
   for each row that existed. Each strip is exactly the selected items, at their offset. For a slide,
   the proof only says that it has the content that was landed on and didn't slide away, in order.
+- **Your own block.** `block_of` keeps each row as it is, at offset 0, and is as wide as the widest.
 - **Filler.** No edit adds filler after a row's last content. A row ends in just as much as it would
   if the items that it kept and the pasted content were joined with no padding.
 
@@ -122,7 +123,7 @@ Indexes and sums that aren't proved safe are checked at run time, and so is the 
   tell a cut from an erase.
 - The offsets in a slide's removed block.
 - That an edit drops no empty row, and adds rows only down to the last content.
-- `block_of`, `text_rows`, and items such as floats, whose `==` is unusual.
+- `text_rows`, and items such as floats, whose `==` is unusual.
 
 The first three are compared with a slow model, on every short row and on generated series of edits.
 Those paste blocks that were copied under either policy, returned by an earlier edit, made by

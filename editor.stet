@@ -48,6 +48,11 @@ pub fn Editor.width(self, items: [T]) -> Int { items.sum(item => Int(@ruler.widt
 
 // Makes a block of these rows, lined up on the left, that's as wide as the widest.
 pub fn Editor.block_of(self, rows: [List<T>]) -> Block<T> {
+  claim result.height == rows.size and result.strips.size == rows.size
+  claim every down, strip in result.strips { strip.items == rows[down] and strip.offset == 0 }
+  claim rows.all(row => @ruler.column_of(row, row.size) <= result.width)
+  claim result.width == 0 or rows.any(row => @ruler.column_of(row, row.size) == result.width)
+
   width = rows.map(row => @width(row)).max() else 0
   Block { width, height: rows.size, strips: rows.map(row => Strip<T> { items: row }) }
 }
