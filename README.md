@@ -107,6 +107,7 @@ An edit here is a cut, an erase, an insert, an overwrite or a slide, with any re
   insertion goes before an included item, and after an excluded one.
 - **Each row.** An edit takes just the selected content out of a row, puts the block's content in its
   place, and keeps the rest in order. It leaves the items of other rows alone.
+- **The number of rows.** An edit drops no row, and the last one that it adds isn't empty.
 - **The returned block.** A copied or removed block has its rectangle's width and height, and a strip
   for each row that existed. Each strip is exactly the selected items, at their offset. For a slide,
   the proof only says that it has the content that was landed on and didn't slide away, in order.
@@ -122,9 +123,8 @@ Indexes and sums that aren't proved safe are checked at run time, and so is the 
 - The columns that items end up in, which is how much filler is between them. So the proofs can't
   tell a cut from an erase.
 - The offsets in a slide's removed block.
-- That an edit drops no empty row, and adds rows only down to the last content.
 - `text_rows`, and items such as floats, whose `==` is unusual.
 
-The first three are compared with a slow model, on every short row and on generated series of edits.
+The first two are compared with a slow model, on every short row and on generated series of edits.
 Those paste blocks that were copied under either policy, returned by an earlier edit, made by
 `block_of` or built by hand.

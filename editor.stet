@@ -74,6 +74,7 @@ pub fn Editor.copy_block(self, rows: [List<T>], area: Rect) -> Block<T> {
 // an excluded item allows.
 pub fn Editor.cut(self, edit rows: List<List<T>>, area: Rect) -> Change<T> {
   claim result.inverse.turns(rows, old rows)
+  claim edits.adds_only_needed_rows(old rows, rows)
   claim @wrote_no_loose_filler(rows, result.inverse)
   claim @is_copy(result.removed, old rows, area)
   claim every index: RowIndex { @is_cleared(row_at(rows, index), old rows, index, area) }
@@ -84,6 +85,7 @@ pub fn Editor.cut(self, edit rows: List<List<T>>, area: Rect) -> Change<T> {
 // Removes what's in the area, and leaves the rest of the content in its columns.
 pub fn Editor.erase(self, edit rows: List<List<T>>, area: Rect) -> Change<T> {
   claim result.inverse.turns(rows, old rows)
+  claim edits.adds_only_needed_rows(old rows, rows)
   claim @wrote_no_loose_filler(rows, result.inverse)
   claim @is_copy(result.removed, old rows, area)
   claim every index: RowIndex { @is_cleared(row_at(rows, index), old rows, index, area) }
@@ -93,6 +95,7 @@ pub fn Editor.erase(self, edit rows: List<List<T>>, area: Rect) -> Change<T> {
 
 fn Editor.remove(self, edit rows: List<List<T>>, area: Rect, shift: Int) -> Change<T> {
   claim result.inverse.turns(rows, old rows)
+  claim edits.adds_only_needed_rows(old rows, rows)
   claim @wrote_no_loose_filler(rows, result.inverse)
   claim @is_copy(result.removed, old rows, area)
   claim every index: RowIndex { @is_cleared(row_at(rows, index), old rows, index, area) }
@@ -125,6 +128,7 @@ fn Editor.remove(self, edit rows: List<List<T>>, area: Rect, shift: Int) -> Chan
 // excluded. Nothing is removed, so this returns just the inverse.
 pub fn Editor.insert(self, edit rows: List<List<T>>, at: Position, block: Block<T>) -> Edit<T> {
   claim result.turns(rows, old rows)
+  claim edits.adds_only_needed_rows(old rows, rows)
   claim @wrote_no_loose_filler(rows, result)
   claim every index: RowIndex {
     @is_inserted(row_at(rows, index), old rows, index, at, block)
@@ -163,6 +167,7 @@ pub fn Editor.overwrite(
   block: Block<T>,
 ) -> Change<T> {
   claim result.inverse.turns(rows, old rows)
+  claim edits.adds_only_needed_rows(old rows, rows)
   claim @wrote_no_loose_filler(rows, result.inverse)
   claim @is_under(result.removed, old rows, at, block)
   claim every index: RowIndex {
@@ -201,6 +206,7 @@ pub fn Editor.overwrite(
 // overwrites what it lands on, which is the removed block. The two places may overlap.
 pub fn Editor.slide(self, edit rows: List<List<T>>, area: Rect, to: Position) -> Change<T> {
   claim result.inverse.turns(rows, old rows)
+  claim edits.adds_only_needed_rows(old rows, rows)
   claim @is_landed_on(result.removed, old rows, area, to, @copy_block(old rows, area))
   claim every index: RowIndex {
     @is_slid(row_at(rows, index), old rows, index, area, to, @copy_block(old rows, area))

@@ -106,12 +106,14 @@ pub fn commit<T: Owned + Copy + Equal>(
   claim not were_planned
     or every index: RowIndex { row_at(rows, index) == planned_row(old rows, splices, index) }
   claim removes_what_was_inserted(result.splices, splices)
+  claim if were_planned { adds_only_needed_rows(old rows, rows) }
 
   original_count = rows.size
   var inverses = Map<RowIndex, Splice<T>>()
   for index, splice in splices {
     invariant if were_planned { splices_turn(inverses, rows, old rows) }
     invariant removes_what_was_inserted(inverses, splices)
+    invariant if were_planned { adds_only_needed_rows(old rows, rows) }
     invariant not were_planned or every other: RowIndex {
       if splices.get(other) is some(done) and not _rest.has(other) {
         done.turns(row_at(old rows, other), row_at(rows, other))
@@ -184,4 +186,9 @@ pub spec fn removes_what_was_inserted<T: Owned + Copy + Equal>(
       and inverse.at == splice.at
       and inverse.removed == splice.inserted
   }
+}
+
+// No row is dropped, and the last one that's added isn't empty.
+pub spec fn adds_only_needed_rows<T: Owned>(before: [List<T>], after: [List<T>]) -> Bool {
+  after.size == before.size or (after.size > before.size and after[after.size - 1].size > 0)
 }
