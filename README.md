@@ -107,6 +107,9 @@ An edit here is a cut, an erase, an insert, an overwrite or a slide, with any re
   insertion goes before an included item, and after an excluded one.
 - **Each row.** An edit takes just the selected content out of a row, puts the block's content in its
   place, and keeps the rest in order. It leaves the items of other rows alone.
+- **Columns after a cut or an erase.** What's left of the selected items stays as it is. Content to
+  their right keeps its columns after an erase. After a cut it moves left by the rectangle's width, but
+  no further than where the selected items started.
 - **The number of rows.** An edit drops no row, and the last one that it adds isn't empty.
 - **The returned block.** A copied or removed block has its rectangle's width and height, and a strip
   for each row that existed. Each strip is exactly the selected items, at their offset. For a slide,
@@ -120,8 +123,8 @@ proofs are checked for rows of Int with any function for their widths, and cover
 Indexes and sums that aren't proved safe are checked at run time, and so is the filler's width.
 
 ## What's only tested
-- The columns that items end up in, which is how much filler is between them. So the proofs can't
-  tell a cut from an erase.
+- The columns that items end up in after an insert, an overwrite or a slide. In the rows that those
+  touch, the proofs allow any amount of filler before an item, even outside the rectangle.
 - The offsets in a slide's removed block.
 - `text_rows`, and items such as floats, whose `==` is unusual.
 

@@ -78,6 +78,9 @@ pub fn Editor.cut(self, edit rows: List<List<T>>, area: Rect) -> Change<T> {
   claim @wrote_no_loose_filler(rows, result.inverse)
   claim @is_copy(result.removed, old rows, area)
   claim every index: RowIndex { @is_cleared(row_at(rows, index), old rows, index, area) }
+  claim every index: RowIndex {
+    @is_shifted(row_at(rows, index), old rows, index, area, -area.width)
+  }
 
   @remove(edit rows, area, shift: -area.width)
 }
@@ -89,6 +92,7 @@ pub fn Editor.erase(self, edit rows: List<List<T>>, area: Rect) -> Change<T> {
   claim @wrote_no_loose_filler(rows, result.inverse)
   claim @is_copy(result.removed, old rows, area)
   claim every index: RowIndex { @is_cleared(row_at(rows, index), old rows, index, area) }
+  claim every index: RowIndex { @is_shifted(row_at(rows, index), old rows, index, area, 0) }
 
   @remove(edit rows, area, shift: 0)
 }
@@ -99,6 +103,9 @@ fn Editor.remove(self, edit rows: List<List<T>>, area: Rect, shift: Int) -> Chan
   claim @wrote_no_loose_filler(rows, result.inverse)
   claim @is_copy(result.removed, old rows, area)
   claim every index: RowIndex { @is_cleared(row_at(rows, index), old rows, index, area) }
+  claim every index: RowIndex {
+    @is_shifted(row_at(rows, index), old rows, index, area, shift)
+  }
 
   var strips = List<Strip<T>>(), splices = Map<RowIndex, Splice<T>>()
   for index in area.top..min(area.bottom(), rows.size) {
@@ -107,7 +114,8 @@ fn Editor.remove(self, edit rows: List<List<T>>, area: Rect, shift: Int) -> Chan
     invariant @plans_no_loose_filler(rows, splices)
     invariant every other: RowIndex {
       if other < index {
-        @is_cleared(planned_row(rows, splices, other), rows, other, area)
+        planned = planned_row(rows, splices, other)
+        @is_cleared(planned, rows, other, area) and @is_shifted(planned, rows, other, area, shift)
       } else {
         not splices.has(other)
       }

@@ -20,6 +20,7 @@ pub fn piece_of<T: Owned + Copy + Equal>(row: [T], span: Span) -> Piece<T> {
 pub fn join<T: Owned + Copy + Equal>(start: Int, pieces: [Piece<T>], filler: T) -> Run<T> {
   claim if pieces.all(piece => piece.items.last() != filler) { result.items.last() != filler }
   claim is_padded(result.items, items_of(pieces), filler)
+  claim if pieces.is_empty() { result.items.is_empty() and result.end == start }
 
   var run = Run<T> { items: [], end: start }
   for at, piece in pieces {
@@ -71,6 +72,17 @@ pub fn replace_span<T: Owned + Copy + Equal>(
 
   claim if pieces.all(piece => piece.items.last() != filler) {
     has_no_loose_filler(result.inserted, row[result.end()..], filler)
+  }
+
+  claim if pieces.is_empty() {
+    gap = span.end.column + shift - span.start.column
+    padding.is_spaced(
+      result.applied_to(row),
+      row[..span.start.index],
+      gap,
+      row[span.end.index..],
+      filler,
+    )
   }
 
   var run = join(span.start.column, pieces, filler)

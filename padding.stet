@@ -7,6 +7,22 @@ pub spec fn is_padded<T: Owned + Copy + Equal>(padded: [T], plain: [T], filler: 
     and trailing_filler(padded, filler) == trailing_filler(plain, filler)
 }
 
+// The row is the head, `gap` fillers and the tail. A tail with no content gets no filler before it.
+pub spec fn is_spaced<T: Owned + Copy + Equal>(
+  row: [T],
+  head: [T],
+  gap: Int,
+  tail: [T],
+  filler: T,
+) -> Bool {
+  opaque
+  end = head.size + if tail.any(item => item != filler) { max(gap, 0) } else { 0 }
+  row.size == end + tail.size
+    and row[..head.size] == head
+    and row[head.size..end].all(item => item == filler)
+    and row[end..] == tail
+}
+
 pub spec fn content<T: Owned + Copy + Equal>(items: [T], filler: T) -> [T] {
   opaque
   items.filter(item => item != filler)

@@ -50,6 +50,24 @@ pub spec fn Editor.is_cleared(
   is_padded(after, row[..taken.from] + row[taken.to..], @filler)
 }
 
+// In a row of the area, what follows the selected items has moved `shift` columns right, but no
+// further left than where they started.
+pub spec fn Editor.is_shifted(
+  self,
+  after: [T],
+  rows: [List<T>],
+  index: RowIndex,
+  area: Rect,
+  shift: Int,
+) -> Bool {
+  if not area.top <= index < min(area.top + area.height, rows.size) { return true }
+
+  row = rows[index]
+  taken = @selection(row, area.left, area.left + area.width)
+  gap = @ruler.column_of(row, taken.to) + shift - @ruler.column_of(row, taken.from)
+  padding.is_spaced(after, row[..taken.from], gap, row[taken.to..], @filler)
+}
+
 // A row beside the block has all of its items, and the block's content. Any other row is as it was.
 pub spec fn Editor.is_inserted(
   self,
