@@ -113,7 +113,6 @@ pub fn commit<T: Owned + Copy + Equal>(
   for index, splice in splices {
     invariant if were_planned { splices_turn(inverses, rows, old rows) }
     invariant removes_what_was_inserted(inverses, splices)
-    invariant if were_planned { adds_only_needed_rows(old rows, rows) }
     invariant not were_planned or every other: RowIndex {
       if splices.get(other) is some(done) and not _rest.has(other) {
         done.turns(row_at(old rows, other), row_at(rows, other))

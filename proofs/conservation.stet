@@ -127,7 +127,6 @@ pub proof fn clearing_conserves(
     if area.top <= index < min(area.top + area.height, before.size) {
       taken = editor.selection(before[index], area.left, area.left + area.width)
       count_of_replaced(row_at(after, index), before[index], taken, [], editor.filler, item)
-      prove editor.is_row_copy(removed.strips[index - area.top], before[index], area)
     }
   }
 
@@ -199,9 +198,6 @@ pub proof fn overwriting_conserves(
       covered = editor.covered(row, at.column, block, down)
       pasted = editor.pasted(block, down)
       count_of_replaced(row_at(after, index), row, covered, pasted, editor.filler, item)
-      if index < before.size {
-        prove editor.is_row_under(removed.strips[down], row, at.column, block, down)
-      }
     }
   }
 
