@@ -69,7 +69,8 @@ notice other changes. `inverse.splices` says which rows were written and where, 
 a block, undo the last slide and slide again from the start, so that what it passes over comes back.
 
 An edit's time grows with the lengths of the rows that it touches, which bench/main.stet measures.
-Padding is stored as items, so pasting content a billion columns out takes a billion items of memory.
+Padding is stored as items, so pasting content a billion columns out takes a billion items of memory. So
+does pasting it a billion rows down, or inserting a block that wide before content, even a blank one.
 
 ## Wide items
 An item is never divided. The editor's policy, `straddle`, settles those that cross an edge.
@@ -120,7 +121,7 @@ An edit here is a cut, an erase, an insert, an overwrite or a slide, with any re
 
 proved.stet has the laws, and rules.stet defines the words in the claims on the editor's methods. The
 proofs are checked for rows of Int with any function for their widths, and cover calls that return.
-Indexes and sums that aren't proved safe are checked at run time, and so is the filler's width.
+Indexes and sums that aren't proved safe are checked at run time, and so is the filler.
 
 ## What's only tested
 - The columns that items end up in after an insert, an overwrite or a slide. In the rows that those
@@ -130,4 +131,5 @@ Indexes and sums that aren't proved safe are checked at run time, and so is the 
 
 The first two are compared with a slow model, on every short row and on generated series of edits.
 Those paste blocks that were copied under either policy, returned by an earlier edit, made by
-`block_of` or built by hand.
+`block_of` or built by hand. Items that are equal without being the same are followed one by one
+through generated edits.
