@@ -1,26 +1,12 @@
 # Notes
 
 ## Open questions about the spec
-- **What does a slide do to the items where it lands?** Here it overwrites them and returns them as
-  the removed block. It doesn't push them along or swap places with them.
-- **Is an item that equals the filler "real content"?** Here it isn't, whoever put it there. So a
-  block's trailing spaces aren't pasted at the end of a row.
-- **Should an edit trim filler that it leaves at the end of a row?** Here it doesn't, since that
-  filler is outside the rectangle. Cutting `b` from `a b` leaves the space, and sliding a block
-  past a row's end and back leaves the padding.
-- **What if an excluded item is in the way of a paste?** Here the pasted items start after one on
-  their left edge, and push one on their right edge along. They push the rest of the row too, filler
-  and all, if they must. That row loses its alignment, but no item is lost.
-- **What if an item that hangs over a block would land left of column 0?** Here it starts at column 0,
-  so even an overwrite or a slide pushes other content right. It could overwrite that content instead.
-- **Should inserting a cut block where it was put the rows back?** Here it needn't if an item straddled
-  an edge. Cutting columns 1 and 2 of `abcde` and `日cde` under `:exclude`, and inserting them again,
-  gives `abcde` and `日 cde`. Only the inverse is exact.
-- **What does a hand-built strip overwrite if its offset puts it clear of its block?** Here it covers
-  the columns between the two as well, and what was there goes in the removed block.
-- **Should an undo notice a change that `==` can't see?** Here it doesn't, and it takes any two items
-  that hold a NaN for the same. The undo goes ahead, and its redo keeps the changed item. To refuse it,
-  the user would have to supply an exact comparison.
+Both are about items that equal the filler but have another width, such as a long rest.
+- **Does a push use up a long rest that it lands on only in part?** Here it uses up all of it, and pads
+  the columns that are left, so the next note stays on the beat. That goes for one on the paste's right
+  edge too, though it's an excluded item. One on the left edge is kept, and the paste starts after it.
+- **Is filler kept if the item of no width that it carries is filler too?** Here both are kept, so a
+  push goes on past them.
 
 ## Rules that must always hold
 1. Undoing an edit gives me back exactly the rows that I had, with their lengths and their number.
@@ -29,8 +15,25 @@
 3. Filler is added only where real content follows it in the row.
 4. None of my content is lost or doubled: it's either still in the rows or in the removed block.
 5. An undo that no longer fits my rows is refused, and changes nothing.
+6. Under include, an overwrite or a slide leaves all my other content in its columns: whatever it
+   doesn't slide or remove.
+7. Under exclude, such content moves only if its column has been taken, and only as far as the first
+   free one.
 
 ## Other rules
+- In an overwrite or a slide, a row of the block whose content would land left of column 0 moves right
+  until it starts there. It covers the columns that it then takes up, as well as the block's own.
+- A push in an overwrite or a slide uses up the filler that it lands on, which isn't in the removed
+  block. Filler moves along instead if it carries an item of no width, or if no content follows it in
+  the new row.
+- A slide overwrites what it lands on.
+- An item that equals the filler isn't content.
+- Filler that an edit leaves at a row's end isn't trimmed.
+- Inserting a cut block where it was needn't restore rows with straddling items. Only the inverse is
+  exact.
+- A hand-built strip that's clear of its block covers the columns between the two.
+- An undo notices only changes that `==` can see, and takes any two items that hold a NaN for the same.
+- Sizes have no limit.
 - A rectangle of no width selects nothing, even in the middle of a wide item.
 - A slide to the place where the block already is changes nothing.
 - An item is written even over an equal one, so an inverse may list a row that looks unchanged.
