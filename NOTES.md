@@ -21,8 +21,6 @@ Both are about items that equal the filler but have another width, such as a lon
    free one.
 
 ## Other rules
-- In an overwrite or a slide, a row of the block whose content would land left of column 0 moves right
-  until it starts there. It covers the columns that it then takes up, as well as the block's own.
 - A push in an overwrite or a slide uses up the filler that it lands on, which isn't in the removed
   block. Filler moves along instead if it carries an item of no width, or if no content follows it in
   the new row.

@@ -83,10 +83,19 @@ An item is never divided. The editor's policy, `straddle`, settles those that cr
 
 Each row of a block keeps its offset, so the rows still line up when they're pasted. For items that
 hang over, `insert` widens the gap in every row, while `overwrite` and `slide` cover more of just their
-own row. Anything whose column is taken, or is left of column 0, goes in the first free one.
+own row. Anything whose column is taken goes in the first free one.
 
 An item of no width, such as an accent, goes with the item before it, or at the start of a row with
 the one after it.
+
+## When an overwrite or a slide is short of room
+Here a dot is the filler, and `日` is two columns wide.
+
+**Content that would land left of column 0 overwrites.** That row of the block moves right as a whole,
+until its content starts at column 0. It covers all the columns that it takes up there, as well as the
+block's own. The policy settles what's in them, and what it takes goes in the removed block. The
+block's other rows don't move, and the removed block still has the block's width and height. So if you
+copy columns 1 and 2 of `日p` under `:include`, and overwrite `abcd.e` at column 0, you get `日pd.e`.
 
 ## Filler
 Filler is added only where content follows it in the row, and content is any item that doesn't equal

@@ -166,8 +166,7 @@ pub fn Editor.insert(self, edit rows: List<List<T>>, at: Position, block: Block<
 }
 
 // Replaces what's under the block, even where the block is blank, and under any item that hangs
-// over its edges. Other content keeps its columns, unless an excluded item or the row's start
-// leaves too little room.
+// over its edges. Other content keeps its columns, unless an excluded item leaves too little room.
 pub fn Editor.overwrite(
   self,
   edit rows: List<List<T>>,
@@ -199,7 +198,7 @@ pub fn Editor.overwrite(
     }
 
     row = row_at(rows, index)
-    piece = @content(block, index - at.row, at.column)
+    piece = @landing(block, index - at.row, at.column)
     span = @select_under(row, at.column, block.width, piece)
     if index < rows.size { strips.push(strip_of(row, span, at.column)) }
     splices[index] = layout.replace_span(row, span, [piece], 0, @filler)
@@ -262,7 +261,7 @@ pub fn Editor.slide(self, edit rows: List<List<T>>, area: Rect, to: Position) ->
     }
 
     row = row_at(rows, index)
-    piece = @content(block, index - to.row, to.column)
+    piece = @landing(block, index - to.row, to.column)
     covered = @select_under(row, to.column, block.width, piece)
     is_source = area.top <= index < area.bottom()
     lifted = if is_source { @select(row, area.left, area.right()) } else { covered.start.gap() }
@@ -326,6 +325,13 @@ fn Editor.content(self, block: Block<T>, index: Int, left: Int) -> Piece<T> {
   items = strip.items[first..last + 1]
   proof padding.trimmed_is_padded(strip.items, first, last + 1, @filler)
   Piece { column: left + strip.offset + skipped, width: @width(items), items }
+}
+
+// One row of a block, where an overwrite or a slide puts it. If it would start left of column 0, it
+// moves right as a whole.
+fn Editor.landing(self, block: Block<T>, index: Int, left: Size) -> Piece<T> {
+  piece = @content(block, index, left)
+  Piece { ..piece, column: max(piece.column, 0) }
 }
 
 // The offsets where the block starts and ends, counting the items that hang over its edges.

@@ -201,9 +201,11 @@ pub spec fn Editor.pasted(self, block: Block<T>, down: Int) -> [T] {
 }
 
 // The items that the policy selects under one row of a block, and under whatever hangs over it.
+// Content that would start left of column 0 starts there.
 spec fn Editor.covered(self, row: [T], left: Int, block: Block<T>, down: Int) -> Range {
   reach = @reach(block, down)
-  @selection(row, left + min(0, reach.from), left + max(block.width, reach.to))
+  start = max(left + reach.from, 0)
+  @selection(row, min(left, start), max(left + block.width, start + reach.to - reach.from))
 }
 
 // The columns that one row's content takes up, counted from the block's left edge.

@@ -1,8 +1,6 @@
 // Pastes the blocks that edits return.
-import ragged { Block, Rect, Straddle, Strip }
-import ./helpers { at, columns, editor, parse, show }
-
-fn strip(offset: Int, text: Str) -> Strip<u8> { Strip { offset, items: copy text.bytes } }
+import ragged { Block, Rect, Straddle }
+import ./helpers { at, columns, editor, parse, show, strip }
 
 type Removal = cut | erase | overwrite | slide
 

@@ -1,6 +1,6 @@
 // Rows are written as text, with a | between them. A dot is the filler, a digit is an item of that
 // many columns, and a letter is an item of one.
-import ragged { Edit, Editor, Position, Rect, Straddle }
+import ragged { Edit, Editor, Position, Rect, Straddle, Strip }
 
 pub fn width_of(item: u8) -> Size {
   if item is '0'..='9' { item - '0' } else { 1 }
@@ -13,6 +13,8 @@ pub fn editor(straddle: Straddle = :include) -> Editor<u8> {
 pub fn parse(text: Str) -> List<List<u8>> { text.split('|').map(row => copy row.bytes) }
 
 pub fn show(rows: [List<u8>]) -> Text { rows.map(row => row.utf8_lossy()).join("|") }
+
+pub fn strip(offset: Int, text: Str) -> Strip<u8> { Strip { offset, items: copy text.bytes } }
 
 pub fn at(row: Size, column: Size) -> Position { Position { row, column } }
 

@@ -140,7 +140,10 @@ fn Step.model_overwrite(
   cells: [Cell],
   block: Pasted,
 ) -> (List<Cell>, List<Cell>) {
-  pasted = block.rows.get(index - @to.row) else return (copy cells, [])
+  content = block.rows.get(index - @to.row) else return (copy cells, [])
+  var pasted = copy content
+  while pasted.any(cell => @to.column + cell.column < 0) { pasted = moved(pasted, 1) }
+
   (start, end) = widened(pasted, block.width)
   (left, right) = (@to.column + start, @to.column + end)
   kept = cells.filter(cell => not cell.is_in(left, right, @straddle))

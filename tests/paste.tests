@@ -78,7 +78,7 @@ test "an item that hangs over overwrites only in its own row" {
 }
 
 test "an item that would hang over column 0 starts there" {
-  expect overwrite("abcd", at(0, 0), overhanging()) == ("2xcd|x2|xy", "ab")
+  expect overwrite("abcd", at(0, 0), overhanging()) == ("2xd|x2|xy", "abc")
 }
 
 test "an item of no width keeps the filler that it's on" {

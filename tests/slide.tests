@@ -45,6 +45,13 @@ test "a block that doesn't move changes nothing" {
   expect slide("2a..|a3", columns(1, 4), at(0, 1), each(Straddle.all)) == ("2a..|a3", "|")
 }
 
+fn top_row(left: Size, width: Size) -> Rect { Rect { top: 0, left, height: 1, width } }
+
+test "content that would slide left of column 0 overwrites from there" {
+  expect slide("2p|abcd.e", top_row(1, 2), at(1, 0)) == ("|2pd.e", "abc")
+  expect slide("a2pq", top_row(2, 2), at(0, 0)) == ("2p.q", "a")
+}
+
 fn one_step(_level: F64) -> Size { 1 }
 
 test "sliding an item that doesn't equal itself can be undone" {
