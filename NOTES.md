@@ -21,9 +21,6 @@ Both are about items that equal the filler but have another width, such as a lon
    free one.
 
 ## Other rules
-- A push in an overwrite or a slide uses up the filler that it lands on, which isn't in the removed
-  block. Filler moves along instead if it carries an item of no width, or if no content follows it in
-  the new row.
 - A slide overwrites what it lands on.
 - An item that equals the filler isn't content.
 - Filler that an edit leaves at a row's end isn't trimmed.

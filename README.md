@@ -65,8 +65,11 @@ the block landed on. `insert` removes nothing, so it returns just the inverse.
 `inverse.apply(edit rows)` undoes the edit, and returns the redo. Undo the latest edit first. It fails
 with `StaleEdit` if the number of rows, the length of a row that it changes or the items that it
 would remove aren't what it expects, or if it would drop a row that's been written to. It doesn't
-notice other changes. `inverse.splices` says which rows were written and where, for redrawing. To drag
-a block, undo the last slide and slide again from the start, so that what it passes over comes back.
+notice other changes. It also notices only those that `==` can see, and takes any two items that hold a
+NaN for the same. So if you've replaced an item with an equal one, the undo goes ahead and removes it.
+
+`inverse.splices` says which rows were written and where, for redrawing. To drag a block, undo the last
+slide and slide again from the start, so that what it passes over comes back.
 
 An edit's time grows with the lengths of the rows that it touches, which bench/main.stet measures.
 Padding is stored as items, so pasting content a billion columns out takes a billion items of memory. So
@@ -79,7 +82,7 @@ An item is never divided. The editor's policy, `straddle`, settles those that cr
 |-|-|-|
 | Copying, cutting, erasing or sliding | It's taken whole, and hangs over the block's edge. | It stays, and what follows moves only as far as it can. |
 | Inserting in its middle | That row of the block goes before it. | That row of the block goes after it. |
-| Overwriting or landing on part of it | It's removed whole. | It's kept, and if the pasted items don't fit beside it, they push the rest of the row right. |
+| Overwriting or landing on part of it | It's removed whole. | It's kept, and if the pasted items don't fit beside it, they push what's in their way right. |
 
 Each row of a block keeps its offset, so the rows still line up when they're pasted. For items that
 hang over, `insert` widens the gap in every row, while `overwrite` and `slide` cover more of just their
@@ -97,10 +100,17 @@ block's own. The policy settles what's in them, and what it takes goes in the re
 block's other rows don't move, and the removed block still has the block's width and height. So if you
 copy columns 1 and 2 of `日p` under `:include`, and overwrite `abcd.e` at column 0, you get `日pd.e`.
 
+**A push uses up filler.** Under `:exclude`, the pasted row starts after an excluded item on its left
+edge, with its own spacing intact. Each item of content to its right keeps its column if that's still
+free, and otherwise goes in the first free one after the item before it. Filler that's landed on is
+used up. It isn't in the removed block, and the inverse brings it back. So overwriting `日ab..c.d` with
+`XY` at column 1 gives `日XYb.c.d`. Two kinds of filler are never used up, and move along: filler that
+no content follows in the new row, and filler that carries an item of no width.
+
 ## Filler
 Filler is added only where content follows it in the row, and content is any item that doesn't equal
 the filler. Rows are added at the bottom only down to the last one that gets content. Filler that's
-already outside the rectangle is never trimmed.
+already outside the rectangle is never trimmed, though a push may use it up.
 
 ## What's proved
 An edit here is a cut, an erase, an insert, an overwrite or a slide, with any rectangle or block.

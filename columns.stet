@@ -107,6 +107,14 @@ pub fn Ruler.insertion_point(self, row: [T], column: Int, straddle: Straddle) ->
   (boundary, boundary.column)
 }
 
+// Whether the item at this index, which starts at this column, has a width, and carries no item of
+// no width.
+pub fn Ruler.is_bare(self, row: [T], index: Size, column: Int) -> Bool {
+  @width_of(row[index]) > 0
+    and (index == 0 or column > 0)
+    and (index + 1 == row.size or @width_of(row[index + 1]) > 0)
+}
+
 // An item's width, for claims, which need one even for an item that makes `width_of` panic.
 pub spec fn Ruler.width(self, item: T) -> Size { @try_width(item) else 0 }
 

@@ -167,6 +167,7 @@ pub fn Editor.insert(self, edit rows: List<List<T>>, at: Position, block: Block<
 
 // Replaces what's under the block, even where the block is blank, and under any item that hangs
 // over its edges. Other content keeps its columns, unless an excluded item leaves too little room.
+// Then it's pushed only as far as it must be, and uses up the filler that it lands on.
 pub fn Editor.overwrite(
   self,
   edit rows: List<List<T>>,
@@ -201,7 +202,7 @@ pub fn Editor.overwrite(
     piece = @landing(block, index - at.row, at.column)
     span = @select_under(row, at.column, block.width, piece)
     if index < rows.size { strips.push(strip_of(row, span, at.column)) }
-    splices[index] = layout.replace_span(row, span, [piece], 0, @filler)
+    splices[index] = layout.lift_and_cover(row, span.start.gap(), span, piece, @ruler, @filler)
     proof layout.one_piece(row, span, piece, @pasted(block, index - at.row), @filler)
   }
 
@@ -266,7 +267,7 @@ pub fn Editor.slide(self, edit rows: List<List<T>>, area: Rect, to: Position) ->
     is_source = area.top <= index < area.bottom()
     lifted = if is_source { @select(row, area.left, area.right()) } else { covered.start.gap() }
     if index < rows.size { strips.push(@strip_without(row, covered, lifted, to.column)) }
-    splices[index] = layout.lift_and_cover(row, lifted, covered, piece, @filler)
+    splices[index] = layout.lift_and_cover(row, lifted, covered, piece, @ruler, @filler)
     prove @is_slid(splices[index].applied_to(row), rows, index, area, to, block) by {
       head = without(row, 0, covered.start.index, @lifted(row, index, area))
       tail = without(row, covered.end.index, row.size, @lifted(row, index, area))

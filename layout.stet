@@ -1,6 +1,6 @@
-// Puts runs of items at their columns. This is the only place where filler is added.
+// Puts runs of items at their columns. This is the only place where filler is added or used up.
 
-import ./columns { Span, without }
+import ./columns { Boundary, Ruler, Span, without }
 import ./edits { Splice }
 import ./padding { is_padded }
 
@@ -28,9 +28,7 @@ pub fn join<T: Owned + Copy + Equal>(start: Int, pieces: [Piece<T>], filler: T) 
     invariant is_padded(run.items, items_of(pieces[..at]), filler)
 
     proof padding.padded_join(run.items, items_of(pieces[..at]), piece.items, piece.items, filler)
-    run.pad_for(piece.items, piece.column, filler)
-    run.items.extend(piece.items)
-    run.end += piece.width
+    run.add(piece, filler)
   }
 
   run
@@ -38,6 +36,39 @@ pub fn join<T: Owned + Copy + Equal>(start: Int, pieces: [Piece<T>], filler: T) 
 
 // Items, and the column that follows them.
 pub data Run<T: Owned + Copy + Equal> { items: List<T>, end: Int }
+
+// Adds the piece at its own column, or if that's taken, at the first free one.
+fn Run.add(edit self, piece: Piece<T>, filler: T) {
+  @pad_for(piece.items, piece.column, filler)
+  @items.extend(piece.items)
+  @end += piece.width
+}
+
+// If the run reaches past `from`, it pushes the row's items from there. This adds those that it
+// pushes, without the bare filler that's landed on before the index `limit`. It stops after the
+// last such filler, and returns that place.
+fn Run.use_up_filler(
+  edit self,
+  row: [T],
+  from: Boundary,
+  limit: Int,
+  ruler: Ruler<T>,
+  filler: T,
+) -> Boundary {
+  var done = from, column = from.column
+  for index in from.index..limit {
+    if @end <= done.column { break }
+
+    here = Boundary { index, column }
+    column += ruler.width_of(row[index])
+    if row[index] == filler and ruler.is_bare(row, index, here.column) {
+      @add(piece_of(row, Span { start: done, end: here }), filler)
+      done = Boundary { index: index + 1, column }
+    }
+  }
+
+  done
+}
 
 // Pads up to the column where `next` should start, unless there's nothing in it but filler.
 fn Run.pad_for(edit self, next: [T], column: Int, filler: T) {
@@ -93,12 +124,13 @@ pub fn replace_span<T: Owned + Copy + Equal>(
 }
 
 // Plans to take out both spans, which may overlap, and to put the piece where `covered` was. What's
-// between and after them keeps its columns if it can.
+// between and after them keeps its columns if it can, and uses up filler if it's pushed.
 pub fn lift_and_cover<T: Owned + Copy + Equal>(
   row: [T],
   lifted: Span,
   covered: Span,
   piece: Piece<T>,
+  ruler: Ruler<T>,
   filler: T,
 ) -> Splice<T> {
   claim result.fits(row)
@@ -112,9 +144,34 @@ pub fn lift_and_cover<T: Owned + Copy + Equal>(
   whole = lifted.hull(covered)
 
   // At most one of these has any items.
-  kept_before = piece_of(row, whole.before(covered.start).after(lifted.end))
-  kept_after = piece_of(row, whole.after(covered.end).before(lifted.start))
-  replace_span(row, whole, [kept_before, piece, kept_after], 0, filler)
+  kept_before = whole.before(covered.start).after(lifted.end)
+  var kept_after = whole.after(covered.end).before(lifted.start)
+
+  var run = Run<T> { items: [], end: whole.start.column }
+  run.add(piece_of(row, kept_before), filler)
+  run.add(piece, filler)
+
+  // Filler is only used up if content follows it in the new row.
+  is_pushing = run.end > covered.end.column
+  limit = if is_pushing { kept_content_end(row, lifted, filler) } else { 0 }
+  kept_after.start =
+    run.use_up_filler(row, kept_after.start, min(limit, kept_after.end.index), ruler, filler)
+  run.add(piece_of(row, kept_after), filler)
+
+  end = run.use_up_filler(row, whole.end, limit, ruler, filler)
+  run.pad_for(row[end.index..], end.column, filler)
+  edits.splice_of(row, whole.start.index, end.index, run.items)
+}
+
+// The index that follows the row's last content that isn't lifted, or 0 if there's none.
+fn kept_content_end<T: Owned + Copy + Equal>(row: [T], lifted: Span, filler: T) -> Int {
+  for index in reverse 0..row.size {
+    if not lifted.start.index <= index < lifted.end.index and row[index] != filler {
+      return index + 1
+    }
+  }
+
+  0
 }
 
 pub spec fn items_of<T: Owned + Copy + Equal>(pieces: [Piece<T>]) -> [T] {

@@ -30,6 +30,38 @@ test "a note keeps its place after a long rest that equals the filler" {
   expect sequencer().width(rows[1]) == 5
 }
 
+fn rest(length: Size, id: Int) -> Note { Note { pitch: 0, length, id } }
+
+// Overwrites the track with note 9, which is two steps long, and returns the ids. Padding's is 0.
+fn pushed(track: [Note], column: Size) -> List<Int> {
+  var rows: List<List<Note>> = [track]
+  block = sequencer().block_of([[Note { pitch: 60, length: 2, id: 9 }]])
+  change = sequencer(:exclude).overwrite(edit rows, at(0, column), block)
+  edited = ids(rows)
+  _ = change.inverse.apply(edit rows)
+  expect ids(rows) == ids([track])
+  edited[0]
+}
+
+test "a push uses up just the rests that it lands on, even in part" {
+  held = Note { pitch: 60, length: 2, id: 1 }
+  expect pushed([held, rest(1, 2), rest(1, 3), rest(1, 4), held], 1) == [1, 9, 4, 1]
+  expect pushed([held, held, rest(4, 2), rest(1, 3), held], 1) == [1, 9, 1, 0, 0, 3, 1]
+}
+
+test "a long rest is used up on a paste's right edge, and kept on its left" {
+  track = [rest(3, 1), rest(2, 2), Note { pitch: 60, id: 3 }]
+  expect pushed(track, 0) == [9, 0, 2, 3]
+  expect pushed(track, 1) == [1, 9, 3]
+}
+
+test "a rest that carries an item of no width is kept, whichever side that's on" {
+  grace = Note { pitch: each(0, 60), length: 0, id: 1 }
+  last = Note { pitch: 60, id: 4 }
+  expect pushed([rest(3, 2), grace, rest(2, 3), last], 0) == [9, 2, 1, 4]
+  expect pushed([grace, rest(3, 2), rest(2, 3), last], 0) == [9, 1, 2, 4]
+}
+
 fn one_step(_level: F64) -> Size { 1 }
 
 test "a filler that doesn't equal itself is refused" {

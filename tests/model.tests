@@ -150,9 +150,22 @@ fn Step.model_overwrite(
   head = kept.filter(cell => cell.left < left)
   tail = kept.filter(cell => cell.left >= left)
   (
-    head + moved(pasted, @to.column) + tail,
+    followed_by(head + moved(pasted, @to.column), tail),
     cells.filter(cell => cell.is_in(left, right, @straddle)),
   )
+}
+
+// Adds the cells that are right of a paste, without the filler that's used up.
+fn followed_by(take cells: List<Cell>, tail: [Cell]) -> List<Cell> {
+  for place, cell in tail {
+    is_used_up = cell.item == '.'
+      and render(cells).sum(width_of) > cell.column
+      and tail[place..].any(later => later.item != '.')
+      and not tail.any(other => other.item == '0' and other.left == cell.left)
+    if not is_used_up { cells.push(cell) }
+  }
+
+  cells
 }
 
 // Returns the new rows, and the removed block.
@@ -358,6 +371,20 @@ test "a block with any offset can be pasted on every short row, and be undone" {
     to: at(1, each(0..4)),
     clipboard: Block { width: each(0..3), height: strips.size, strips },
   }
+
+  var rows = copy original
+  (inverse, _) = step.run_and_check(edit rows)
+  _ = inverse.apply(edit rows)
+  expect rows == original
+}
+
+// A push has to get past several items before the rules for filler differ.
+test "a push through every short row matches the model, and can be undone" {
+  prefix = each("3", "a4", "23.", "3a.b")
+  original = all_short_rows().map(row => prefix.bytes + row)
+  area = Rect { top: 0, left: each(3..8), height: original.size, width: each(1..5) }
+  to = at(each(0..2), each(0..2))
+  step = Step { operation: each(Operation.overwrite, :slide), straddle: :exclude, area, to }
 
   var rows = copy original
   (inverse, _) = step.run_and_check(edit rows)

@@ -52,6 +52,23 @@ test "content that would slide left of column 0 overwrites from there" {
   expect slide("a2pq", top_row(2, 2), at(0, 0)) == ("2p.q", "a")
 }
 
+test "a slide's push uses up filler, but not at the row's end" {
+  expect slide("XY|a2b.c..", top_row(0, 2), at(1, 0), :exclude) == ("|XY2bc..", "a")
+}
+
+test "filler isn't used up if the only content after it slides away" {
+  expect slide("a2.XY", top_row(4, 2), at(0, 0), :exclude) == ("XY2.", "a")
+}
+
+test "a push ends in the gap that the block leaves" {
+  expect slide("a2bXY.c", top_row(4, 2), at(0, 0), :exclude) == ("XY2b..c", "a")
+}
+
+test "a push uses up filler on both sides of a gap that's too small for it" {
+  area = Rect { top: 0, left: 5, height: 2, width: 3 }
+  expect slide(".....XYZ|4.a3.b.c", area, at(1, 0), :exclude) == (".....|XYZ43b.c|a", "")
+}
+
 fn one_step(_level: F64) -> Size { 1 }
 
 test "sliding an item that doesn't equal itself can be undone" {
