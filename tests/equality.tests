@@ -87,7 +87,7 @@ type Track = List<(Pitch, Small)> where it.size <= 4
 type Pattern = List<Track> where it.size <= 3
 
 // Gives each note an id of its own.
-fn numbered(pattern: Pattern, first_id: Int) -> List<List<Note>> {
+fn numbered(pattern: [List<(Pitch, Small)>], first_id: Int) -> List<List<Note>> {
   var rows = pattern.map(track => track.map(((pitch, length)) => Note { pitch, length }))
   var next_id = first_id
   for edit row in rows {
@@ -197,5 +197,51 @@ test "a slide moves each of its notes equally far, and moves no other" (
   for id, place in places(rows) {
     expect place
       == if sliding.has(id) { places(before, down, right)[id] } else { places(before)[id] }
+  }
+}
+
+fn index_of(row: [Note], id: Int) -> Size {
+  row.find_where(note => note.id == id) else panic("note {id} isn't in the row")
+}
+
+// Whether the note could start further left, because a rest that carries nothing is just before it.
+fn has_room_before(row: [Note], old_row: [Note], id: Int) -> Bool {
+  // A note of no length moves with the one before it, or at a row's start with the one after it.
+  leader = old_row[..index_of(old_row, id) + 1].last_where(note => note.length > 0)?.id else id
+  previous = row[..index_of(row, leader)].last() else return false
+  carries_start =
+    old_row[0].length == 0 and old_row.first_where(note => note.length > 0)?.id == previous.id
+  previous.pitch == 0 and previous.length > 0 and not carries_start
+}
+
+type LongTrack = List<(Pitch, Small)> where it.size <= 10
+
+test "other notes move only under exclude, and only as far as they must" (
+  tracks: (LongTrack, LongTrack),
+  width: Small,
+) {
+  editor = sequencer(each(Straddle.all))
+  area = Rect { top: 0, left: each(0..6), height: 2, width: width + 1 }
+  to = at(each(0..2), each(0..4))
+  before = numbered([tracks.0, tracks.1], 1)
+
+  var rows = copy before, others = places(before)
+  if each(Operation.overwrite, :slide) is :slide {
+    for id in content_ids(editor.copy_block(before, area).rows()) { _ = others.swap_remove(id) }
+    _ = editor.slide(edit rows, area, to)
+  } else {
+    _ = editor.overwrite(
+      edit rows,
+      to,
+      editor.copy_block(numbered([tracks.1, tracks.0], 100), area),
+    )
+  }
+
+  for id, (row, column) in places(rows) {
+    (old_row, old_column) = others.get(id) else continue
+    expect row == old_row and column >= old_column
+    if column > old_column {
+      expect editor.straddle is :exclude and not has_room_before(rows[row], before[row], id)
+    }
   }
 }
