@@ -2,7 +2,7 @@
 
 import ./columns { Boundary, Ruler, Span, without }
 import ./edits { Splice }
-import ./padding { is_padded }
+import ./padding { content, is_padded }
 
 // A run of items that's `width` columns wide, and should start at `column`.
 pub data Piece<T: Owned + Copy + Equal> { column: Int, width: Int, items: [T] }
@@ -39,9 +39,67 @@ pub data Run<T: Owned + Copy + Equal> { items: List<T>, end: Int }
 
 // Adds the piece at its own column, or if that's taken, at the first free one.
 fn Run.add(edit self, piece: Piece<T>, filler: T) {
+  claim is_padded(@items, old @items + piece.items, filler)
+
   @pad_for(piece.items, piece.column, filler)
   @items.extend(piece.items)
   @end += piece.width
+}
+
+// Adds the span `kept`, and leads up to the rest of the row, which starts at `tail`. Both keep
+// their columns if they can. Returns the index from which the row's own items follow the run.
+fn Run.rejoin(edit self, row: [T], kept: Span, tail: Boundary, ruler: Ruler<T>, filler: T) -> Size {
+  require kept.start.index <= kept.end.index <= tail.index <= row.size
+
+  claim tail.index <= result <= row.size
+  claim is_padded(
+    @items + row[result..],
+    old @items + row[kept.start.index..kept.end.index] + row[tail.index..],
+    filler,
+  )
+
+  claim if kept.is_empty() and (old @items).last() != filler {
+    has_no_loose_filler(@items, row[result..], filler)
+  }
+
+  // Filler is only used up if content follows it in the new row.
+  is_pushing = @end > kept.start.column
+  lifted = Span { start: kept.end, end: tail }
+  limit = if is_pushing { kept_content_end(row, lifted, filler) } else { 0 }
+
+  spec rest = row[tail.index..]
+  start = @use_up_filler(row, kept.start, min(limit, kept.end.index), ruler, filler)
+  unpushed = piece_of(row, Span { ..kept, start })
+  spec pushed = @items
+  prove start.index == kept.start.index
+    or unpushed.items.any(item => item != filler)
+    or rest.any(item => item != filler)
+  proof padding.same_before_content(
+    @items,
+    old @items + row[kept.start.index..start.index],
+    unpushed.items + rest,
+    filler,
+  )
+  prove is_padded(
+    pushed + unpushed.items + rest,
+    old @items + row[kept.start.index..kept.end.index] + rest,
+    filler,
+  )
+  @add(unpushed, filler)
+  proof padding.padded_join(@items, pushed + unpushed.items, rest, rest, filler)
+
+  spec joined = @items
+  end = @use_up_filler(row, tail, limit, ruler, filler)
+  prove end.index == tail.index or row[end.index..].any(item => item != filler)
+  proof padding.same_before_content(
+    @items,
+    joined + row[tail.index..end.index],
+    row[end.index..],
+    filler,
+  )
+  prove is_padded(@items + row[end.index..], joined + rest, filler)
+  @pad_for(row[end.index..], end.column, filler)
+  end.index
 }
 
 // If the run reaches past `from`, it pushes the row's items from there. This adds those that it
@@ -55,8 +113,26 @@ fn Run.use_up_filler(
   ruler: Ruler<T>,
   filler: T,
 ) -> Boundary {
+  require from.index <= row.size, limit <= row.size
+
+  claim if result.index == from.index {
+    @items == old @items
+  } else {
+    from.index < result.index <= limit and row[result.index - 1] == filler
+  }
+
+  claim content(@items, filler) == content(old @items + row[from.index..result.index], filler)
+
   var done = from, column = from.column
   for index in from.index..limit {
+    invariant if done.index == from.index {
+      @items == old @items
+    } else {
+      from.index < done.index <= index and row[done.index - 1] == filler
+    }
+
+    invariant content(@items, filler) == content(old @items + row[from.index..done.index], filler)
+
     if @end <= done.column { break }
 
     here = Boundary { index, column }
@@ -141,30 +217,46 @@ pub fn lift_and_cover<T: Owned + Copy + Equal>(
     is_padded(result.applied_to(row), head + piece.items + tail, filler)
   }
 
+  claim if lifted == covered.start.gap() and piece.items.last() != filler {
+    has_no_loose_filler(result.inserted, row[result.end()..], filler)
+  }
+
   whole = lifted.hull(covered)
 
   // At most one of these has any items.
   kept_before = whole.before(covered.start).after(lifted.end)
-  var kept_after = whole.after(covered.end).before(lifted.start)
+  kept_after = whole.after(covered.end).before(lifted.start)
 
   var run = Run<T> { items: [], end: whole.start.column }
   run.add(piece_of(row, kept_before), filler)
+  spec led = run.items
   run.add(piece, filler)
+  spec pasted = run.items
+  end = run.rejoin(row, kept_after, whole.end, ruler, filler)
+  proof {
+    head = row[..whole.start.index]
+    before = row[kept_before.start.index..kept_before.end.index]
+    tail = row[kept_after.start.index..kept_after.end.index] + row[whole.end.index..]
+    padding.padded_join(led, before, piece.items, piece.items, filler)
+    padding.padded_between(head, pasted, before + piece.items, tail, filler)
+    padding.padded_join(head, head, run.items + row[end..], pasted + tail, filler)
+    prove is_padded(head + run.items + row[end..], head + before + piece.items + tail, filler)
+    if lifted.start.index <= lifted.end.index <= row.size
+        and covered.start.index <= covered.end.index <= row.size {
+      prove head + before == without(row, 0, covered.start.index, lifted.range())
+      prove tail == without(row, covered.end.index, row.size, lifted.range())
+    }
+  }
 
-  // Filler is only used up if content follows it in the new row.
-  is_pushing = run.end > covered.end.column
-  limit = if is_pushing { kept_content_end(row, lifted, filler) } else { 0 }
-  kept_after.start =
-    run.use_up_filler(row, kept_after.start, min(limit, kept_after.end.index), ruler, filler)
-  run.add(piece_of(row, kept_after), filler)
-
-  end = run.use_up_filler(row, whole.end, limit, ruler, filler)
-  run.pad_for(row[end.index..], end.column, filler)
-  edits.splice_of(row, whole.start.index, end.index, run.items)
+  edits.splice_of(row, whole.start.index, end, run.items)
 }
 
 // The index that follows the row's last content that isn't lifted, or 0 if there's none.
 fn kept_content_end<T: Owned + Copy + Equal>(row: [T], lifted: Span, filler: T) -> Int {
+  claim 0 <= result <= row.size
+  claim result == 0
+    or (row[result - 1] != filler and not lifted.start.index < result <= lifted.end.index)
+
   for index in reverse 0..row.size {
     if not lifted.start.index <= index < lifted.end.index and row[index] != filler {
       return index + 1

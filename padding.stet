@@ -71,6 +71,17 @@ pub proof fn padded_before_content<T: Owned + Copy + Equal>(
   trailing_filler_of_join(gap, tail, filler)
 }
 
+// Filler can be used up before content, as well as added.
+pub proof fn same_before_content<T: Owned + Copy + Equal>(a: [T], b: [T], tail: [T], filler: T) {
+  require content(a, filler) == content(b, filler), a == b or tail.any(item => item != filler)
+
+  claim is_padded(a + tail, b + tail, filler)
+
+  if a != b { prove content(tail, filler).size > 0 }
+  trailing_filler_of_join(a, tail, filler)
+  trailing_filler_of_join(b, tail, filler)
+}
+
 // Leaving the filler off both ends of a strip loses none of its content.
 pub proof fn trimmed_is_padded<T: Owned + Copy + Equal>(items: [T], from: Int, to: Int, filler: T) {
   require 0 <= from <= to <= items.size, items[from..to].last() != filler
