@@ -110,6 +110,10 @@ pub fn Ruler.insertion_point(self, row: [T], column: Int, straddle: Straddle) ->
 // Whether the item at this index, which starts at this column, has a width, and carries no item of
 // no width.
 pub fn Ruler.is_bare(self, row: [T], index: Size, column: Int) -> Bool {
+  claim if column == @column_of(row, index) {
+    result == (@width(row[index]) > 0 and @can_split(row, index) and @can_split(row, index + 1))
+  }
+
   @width_of(row[index]) > 0
     and (index == 0 or column > 0)
     and (index + 1 == row.size or @width_of(row[index + 1]) > 0)
@@ -130,10 +134,23 @@ pub spec fn Boundary.is_in<T: Owned>(self, row: [T], ruler: Ruler<T>) -> Bool {
   @index <= row.size and @column == ruler.column_of(row, @index)
 }
 
+pub spec fn Span.is_in<T: Owned>(self, row: [T], ruler: Ruler<T>) -> Bool {
+  @start.is_in(row, ruler) and @end.is_in(row, ruler) and @start.index <= @end.index
+}
+
 // The items from..to of a row.
 pub spec data Range { from: Int, to: Int }
 
 pub spec fn Span.range(self) -> Range { Range { from: @start.index, to: @end.index } }
+
+// The part of the range that's before this index.
+pub spec fn Range.before(self, index: Int) -> Range {
+  Range { from: min(@from, index), to: min(@to, index) }
+}
+
+pub spec fn Range.after(self, index: Int) -> Range {
+  Range { from: max(@from, index), to: max(@to, index) }
+}
 
 // The items from..to, without any that are in the hole.
 pub spec fn without<T: Owned + Copy>(row: [T], from: Int, to: Int, hole: Range) -> [T] {

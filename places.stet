@@ -1,0 +1,199 @@
+// Which columns a row's content is in, and where a push puts it. Only proofs use this.
+
+import ./columns { Range, Ruler }
+import ./padding { is_spaced }
+
+// How to measure items, and to tell content from filler.
+pub spec data Grid<T: Owned + Copy + Equal> { ruler: Ruler<T>, filler: T }
+
+pub spec fn Grid.width(self, items: [T]) -> Int { @ruler.column_of(items, items.size) }
+
+pub spec fn Grid.has_content(self, items: [T]) -> Bool { items.any(item => item != @filler) }
+
+// The column of each item of content, if the items begin at the column `start`.
+pub spec fn Grid.places(self, items: [T], start: Int) -> [Int] {
+  opaque
+  last = items.last() else return []
+  earlier = items[..items.size - 1]
+  if last == @filler { return @places(earlier, start) }
+  @places(earlier, start) + [start + @width(earlier)]
+}
+
+// The columns that the content of row[from..to] is in.
+pub spec fn Grid.own_places(self, row: [T], from: Int, to: Int) -> [Int] {
+  @places(row[from..to], @ruler.column_of(row, from))
+}
+
+// Filler that has a width, and that the row can be split on both sides of, so it carries nothing.
+pub spec fn Grid.is_spare(self, row: [T], index: Int) -> Bool {
+  row[index] == @filler
+    and @ruler.width(row[index]) > 0
+    and @ruler.can_split(row, index)
+    and @ruler.can_split(row, index + 1)
+}
+
+// Where the item at this index goes, if those from the index `from` on can't start before the
+// column `free`. That's its own column, or else the first one after the item before it. Spare
+// filler is never in the way.
+pub spec fn Grid.pushed_column(self, row: [T], from: Int, index: Int, free: Int) -> Int {
+  opaque
+  if not 0 <= from <= index <= row.size { return free }
+
+  own = @ruler.column_of(row, index)
+  if index == from { return max(own, free) }
+
+  taken = if @is_spare(row, index - 1) { 0 } else { @ruler.width(row[index - 1]) }
+  max(own, @pushed_column(row, from, index - 1, free) + taken)
+}
+
+// Where each item of content in row[from..to] goes.
+pub spec fn Grid.pushed_places(self, row: [T], from: Int, to: Int, free: Int) -> [Int] {
+  opaque
+  if not 0 <= from < to <= row.size { return [] }
+
+  earlier = @pushed_places(row, from, to - 1, free)
+  if row[to - 1] == @filler { return earlier }
+  earlier + [@pushed_column(row, from, to - 1, free)]
+}
+
+// One row of a paste. The row loses the ranges `lifted` and `covered`, which may overlap, and gets
+// the items in place of `covered`. They're meant to start at `column`.
+pub spec data Paste<T: Owned + Copy + Equal> {
+  lifted: Range,
+  covered: Range,
+  items: List<T>,
+  column: Int,
+}
+
+// The paste starts after whatever is kept on its left. That keeps its columns, except that filler
+// with no content before the paste closes the gap that was lifted.
+pub spec fn Grid.paste_start(self, row: [T], paste: Paste<T>) -> Int {
+  opaque
+  gap = paste.lifted.before(paste.covered.from)
+  between = row[gap.to..paste.covered.from]
+  free =
+    @ruler.column_of(row, if @has_content(between) { gap.to } else { gap.from }) + @width(between)
+  if @has_content(paste.items) { max(paste.column, free) } else { free }
+}
+
+// The columns of the content up to the end of the paste. What's left of the paste doesn't move.
+pub spec fn Grid.places_through(self, row: [T], paste: Paste<T>) -> [Int] {
+  opaque
+  gap = paste.lifted.before(paste.covered.from)
+  @own_places(row, 0, gap.from)
+    + @own_places(row, gap.to, paste.covered.from)
+    + @places(paste.items, @paste_start(row, paste))
+}
+
+// The columns of the content that's right of the paste. A push goes on across the lifted gap.
+pub spec fn Grid.places_after(self, row: [T], paste: Paste<T>) -> [Int] {
+  opaque
+  end = @paste_start(row, paste) + @width(paste.items)
+  gap = paste.lifted.after(paste.covered.to)
+  @pushed_places(row, paste.covered.to, gap.from, end)
+    + @pushed_places(row, gap.to, row.size, @pushed_column(row, paste.covered.to, gap.from, end))
+}
+
+// Every item of content in the new row is in the column that the rules give it.
+pub spec fn Grid.is_laid_out(self, after: [T], row: [T], paste: Paste<T>) -> Bool {
+  @places(after, 0) == @places_through(row, paste) + @places_after(row, paste)
+}
+
+pub proof fn Grid.places_of_join(self, a: [T], b: [T], start: Int) {
+  claim @places(a + b, start) == @places(a, start) + @places(b, start + @width(a))
+
+  if b.size > 0 {
+    @places_of_join(a, b[..b.size - 1], start)
+    prove (a + b)[..a.size + b.size - 1] == a + b[..b.size - 1]
+  }
+}
+
+pub proof fn Grid.filler_has_no_places(self, items: [T], start: Int) {
+  claim @has_content(items) or @places(items, start).size == 0
+
+  if items.size > 0 { @filler_has_no_places(items[..items.size - 1], start) }
+}
+
+pub proof fn Grid.places_of_spaced(self, items: [T], head: [T], gap: Int, tail: [T], start: Int) {
+  require @ruler.width(@filler) == 1, is_spaced(items, head, gap, tail, @filler)
+
+  claim @width(items)
+    == @width(head) + (if @has_content(tail) { max(gap, 0) } else { 0 }) + @width(tail)
+  claim @places(items, start)
+    == @places(head, start) + @places(tail, start + @width(head) + max(gap, 0))
+
+  fillers = items[head.size..items.size - tail.size]
+  prove items == head + fillers + tail
+  prove fillers.all(item => @ruler.width(item) == 1)
+  prove @width(fillers) == fillers.size
+  @places_of_join(head, fillers, start)
+  @places_of_join(head + fillers, tail, start)
+  @filler_has_no_places(fillers, start + @width(head))
+  @filler_has_no_places(tail, start + @width(head))
+  @filler_has_no_places(tail, start + @width(head) + max(gap, 0))
+}
+
+// A push can be worked out in two stretches.
+pub proof fn Grid.push_splits(self, row: [T], from: Int, middle: Int, to: Int, free: Int) {
+  require 0 <= from <= middle <= to <= row.size
+
+  spec next = @pushed_column(row, from, middle, free)
+
+  claim @pushed_column(row, from, to, free) == @pushed_column(row, middle, to, next)
+  claim @pushed_places(row, from, to, free)
+    == @pushed_places(row, from, middle, free) + @pushed_places(row, middle, to, next)
+
+  if to > middle { @push_splits(row, from, middle, to - 1, free) }
+}
+
+// Items move as one if they aren't pushed, or if there's no spare filler among them.
+pub proof fn Grid.moves_as_one(self, row: [T], from: Int, to: Int, free: Int) {
+  require 0 <= from <= to <= row.size
+  require free <= @ruler.column_of(row, from)
+    or every index in from..to { not @is_spare(row, index) }
+
+  spec start = max(free, @ruler.column_of(row, from))
+
+  claim @pushed_column(row, from, to, free) == start + @width(row[from..to])
+  claim @pushed_places(row, from, to, free) == @places(row[from..to], start)
+
+  if to > from {
+    @moves_as_one(row, from, to - 1, free)
+    prove row[from..to][..to - from - 1] == row[from..to - 1]
+  }
+}
+
+// Nor does spare filler matter after the last content, which is before the index `limit`.
+pub proof fn Grid.content_moves_as_one(self, row: [T], from: Int, limit: Int, to: Int, free: Int) {
+  require 0 <= from <= limit <= to <= row.size, not @has_content(row[limit..to])
+  require every index in from..limit { not @is_spare(row, index) }
+
+  claim @pushed_places(row, from, to, free)
+    == @places(row[from..to], max(free, @ruler.column_of(row, from)))
+
+  if to > limit {
+    @content_moves_as_one(row, from, limit, to - 1, free)
+    prove row[from..to][..to - from - 1] == row[from..to - 1]
+  } else {
+    @moves_as_one(row, from, to, free)
+  }
+}
+
+// Where a push comes from only matters if it reaches the items, and they have content.
+pub proof fn Grid.pushes_alike(self, row: [T], from: Int, free: Int, other: Int) {
+  require 0 <= from <= row.size
+  require max(free, @ruler.column_of(row, from)) == max(other, @ruler.column_of(row, from))
+    or not @has_content(row[from..])
+
+  claim @pushed_places(row, from, row.size, free) == @pushed_places(row, from, row.size, other)
+
+  if @has_content(row[from..]) {
+    @push_splits(row, from, from, row.size, free)
+    @push_splits(row, from, from, row.size, other)
+  } else {
+    @content_moves_as_one(row, from, from, row.size, free)
+    @content_moves_as_one(row, from, from, row.size, other)
+    @filler_has_no_places(row[from..], max(free, @ruler.column_of(row, from)))
+    @filler_has_no_places(row[from..], max(other, @ruler.column_of(row, from)))
+  }
+}
