@@ -1,5 +1,7 @@
 // Puts runs of items at their columns. This is the only place where filler is added or used up.
 
+part proofs/pushing
+
 import ./columns { Boundary, Range, Ruler, Span, without }
 import ./edits { Splice }
 import ./padding { content, is_padded, is_spaced }
@@ -40,10 +42,7 @@ pub data Run<T: Owned + Copy + Equal> { items: List<T>, end: Int }
 
 // Adds the piece at its own column, or if that's taken, at the first free one.
 fn Run.add(edit self, piece: Piece<T>, filler: T) {
-  claim is_padded(@items, old @items + piece.items, filler)
-  claim is_spaced(@items, old @items, piece.column - old @end, piece.items, filler)
-  claim @end - piece.width
-    == if piece.items.any(item => item != filler) { max(piece.column, old @end) } else { old @end }
+  claim @has_added(old self, piece, filler)
 
   @pad_for(piece.items, piece.column, filler)
   @items.extend(piece.items)
@@ -55,26 +54,11 @@ fn Run.add(edit self, piece: Piece<T>, filler: T) {
 fn Run.rejoin(edit self, row: [T], kept: Span, tail: Boundary, ruler: Ruler<T>, filler: T) -> Size {
   require kept.start.index <= kept.end.index <= tail.index <= row.size
 
-  claim tail.index <= result <= row.size
-  claim is_padded(
-    @items + row[result..],
-    old @items + row[kept.start.index..kept.end.index] + row[tail.index..],
-    filler,
-  )
+  spec grid = Grid { ruler, filler }
 
+  claim @has_rejoined(old self, row, kept, tail, result, grid)
   claim if kept.is_empty() and (old @items).last() != filler {
     has_no_loose_filler(@items, row[result..], filler)
-  }
-
-  spec grid = Grid { ruler, filler }
-  spec is_measured = ruler.width(filler) == 1 and kept.is_in(row, ruler) and tail.is_in(row, ruler)
-  spec after_kept = grid.pushed_column(row, kept.start.index, kept.end.index, old @end)
-
-  claim if is_measured {
-    grid.places(@items + row[result..], (old self).start(grid))
-      == (old self).places(grid)
-        + grid.pushed_places(row, kept.start.index, kept.end.index, old @end)
-        + grid.pushed_places(row, tail.index, row.size, after_kept)
   }
 
   // Filler is only used up if content follows it in the new row.
@@ -82,62 +66,17 @@ fn Run.rejoin(edit self, row: [T], kept: Span, tail: Boundary, ruler: Ruler<T>, 
   lifted = Span { start: kept.end, end: tail }
   limit = if is_pushing { kept_content_end(row, lifted, filler) } else { 0 }
 
-  spec rest = row[tail.index..]
   start = @use_up_filler(row, kept.start, min(limit, kept.end.index), ruler, filler)
-  unpushed = piece_of(row, Span { ..kept, start })
-  spec pushed = self
-  prove start.index == kept.start.index
-    or unpushed.items.any(item => item != filler)
-    or rest.any(item => item != filler)
-  proof padding.same_before_content(
-    @items,
-    old @items + row[kept.start.index..start.index],
-    unpushed.items + rest,
-    filler,
-  )
-  prove is_padded(
-    pushed.items + unpushed.items + rest,
-    old @items + row[kept.start.index..kept.end.index] + rest,
-    filler,
-  )
-  @add(unpushed, filler)
-  proof padding.padded_join(@items, pushed.items + unpushed.items, rest, rest, filler)
+  spec in_kept = self
+  @add(piece_of(row, Span { ..kept, start }), filler)
+  spec after_kept = self
 
-  spec joined = self
   end = @use_up_filler(row, tail, limit, ruler, filler)
-  prove end.index == tail.index or row[end.index..].any(item => item != filler)
-  proof padding.same_before_content(
-    @items,
-    joined.items + row[tail.index..end.index],
-    row[end.index..],
-    filler,
-  )
-  prove is_padded(@items + row[end.index..], joined.items + rest, filler)
-  spec last = self
+  spec in_tail = self
   @pad_for(row[end.index..], end.column, filler)
-  proof if is_measured {
-    pushed.finish_push(
-      old self,
-      joined.items,
-      row,
-      kept.range(),
-      start,
-      min(limit, kept.end.index),
-      grid,
-    )
-    prove joined.start(grid) == (old self).start(grid)
-    prove kept.end.column <= tail.column
-    prove is_pushing or last.end <= end.column
-    last.finish_push(
-      joined,
-      @items + row[end.index..],
-      row,
-      Range { from: tail.index, to: row.size },
-      end,
-      limit,
-      grid,
-    )
-    grid.pushes_alike(row, tail.index, joined.end, after_kept)
+  proof {
+    stages = Stages { before: old self, in_kept, after_kept, in_tail }
+    @stages_rejoin(stages, row, kept, tail, Span { start, end }, limit, grid)
   }
 
   end.index
@@ -156,54 +95,23 @@ fn Run.use_up_filler(
 ) -> Boundary {
   require from.index <= row.size, limit <= row.size
 
-  claim if result.index == from.index {
-    @items == old @items
-  } else {
-    from.index < result.index <= limit and row[result.index - 1] == filler
-  }
-
-  claim content(@items, filler) == content(old @items + row[from.index..result.index], filler)
-
   spec grid = Grid { ruler, filler }
-  spec is_measured = from.is_in(row, ruler)
-  spec origin = old @end - grid.width(old @items)
 
-  claim if is_measured { @has_pushed(old self, row, from.index, result, grid) }
-  claim not is_measured
-    or @end <= result.column
-    or every index in result.index..limit { not grid.is_spare(row, index) }
+  claim @has_used_up(old self, row, from, result, limit, grid)
 
   var done = from, column = from.column
   for index in from.index..limit {
-    invariant if done.index == from.index {
-      @items == old @items
-    } else {
-      from.index < done.index <= index and row[done.index - 1] == filler
-    }
-
-    invariant content(@items, filler) == content(old @items + row[from.index..done.index], filler)
-
-    invariant if is_measured { column == ruler.column_of(row, index) }
-    invariant if is_measured { @has_pushed(old self, row, from.index, done, grid) }
-    invariant not is_measured or every other in done.index..index { not grid.is_spare(row, other) }
+    invariant if from.is_in(row, ruler) { column == ruler.column_of(row, index) }
+    invariant @has_used_up(old self, row, from, done, index, grid)
 
     if @end <= done.column { break }
 
     here = Boundary { index, column }
     column += ruler.width_of(row[index])
     if row[index] == filler and ruler.is_bare(row, index, here.column) {
-      spec before = self
+      spec previous = self
       @add(piece_of(row, Span { start: done, end: here }), filler)
-      proof if is_measured {
-        prove grid.is_spare(row, index)
-        prove @items == before.items + row[done.index..index]
-        prove grid.width(row[done.index..index]) == here.column - done.column
-        grid.push_splits(row, from.index, done.index, index, old @end)
-        grid.moves_as_one(row, done.index, index, before.end)
-        grid.places_of_join(before.items, row[done.index..index], origin)
-        prove grid.pushed_column(row, from.index, index + 1, old @end) == max(@end, column)
-      }
-
+      proof @uses_up_one(old self, previous, row, from, done, here, grid)
       done = Boundary { index: index + 1, column }
     }
   }
@@ -282,19 +190,10 @@ pub fn lift_and_cover<T: Owned + Copy + Equal>(
   }
 
   spec grid = Grid { ruler, filler }
-  spec paste = Paste<T> {
-    lifted: lifted.range(),
-    covered: covered.range(),
-    items: piece.items,
-    column: piece.column,
+
+  claim if is_measured(row, lifted, covered, piece, grid) {
+    grid.is_laid_out(result.applied_to(row), row, paste_of(lifted, covered, piece))
   }
-
-  spec is_measured = ruler.width(filler) == 1
-    and lifted.is_in(row, ruler)
-    and covered.is_in(row, ruler)
-    and piece.width == grid.width(piece.items)
-
-  claim if is_measured { grid.is_laid_out(result.applied_to(row), row, paste) }
 
   whole = lifted.hull(covered)
 
@@ -309,46 +208,11 @@ pub fn lift_and_cover<T: Owned + Copy + Equal>(
   spec pasted = run
   end = run.rejoin(row, kept_after, whole.end, ruler, filler)
   proof {
-    head = row[..whole.start.index]
-    before = row[kept_before.start.index..kept_before.end.index]
-    tail = row[kept_after.start.index..kept_after.end.index] + row[whole.end.index..]
-    padding.padded_join(led.items, before, piece.items, piece.items, filler)
-    padding.padded_between(head, pasted.items, before + piece.items, tail, filler)
-    padding.padded_join(head, head, run.items + row[end..], pasted.items + tail, filler)
-    prove is_padded(head + run.items + row[end..], head + before + piece.items + tail, filler)
-    if lifted.start.index <= lifted.end.index <= row.size
-        and covered.start.index <= covered.end.index <= row.size {
-      prove head + before == without(row, 0, covered.start.index, lifted.range())
-      prove tail == without(row, covered.end.index, row.size, lifted.range())
+    parts = Parts { whole, kept_before, kept_after, end }
+    run.keeps_content(led, pasted, row, parts, piece, grid)
+    if is_measured(row, lifted, covered, piece, grid) {
+      run.lays_out(led, pasted, row, parts, piece, paste_of(lifted, covered, piece), grid)
     }
-  }
-
-  proof if is_measured {
-    head = row[..whole.start.index]
-    before = row[kept_before.start.index..kept_before.end.index]
-    origin = whole.start.column
-    prove whole.is_in(row, ruler) and kept_before.is_in(row, ruler) and kept_after.is_in(row, ruler)
-    prove paste.lifted.before(paste.covered.from)
-      == Range { from: whole.start.index, to: kept_before.start.index }
-    prove paste.lifted.after(paste.covered.to)
-      == Range { from: kept_after.end.index, to: whole.end.index }
-    prove kept_before.end.index == covered.start.index
-      and kept_after.start.index == covered.end.index
-    prove origin <= kept_before.start.column
-    prove grid.width(before) == kept_before.end.column - kept_before.start.column
-    grid.places_of_spaced(led.items, [], kept_before.start.column - origin, before, origin)
-    prove led.start(grid) == origin
-    prove led.places(grid) == grid.own_places(row, kept_before.start.index, kept_before.end.index)
-    grid.places_of_spaced(pasted.items, led.items, piece.column - led.end, piece.items, origin)
-    prove pasted.start(grid) == origin
-    prove pasted.end == grid.paste_start(row, paste) + piece.width
-    grid.filler_has_no_places(piece.items, led.end)
-    grid.filler_has_no_places(piece.items, piece.column)
-    prove grid.places(head, 0) + pasted.places(grid) == grid.places_through(row, paste)
-    prove grid.places(run.items + row[end..], origin)
-      == pasted.places(grid) + grid.places_after(row, paste)
-    grid.places_of_join(head, run.items + row[end..], 0)
-    prove grid.is_laid_out(head + run.items + row[end..], row, paste)
   }
 
   edits.splice_of(row, whole.start.index, end, run.items)
@@ -356,12 +220,7 @@ pub fn lift_and_cover<T: Owned + Copy + Equal>(
 
 // The index that follows the row's last content that isn't lifted, or 0 if there's none.
 fn kept_content_end<T: Owned + Copy + Equal>(row: [T], lifted: Span, filler: T) -> Int {
-  claim 0 <= result <= row.size
-  claim result == 0
-    or (row[result - 1] != filler and not lifted.start.index < result <= lifted.end.index)
-  claim every index in result..row.size {
-    row[index] == filler or lifted.start.index <= index < lifted.end.index
-  }
+  claim is_content_end(result, row, lifted.range(), filler)
 
   for index in reverse 0..row.size {
     if not lifted.start.index <= index < lifted.end.index and row[index] != filler {
@@ -372,70 +231,30 @@ fn kept_content_end<T: Owned + Copy + Equal>(row: [T], lifted: Span, filler: T) 
   0
 }
 
-// The column where the run begins.
-spec fn Run.start(self, grid: Grid<T>) -> Int { @end - grid.width(@items) }
-
-spec fn Run.places(self, grid: Grid<T>) -> [Int] { grid.places(@items, @start(grid)) }
-
-// The run is `before`, and then the row's items from the index `from` up to `to`, where it pushed
-// them.
-spec fn Run.has_pushed(
-  self,
-  before: Run<T>,
+// The spans' columns and the piece's width are the true ones.
+pub spec fn is_measured<T: Owned + Copy + Equal>(
   row: [T],
-  from: Int,
-  to: Boundary,
+  lifted: Span,
+  covered: Span,
+  piece: Piece<T>,
   grid: Grid<T>,
 ) -> Bool {
-  to.is_in(row, grid.ruler)
-    and @start(grid) == before.start(grid)
-    and @places(grid) == before.places(grid) + grid.pushed_places(row, from, to.index, before.end)
-    and max(@end, to.column) == grid.pushed_column(row, from, to.index, before.end)
+  grid.ruler.width(grid.filler) == 1
+    and lifted.is_in(row, grid.ruler)
+    and covered.is_in(row, grid.ruler)
+    and piece.width == grid.width(piece.items)
 }
 
-// Once a push has used up what filler it can before the index `limit`, the rest of the range
-// follows the run as it is. That makes `items`.
-proof fn Run.finish_push(
-  self,
-  before: Run<T>,
-  items: [T],
-  row: [T],
-  range: Range,
-  done: Boundary,
-  limit: Int,
-  grid: Grid<T>,
-) {
-  require grid.ruler.width(grid.filler) == 1,
-    0 <= range.from <= done.index <= range.to <= row.size,
-    limit <= range.to
-  require @has_pushed(before, row, range.from, done, grid)
-  require @end <= done.column or every index in done.index..range.to {
-    if index < limit { not grid.is_spare(row, index) } else { row[index] == grid.filler }
-  }
-
-  require is_spaced(items, @items, done.column - @end, row[done.index..range.to], grid.filler)
-
-  spec origin = before.start(grid)
-
-  claim grid.places(items, origin)
-    == before.places(grid) + grid.pushed_places(row, range.from, range.to, before.end)
-  claim grid.width(items)
-    == grid.width(@items)
-      + (if grid.has_content(row[done.index..range.to]) { max(done.column - @end, 0) } else { 0 })
-      + grid.ruler.column_of(row, range.to)
-      - done.column
-  claim if @end <= done.column or limit == range.to {
-    max(origin + grid.width(items), grid.ruler.column_of(row, range.to))
-      == grid.pushed_column(row, range.from, range.to, before.end)
-  }
-
-  prove grid.width(row[done.index..range.to]) == grid.ruler.column_of(row, range.to) - done.column
-  grid.places_of_spaced(items, @items, done.column - @end, row[done.index..range.to], origin)
-  grid.push_splits(row, range.from, done.index, range.to, before.end)
-  if @end <= done.column or limit == range.to {
-    grid.moves_as_one(row, done.index, range.to, max(@end, done.column))
-  } else {
-    grid.content_moves_as_one(row, done.index, max(limit, done.index), range.to, @end)
+pub spec fn paste_of<T: Owned + Copy + Equal>(
+  lifted: Span,
+  covered: Span,
+  piece: Piece<T>,
+) -> Paste<T> {
+  Paste {
+    lifted: lifted.range(),
+    covered: covered.range(),
+    items: piece.items,
+    column: piece.column,
   }
 }
 

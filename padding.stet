@@ -77,9 +77,7 @@ pub proof fn same_before_content<T: Owned + Copy + Equal>(a: [T], b: [T], tail: 
 
   claim is_padded(a + tail, b + tail, filler)
 
-  if a != b { prove content(tail, filler).size > 0 }
   trailing_filler_of_join(a, tail, filler)
-  trailing_filler_of_join(b, tail, filler)
 }
 
 // Leaving the filler off both ends of a strip loses none of its content.

@@ -102,10 +102,7 @@ pub spec fn Grid.is_laid_out(self, after: [T], row: [T], paste: Paste<T>) -> Boo
 pub proof fn Grid.places_of_join(self, a: [T], b: [T], start: Int) {
   claim @places(a + b, start) == @places(a, start) + @places(b, start + @width(a))
 
-  if b.size > 0 {
-    @places_of_join(a, b[..b.size - 1], start)
-    prove (a + b)[..a.size + b.size - 1] == a + b[..b.size - 1]
-  }
+  if b.size > 0 { @places_of_join(a, b[..b.size - 1], start) }
 }
 
 pub proof fn Grid.filler_has_no_places(self, items: [T], start: Int) {
@@ -123,14 +120,8 @@ pub proof fn Grid.places_of_spaced(self, items: [T], head: [T], gap: Int, tail: 
     == @places(head, start) + @places(tail, start + @width(head) + max(gap, 0))
 
   fillers = items[head.size..items.size - tail.size]
-  prove items == head + fillers + tail
-  prove fillers.all(item => @ruler.width(item) == 1)
-  prove @width(fillers) == fillers.size
-  @places_of_join(head, fillers, start)
   @places_of_join(head + fillers, tail, start)
   @filler_has_no_places(fillers, start + @width(head))
-  @filler_has_no_places(tail, start + @width(head))
-  @filler_has_no_places(tail, start + @width(head) + max(gap, 0))
 }
 
 // A push can be worked out in two stretches.
@@ -157,10 +148,7 @@ pub proof fn Grid.moves_as_one(self, row: [T], from: Int, to: Int, free: Int) {
   claim @pushed_column(row, from, to, free) == start + @width(row[from..to])
   claim @pushed_places(row, from, to, free) == @places(row[from..to], start)
 
-  if to > from {
-    @moves_as_one(row, from, to - 1, free)
-    prove row[from..to][..to - from - 1] == row[from..to - 1]
-  }
+  if to > from { @moves_as_one(row, from, to - 1, free) }
 }
 
 // Nor does spare filler matter after the last content, which is before the index `limit`.
@@ -173,7 +161,6 @@ pub proof fn Grid.content_moves_as_one(self, row: [T], from: Int, limit: Int, to
 
   if to > limit {
     @content_moves_as_one(row, from, limit, to - 1, free)
-    prove row[from..to][..to - from - 1] == row[from..to - 1]
   } else {
     @moves_as_one(row, from, to, free)
   }
@@ -190,10 +177,5 @@ pub proof fn Grid.pushes_alike(self, row: [T], from: Int, free: Int, other: Int)
   if @has_content(row[from..]) {
     @push_splits(row, from, from, row.size, free)
     @push_splits(row, from, from, row.size, other)
-  } else {
-    @content_moves_as_one(row, from, from, row.size, free)
-    @content_moves_as_one(row, from, from, row.size, other)
-    @filler_has_no_places(row[from..], max(free, @ruler.column_of(row, from)))
-    @filler_has_no_places(row[from..], max(other, @ruler.column_of(row, from)))
   }
 }
