@@ -123,13 +123,19 @@ An edit here is a cut, an erase, an insert, an overwrite or a slide, with any re
   the removed block as it did in the old rows and any pasted block.
 - **The policy.** In every row, a rectangle selects exactly the items that overlap it under `:include`,
   and exactly those inside it under `:exclude`. Items of no width are selected with their neighbor.
-  Where a block lands, the rectangle is widened in each row by the content that hangs over it. An
-  insertion goes before an included item, and after an excluded one.
+  Where a block lands, the rectangle is widened in each row by the content that hangs over it, after
+  any move to column 0. An insertion goes before an included item, and after an excluded one.
 - **Each row.** An edit takes just the selected content out of a row, puts the block's content in its
   place, and keeps the rest in order. It leaves the items of other rows alone.
 - **Columns after a cut or an erase.** What's left of the selected items stays as it is. Content to
   their right keeps its columns after an erase. After a cut it moves left by the rectangle's width, but
   no further than where the selected items started.
+- **Columns after an overwrite or a slide.** Under `:include`, all the content that isn't slid or
+  removed keeps its columns. Under `:exclude`, so does what's left of the paste, or in a row that the
+  block doesn't land on. Each item of content to the right of the paste keeps its column if that's
+  free, and otherwise goes in the first free one after the item before it. Filler is in its way only
+  if it carries an item of no width. The pasted content keeps its own spacing, and starts at its own
+  column, or else at column 0 or just after what's kept on its left.
 - **The number of rows.** An edit drops no row, and the last one that it adds isn't empty.
 - **The returned block.** A copied or removed block has its rectangle's width and height, and a strip
   for each row that existed. Each strip is exactly the selected items, at their offset. For a slide,
@@ -138,15 +144,16 @@ An edit here is a cut, an erase, an insert, an overwrite or a slide, with any re
 - **Filler.** No edit adds filler after a row's last content. A row ends in just as much as it would
   if the items that it kept and the pasted content were joined with no padding.
 
-proved.stet has the laws, and rules.stet defines the words in the claims on the editor's methods. The
-proofs are checked for rows of Int with any function for their widths, and cover calls that return.
-Indexes and sums that aren't proved safe are checked at run time, and so is the filler.
+proved.stet has the laws. rules.stet and places.stet define the words in the claims on the editor's
+methods. The proofs are checked for rows of Int with any function for their widths, and cover calls
+that return. Indexes and sums that aren't proved safe are checked at run time, and so is the filler.
 
 ## What's only tested
-- The columns that items end up in after an insert, an overwrite or a slide. In the rows that those
-  touch, the proofs allow any amount of filler before an item, even outside the rectangle.
+- The columns that items end up in after an insert. In the rows that it touches, the proofs allow any
+  amount of filler before an item, even outside the rectangle.
 - The offsets in a slide's removed block.
-- `text_rows`, and items such as floats, whose `==` is unusual.
+- `text_rows`, and items such as floats, whose `==` is unusual. That includes a push onto a long rest,
+  which equals the filler but has another width.
 
 The first two are compared with a slow model, on every short row and on generated series of edits.
 Those paste blocks that were copied under either policy, returned by an earlier edit, made by

@@ -1,12 +1,13 @@
 // The operations on rectangles.
 
-part rules, proofs/conservation
+part rules, proofs/conservation, proofs/landing
 
 import ./blocks { Block, Position, Rect, Strip }
 import ./columns { Range, Ruler, Span, Straddle, without }
 import ./edits { Edit, RowIndex, Splice, planned_row, row_at }
 import ./layout { Piece }
 import ./padding { is_padded }
+import ./places { Grid, Paste }
 
 // Says how to measure and pad rows. The rows stay with the caller, so one editor serves many.
 pub type Editor<T: Owned + Copy + Equal> {
@@ -182,6 +183,10 @@ pub fn Editor.overwrite(
     @is_overwritten(row_at(rows, index), old rows, index, at, block)
   }
 
+  claim every index: RowIndex { @is_placed(row_at(rows, index), old rows, index, at, block) } by {
+    @nothing_lands(at.column, block, index - at.row, none)
+  }
+
   var strips = List<Strip<T>>(), splices = Map<RowIndex, Splice<T>>()
   for index in at.row..paste_bottom(rows.size, at.row, block) {
     invariant strips.size == max(0, min(index, rows.size) - at.row)
@@ -192,7 +197,9 @@ pub fn Editor.overwrite(
     invariant @plans_no_loose_filler(rows, splices)
     invariant every other: RowIndex {
       if other < index {
-        @is_overwritten(planned_row(rows, splices, other), rows, other, at, block)
+        planned = planned_row(rows, splices, other)
+        @is_overwritten(planned, rows, other, at, block)
+          and @is_placed(planned, rows, other, at, block)
       } else {
         not splices.has(other)
       }
@@ -204,6 +211,7 @@ pub fn Editor.overwrite(
     if index < rows.size { strips.push(strip_of(row, span, at.column)) }
     splices[index] = layout.lift_and_cover(row, span.start.gap(), span, piece, @ruler, @filler)
     proof layout.one_piece(row, span, piece, @pasted(block, index - at.row), @filler)
+    proof @lands(splices[index].applied_to(row), row, at.column, block, index - at.row, none)
   }
 
   removed = Block { width: block.width, height: block.height, strips }
@@ -220,6 +228,13 @@ pub fn Editor.slide(self, edit rows: List<List<T>>, area: Rect, to: Position) ->
     @is_slid(row_at(rows, index), old rows, index, area, to, @copy_block(old rows, area))
   }
 
+  claim every index: RowIndex {
+    @is_placed_by_slide(row_at(rows, index), old rows, index, area, to, @copy_block(old rows, area))
+  } by {
+    @nothing_lands(to.column, @copy_block(old rows, area), index - to.row, none)
+    @nothing_lands(to.column, @copy_block(old rows, area), index - to.row, Range { from: 0, to: 0 })
+  }
+
   block = @copy_block(rows, area)
   var strips = List<Strip<T>>(), splices = Map<RowIndex, Splice<T>>()
 
@@ -233,7 +248,8 @@ pub fn Editor.slide(self, edit rows: List<List<T>>, area: Rect, to: Position) ->
     invariant every other, splice in splices { splice.fits(row_at(rows, other)) }
     invariant every other: RowIndex {
       if other < index {
-        @is_cleared(planned_row(rows, splices, other), rows, other, area)
+        planned = planned_row(rows, splices, other)
+        @is_cleared(planned, rows, other, area) and @is_shifted(planned, rows, other, area, 0)
       } else {
         not splices.has(other)
       }
@@ -261,6 +277,15 @@ pub fn Editor.slide(self, edit rows: List<List<T>>, area: Rect, to: Position) ->
       }
     }
 
+    invariant every other: RowIndex {
+      planned = planned_row(rows, splices, other)
+      if other < index {
+        @is_placed_by_slide(planned, rows, other, area, to, block)
+      } else {
+        @is_shifted(planned, rows, other, area, 0)
+      }
+    }
+
     row = row_at(rows, index)
     piece = @landing(block, index - to.row, to.column)
     covered = @select_under(row, to.column, block.width, piece)
@@ -275,6 +300,11 @@ pub fn Editor.slide(self, edit rows: List<List<T>>, area: Rect, to: Position) ->
       prove tail == without(row, covered.end.index, row.size, lifted.range())
       prove covered.range() == @covered(row, to.column, block, index - to.row)
       padding.padded_between(head, piece.items, @pasted(block, index - to.row), tail, @filler)
+    }
+
+    prove @is_placed_by_slide(splices[index].applied_to(row), rows, index, area, to, block) by {
+      hole: Range? = if is_source { lifted.range() } else { none }
+      @lands(splices[index].applied_to(row), row, to.column, block, index - to.row, hole)
     }
   }
 
@@ -306,6 +336,8 @@ fn Editor.strip_without(self, row: [T], covered: Span, lifted: Span, left: Int) 
 // only put back where something follows it.
 fn Editor.content(self, block: Block<T>, index: Int, left: Int) -> Piece<T> {
   claim is_padded(result.items, @pasted(block, index), @filler) and result.items.last() != @filler
+  claim result.items == @trimmed(block, index)
+    and result.width == @ruler.column_of(result.items, result.items.size)
   claim result.column == left + @reach(block, index).from
   claim result.column + result.width == left + @reach(block, index).to
 

@@ -99,6 +99,15 @@ pub spec fn Grid.is_laid_out(self, after: [T], row: [T], paste: Paste<T>) -> Boo
   @places(after, 0) == @places_through(row, paste) + @places_after(row, paste)
 }
 
+// All the content that wasn't lifted or covered is still in its columns.
+pub spec fn Grid.moves_nothing_else(self, after: [T], row: [T], paste: Paste<T>) -> Bool {
+  gap = paste.lifted.after(paste.covered.to)
+  @places(after, 0)
+    == @places_through(row, paste)
+      + @own_places(row, paste.covered.to, gap.from)
+      + @own_places(row, gap.to, row.size)
+}
+
 pub proof fn Grid.places_of_join(self, a: [T], b: [T], start: Int) {
   claim @places(a + b, start) == @places(a, start) + @places(b, start + @width(a))
 
@@ -178,4 +187,21 @@ pub proof fn Grid.pushes_alike(self, row: [T], from: Int, free: Int, other: Int)
     @push_splits(row, from, from, row.size, free)
     @push_splits(row, from, from, row.size, other)
   }
+}
+
+pub proof fn Grid.room_saves_a_push(self, after: [T], row: [T], paste: Paste<T>) {
+  spec end = @paste_start(row, paste) + @width(paste.items)
+  spec next = paste.covered.to
+
+  require 0 <= paste.lifted.from <= paste.lifted.to <= row.size,
+    0 <= paste.covered.from <= next <= row.size
+  require @is_laid_out(after, row, paste), next == row.size or end <= @ruler.column_of(row, next)
+
+  claim @moves_nothing_else(after, row, paste)
+
+  gap = paste.lifted.after(next)
+  @moves_as_one(row, next, gap.from, end)
+  prove next == row.size
+    or @pushed_column(row, next, gap.from, end) <= @ruler.column_of(row, gap.to)
+  @moves_as_one(row, gap.to, row.size, @pushed_column(row, next, gap.from, end))
 }

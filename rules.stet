@@ -104,6 +104,76 @@ pub spec fn Editor.is_overwritten(
   )
 }
 
+// In a row under the block, each item of content is in its proper column.
+pub spec fn Editor.is_placed(
+  self,
+  after: [T],
+  rows: [List<T>],
+  index: RowIndex,
+  at: Position,
+  block: Block<T>,
+) -> Bool {
+  if not at.row <= index < at.row + block.height { return true }
+  @has_landed(after, row_at(rows, index), at.column, block, index - at.row, none)
+}
+
+// The same for a slide. A row that the block only leaves is as it would be after an erase.
+pub spec fn Editor.is_placed_by_slide(
+  self,
+  after: [T],
+  rows: [List<T>],
+  index: RowIndex,
+  area: Rect,
+  to: Position,
+  block: Block<T>,
+) -> Bool {
+  if to.row == area.top and to.column == area.left { return true }
+  if not to.row <= index < to.row + area.height { return @is_shifted(after, rows, index, area, 0) }
+
+  row = row_at(rows, index)
+  lifted: Range? = if area.top <= index < area.top + area.height {
+    @lifted(row, index, area)
+  } else {
+    none
+  }
+
+  @has_landed(after, row, to.column, block, index - to.row, lifted)
+}
+
+// The content's columns follow the rules of a push, and under include nothing is pushed.
+spec fn Editor.has_landed(
+  self,
+  after: [T],
+  row: [T],
+  left: Int,
+  block: Block<T>,
+  down: Int,
+  lifted: Range?,
+) -> Bool {
+  opaque
+  grid = Grid { ruler: @ruler, filler: @filler }
+  paste = @paste(row, left, block, down, lifted)
+  grid.is_laid_out(after, row, paste)
+    and (@straddle is :exclude or grid.moves_nothing_else(after, row, paste))
+}
+
+spec fn Editor.paste(
+  self,
+  row: [T],
+  left: Int,
+  block: Block<T>,
+  down: Int,
+  lifted: Range?,
+) -> Paste<T> {
+  covered = @covered(row, left, block, down)
+  Paste {
+    lifted: lifted else Range { from: covered.from, to: covered.from },
+    covered,
+    items: @trimmed(block, down),
+    column: max(left + @reach(block, down).from, 0),
+  }
+}
+
 // `removed` holds exactly what the block covers in each row.
 pub spec fn Editor.is_under(
   self,
@@ -213,15 +283,27 @@ spec fn Editor.reach(self, block: Block<T>, down: Int) -> Range {
   opaque
   blank = Range { from: 0, to: 0 }
   strip = block.strips.get(down) else return blank
-  first = strip.items.find_where(item => item != @filler) else return blank
-  last = strip.items.find_last_where(item => item != @filler) else return blank
-
-  is_on_filler = first > 0 and @ruler.width(strip.items[first]) == 0
+  range = @content_range(strip.items) else return blank
   Range {
-    from: strip.offset
-      + @ruler.column_of(strip.items, if is_on_filler { first - 1 } else { first }),
-    to: strip.offset + @ruler.column_of(strip.items, last + 1),
+    from: strip.offset + @ruler.column_of(strip.items, range.from),
+    to: strip.offset + @ruler.column_of(strip.items, range.to),
   }
+}
+
+// The content of one row of a block, with its spacing.
+spec fn Editor.trimmed(self, block: Block<T>, down: Int) -> [T] {
+  opaque
+  strip = block.strips.get(down) else return []
+  range = @content_range(strip.items) else return []
+  strip.items[range.from..range.to]
+}
+
+// From the first content, or the filler that carries it, to the last.
+spec fn Editor.content_range(self, items: [T]) -> Range? {
+  first = try items.find_where(item => item != @filler)
+  last = try items.find_last_where(item => item != @filler)
+  is_on_filler = first > 0 and @ruler.width(items[first]) == 0
+  Range { from: if is_on_filler { first - 1 } else { first }, to: last + 1 }
 }
 
 // What an operation wrote is what its inverse would remove.
