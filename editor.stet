@@ -327,7 +327,6 @@ fn Editor.strip_without(self, row: [T], covered: Span, lifted: Span, left: Int) 
   if before.is_empty() { return strip_of(row, after, left) }
 
   pieces = [layout.piece_of(row, before), layout.piece_of(row, after)]
-  prove layout.items_of(pieces) == pieces[0].items + pieces[1].items
   run = layout.join(before.start.column, pieces, @filler)
   Strip { offset: before.start.column - left, items: run.items }
 }

@@ -76,8 +76,6 @@ pub proof fn same_before_content<T: Owned + Copy + Equal>(a: [T], b: [T], tail: 
   require content(a, filler) == content(b, filler), a == b or tail.any(item => item != filler)
 
   claim is_padded(a + tail, b + tail, filler)
-
-  trailing_filler_of_join(a, tail, filler)
 }
 
 // Leaving the filler off both ends of a strip loses none of its content.

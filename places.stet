@@ -201,7 +201,5 @@ pub proof fn Grid.room_saves_a_push(self, after: [T], row: [T], paste: Paste<T>)
 
   gap = paste.lifted.after(next)
   @moves_as_one(row, next, gap.from, end)
-  prove next == row.size
-    or @pushed_column(row, next, gap.from, end) <= @ruler.column_of(row, gap.to)
   @moves_as_one(row, gap.to, row.size, @pushed_column(row, next, gap.from, end))
 }

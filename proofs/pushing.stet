@@ -251,7 +251,6 @@ proof fn Run.stages_rejoin(
   pushed = row[kept.start.index..stops.start.index]
   unpushed = row[stops.start.index..kept.end.index]
   whole_tail = row[tail.index..]
-  prove pushed.size == 0 or grid.has_content(unpushed) or grid.has_content(whole_tail)
   padding.same_before_content(in_kept.items, before.items + pushed, unpushed + whole_tail, filler)
   padding.padded_join(after_kept.items, in_kept.items + unpushed, whole_tail, whole_tail, filler)
   pushed_tail = row[tail.index..stops.end.index]
