@@ -30,6 +30,17 @@ test "a note keeps its place after a long rest that equals the filler" {
   expect sequencer().width(rows[1]) == 5
 }
 
+test "an undo doesn't notice that a note was replaced with an equal one" {
+  var rows = List<List<Note>>()
+  undo =
+    sequencer().insert(edit rows, at(0, 0), sequencer().block_of([[Note { pitch: 60, id: 1 }]]))
+  rows[0][0].id = 2
+  redo = undo.apply(edit rows)
+  expect rows.is_empty()
+  _ = redo.apply(edit rows)
+  expect ids(rows) == [[2]]
+}
+
 fn rest(length: Size, id: Int) -> Note { Note { pitch: 0, length, id } }
 
 // Overwrites the track with note 9, which is two steps long, and returns the ids. Padding's is 0.
