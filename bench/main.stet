@@ -25,6 +25,16 @@ fn time_all(height: Size, length: Size) {
   time("insert", edit rows, (edit edited) => editor.insert(edit edited, to, block))
   time("overwrite", edit rows, (edit edited) => editor.overwrite(edit edited, to, block).inverse)
   time("slide", edit rows, (edit edited) => editor.slide(edit edited, area, to).inverse)
+  time_push(height, length)
+}
+
+// The only filler is near each row's end, so the push goes all the way along.
+fn time_push(height: Size, length: Size) {
+  editor = Editor<u8>.new(' ', width_of, :exclude)
+  var rows = List.filled(height, concat(["W".repeat(length - 2), " c"]))
+  block = editor.block_of(List.filled(height, copy "xy".bytes))
+  to = Position { row: 0, column: 1 }
+  time("push", edit rows, (edit edited) => editor.overwrite(edit edited, to, block).inverse)
 }
 
 fn main() {
