@@ -65,8 +65,8 @@ the block landed on. `insert` removes nothing, so it returns just the inverse.
 `inverse.apply(edit rows)` undoes the edit, and returns the redo. Undo the latest edit first. It fails
 with `StaleEdit` if the number of rows, the length of a row that it changes or the items that it
 would remove aren't what it expects, or if it would drop a row that's been written to. It doesn't
-notice other changes. It also notices only those that `==` can see, and takes any two items that hold a
-NaN for the same. So if you've replaced an item with an equal one, the undo goes ahead and removes it.
+notice other changes, or any that `==` can't see, and it takes any two items that hold a NaN for the
+same. So if you've replaced an item with an equal one, the undo goes ahead and removes it.
 
 `inverse.splices` says which rows were written and where, for redrawing. To drag a block, undo the last
 slide and slide again from the start, so that what it passes over comes back.
@@ -131,8 +131,8 @@ An edit here is a cut, an erase, an insert, an overwrite or a slide, with any re
   their right keeps its columns after an erase. After a cut it moves left by the rectangle's width, but
   no further than where the selected items started.
 - **Columns after an overwrite or a slide.** Under `:include`, all the content that isn't slid or
-  removed keeps its columns. Under `:exclude`, so does what's left of the paste, or in a row that the
-  block doesn't land on. Each item of content to the right of the paste keeps its column if that's
+  removed keeps its columns. Under `:exclude`, so does content on the paste's left, or in a row that
+  the block doesn't land on. Each item of content on the paste's right keeps its column if that's
   free, and otherwise goes in the first free one after the item before it. Filler is in its way only
   if it carries an item of no width. The pasted content keeps its own spacing, and starts at its own
   column, or else at column 0 or just after what's kept on its left.
