@@ -1,14 +1,17 @@
 # Notes
 
 ## Open questions about the spec
-Both are about items that equal the filler but have another width, such as a long rest.
-- **Does a push use up a long rest that it lands on only in part?** Here it uses up all of it, and pads
-  the columns that are left, so the next note stays on the beat. That goes for one on the paste's right
-  edge too, though it's an excluded item. One on the left edge is kept, and the paste starts after it.
-- **Is filler kept if the item of no width that it carries is filler too?** Here both are kept, so a
-  push goes on past them.
+Both are about a swap or a move, and items that equal the filler but have another width.
+- **May a swap that's short of room use up an excluded long rest on its left edge?** That rest is to
+  be kept, but it isn't content, and only content is said to limit the room. Here it's kept, and the
+  swap is refused.
+- **How far is filler like content, if all that it carries is filler of no width?** Here it goes along,
+  or stands in the way, wherever content follows it. Elsewhere rule 3 comes first: nothing is padded up
+  to it, and no filler goes to the end of another row. On its own, it never gets a row changed or
+  reported.
 
 ## Rules that must always hold
+The first five cover every edit, including a swap and a move.
 1. Undoing an edit gives me back exactly the rows that I had, with their lengths and their number.
 2. An item is never divided, and one that straddles an edge is included or excluded by the same
    policy in every row.
@@ -19,10 +22,19 @@ Both are about items that equal the filler but have another width, such as a lon
    doesn't slide or remove.
 7. Under exclude, such content moves only if its column has been taken, and only as far as the first
    free one.
+8. Under either policy, a swap or a move keeps all my content, and whatever takes no part stays in its
+   columns.
+9. Whatever takes part lands where it aimed, unless I'm told of its row. A refused swap changes nothing.
 
 ## Other rules
 - A slide overwrites what it lands on.
 - An item that equals the filler isn't content.
+- A long rest, which equals the filler but is wider, is used up whole if a push, a swap or a move lands
+  on part of it. The columns that are left are padded, so the next note stays on the beat. That goes for
+  an excluded one on the right edge too. An excluded one on the left edge is kept, and what arrives
+  starts after it.
+- Filler that carries an item of no width is kept even if that item is filler too. A push goes on past
+  both, and a swap or a move that selects them takes them along.
 - Filler that an edit leaves at a row's end isn't trimmed.
 - Inserting a cut block where it was needn't restore rows with straddling items. Only the inverse is
   exact.
@@ -34,3 +46,13 @@ Both are about items that equal the filler but have another width, such as a lon
 - An item is written even over an equal one, so an inverse may list a row that looks unchanged.
 - Only an undo removes rows. A cut that empties a row leaves it there.
 - A removed block has its rectangle's width and height, but strips only for the rows that existed.
+- A swap exchanges two rectangles that are side by side, or that have the same size and share no row.
+  A move is a swap with a rectangle of no width, and is never refused.
+- In a swap, content goes where it aims, or else just after the content before it, and then backs away
+  from content that takes no part. If it doesn't fit, the swap is refused with the topmost such row.
+- A swap drops the selected filler that carries nothing, and uses up other filler that it lands on or
+  passes, unless no content follows that. It leaves a row alone if no content arrives, leaves or moves.
+- Filler that a swap or a move lands on left of its rectangles is used up even at a row's end, since
+  the content that arrives follows it.
+- Content that's swapped into the middle of an excluded item goes after it.
+- Two rectangles of no height share no row, so they can be swapped if they're equally wide.
