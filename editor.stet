@@ -1,11 +1,11 @@
 // The operations on rectangles.
 
-part rules, proofs/conservation, proofs/landing
+part swaps, rules, proofs/conservation, proofs/landing
 
 import ./blocks { Block, Position, Rect, Strip }
 import ./columns { Range, Ruler, Span, Straddle, without }
 import ./edits { Edit, RowIndex, Splice, planned_row, row_at }
-import ./layout { Piece }
+import ./layout { Group, Piece }
 import ./padding { is_padded }
 import ./places { Grid, Paste }
 

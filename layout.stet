@@ -1,6 +1,6 @@
 // Puts runs of items at their columns. This is the only place where filler is added or used up.
 
-part proofs/pushing
+part fitting, proofs/pushing
 
 import ./columns { Boundary, Range, Ruler, Span, without }
 import ./edits { Splice }
@@ -108,7 +108,7 @@ fn Run.use_up_filler(
 
     here = Boundary { index, column }
     column += ruler.width_of(row[index])
-    if row[index] == filler and ruler.is_bare(row, index, here.column) {
+    if is_spare(row, here, ruler, filler) {
       spec previous = self
       @add(piece_of(row, Span { start: done, end: here }), filler)
       proof @uses_up_one(old self, previous, row, from, done, here, grid)

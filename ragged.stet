@@ -20,6 +20,7 @@ pub type Block<T: Owned + Copy + Equal> = blocks.Block<T>
 pub type Strip<T: Owned + Copy + Equal> = blocks.Strip<T>
 
 pub type Change<T: Owned + Copy + Equal> = editor.Change<T>
+pub type Reorder<T: Owned + Copy + Equal> = editor.Reorder<T>
 pub type Edit<T: Owned + Copy + Equal> = edits.Edit<T>
 pub type Splice<T: Owned + Copy + Equal> = edits.Splice<T>
 pub type RowIndex = edits.RowIndex

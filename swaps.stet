@@ -1,0 +1,111 @@
+// The operations that reorder content, and remove none.
+
+part of editor
+
+// The edit that undoes a swap or a move, and the rows where some content missed the column that it
+// aimed for, in ascending order.
+pub data Reorder<T: Owned + Copy + Equal> { inverse: Edit<T>, missed_rows: List<RowIndex> }
+
+// Moves what's in the area sideways, so that its left edge is at the column. What it passes shifts
+// the other way.
+pub fn Editor.move(self, edit rows: List<List<T>>, area: Rect, column: Size) -> Reorder<T> {
+  sides = if column < area.left {
+    Sides { start: column, left_width: 0, right_width: area.width, end: area.right() }
+  } else {
+    Sides { start: area.left, left_width: area.width, right_width: 0, end: column + area.width }
+  }
+
+  @swap_sides(edit rows, area.top, area.bottom(), sides)
+}
+
+// Two rectangles that are side by side, one at each end of the columns start..end. These aren't
+// Rects, since the far side of a move can be past a Size's range.
+data Sides { start: Size, left_width: Size, right_width: Size, end: Int }
+  where start + left_width + right_width <= end
+
+// What a swap will do to one row.
+data RowPlan<T: Owned + Copy + Equal> { splice: Splice<T>, has_missed: Bool }
+
+// What a swap will do to the rows, from the top down.
+data Plan<T: Owned + Copy + Equal> {
+  splices: Map<RowIndex, Splice<T>> = Map(),
+  missed_rows: List<RowIndex> = [],
+}
+
+fn Plan.add(edit self, index: RowIndex, take row_plan: RowPlan<T>) {
+  if row_plan.has_missed { @missed_rows.push(index) }
+  @splices[index] = row_plan.splice
+}
+
+fn Plan.commit(take self, edit rows: List<List<T>>) -> Reorder<T> {
+  Reorder { inverse: edits.commit(edit rows, @splices), missed_rows: @missed_rows }
+}
+
+fn Editor.swap_sides(
+  self,
+  edit rows: List<List<T>>,
+  top: Size,
+  bottom: Int,
+  sides: Sides,
+) -> Reorder<T> {
+  var plan = Plan<T> {}
+  for index in top..min(bottom, rows.size) { plan.add(index, @plan_sides(rows[index], sides)) }
+
+  plan.commit(edit rows)
+}
+
+// There's always room, since the content goes back between the same neighbors.
+fn Editor.plan_sides(self, row: [T], sides: Sides) -> RowPlan<T> {
+  whole = @select(row, sides.start, sides.end)
+  (left, rest, right) = @groups(row, whole, sides)
+  aimed = @pieces(row, right) + @pieces(row, rest) + @pieces(row, left)
+  placed = layout.room_around(row, whole, sides.start, @ruler, @filler).settle(aimed)
+
+  // Groups change places, so all the content can only keep its columns if it's in one of them.
+  is_unchanged = match (
+    @has_content(row, left.span),
+    @has_content(row, rest.span),
+    @has_content(row, right.span),
+  ) {
+    (_, false, false) => layout.is_off_by(placed, aimed, -left.shift, @filler)
+    (false, _, false) => layout.is_off_by(placed, aimed, -rest.shift, @filler)
+    (false, false, _) => layout.is_off_by(placed, aimed, -right.shift, @filler)
+    else => false
+  }
+
+  splice = if is_unchanged {
+    no_change(row)
+  } else {
+    layout.refill(row, whole, placed, @ruler, @filler)
+  }
+
+  RowPlan { splice, has_missed: not layout.is_off_by(placed, aimed, 0, @filler) }
+}
+
+// Divides what's between the outer edges into the left side's items, the rest and the right side's.
+// An item that both sides select belongs to the left.
+fn Editor.groups(self, row: [T], whole: Span, sides: Sides) -> (Group, Group, Group) {
+  Sides { start, left_width, right_width, end } = sides
+  left = @select(row, start, start + left_width)
+  right = @select(row, end - right_width, end)
+
+  var rest = whole
+  if not left.is_empty() { rest = rest.after(left.end) }
+  if not right.is_empty() { rest = rest.before(right.start) }
+  (
+    Group { span: whole.before(rest.start), shift: end - left_width - start },
+    Group { span: rest, shift: right_width - left_width },
+    Group { span: whole.after(rest.end), shift: start + right_width - end },
+  )
+}
+
+fn Editor.pieces(self, row: [T], group: Group) -> List<Piece<T>> {
+  layout.pieces_of(row, group, @ruler, @filler)
+}
+
+fn Editor.has_content(self, row: [T], span: Span) -> Bool {
+  layout.has_content(row[span.start.index..span.end.index], @filler)
+}
+
+// A splice that `commit` leaves out.
+fn no_change<T: Owned + Copy + Equal>(row: [T]) -> Splice<T> { edits.splice_of(row, 0, 0, []) }

@@ -1,0 +1,79 @@
+// Swaps and moves. Here wide items have to be told apart, so they're written as 日, 本 and 語,
+// which are two columns wide. A dot is the filler, W is four columns wide, and ' has no width.
+import ragged { Editor, Rect, Reorder, RowIndex, StaleEdit, Straddle }
+import ./helpers { columns }
+
+table width_of(item: Char) -> Size {
+  '日' or '本' or '語' => 2
+  'W'                  => 4
+  '\''                 => 0
+  else                 => 1
+}
+
+fn editor(straddle: Straddle) -> Editor<Char> { Editor<Char>.new('.', width_of, straddle) }
+
+fn parse(text: Str) -> List<List<Char>> { text.split('|').map(row => row.char_list()) }
+
+fn show(rows: [List<Char>]) -> Text {
+  rows.map(row => row.map(item => "{item}").join("")).join("|")
+}
+
+// Returns the new rows and those that were reported, and checks the inverse.
+fn outcome(
+  text: Str,
+  take rows: List<List<Char>>,
+  reorder: Reorder<Char>,
+) -> (Text, List<RowIndex>) {
+  edited = show(rows)
+  _ = reorder.inverse.apply(edit rows)
+  expect rows == parse(text)
+  (edited, reorder.missed_rows)
+}
+
+fn moved(text: Str, area: Rect, column: Size, straddle: Straddle) -> (Text, List<RowIndex>) {
+  var rows = parse(text)
+  reorder = editor(straddle).move(edit rows, area, column)
+  outcome(text, rows, reorder)
+}
+
+test "a move reorders a table's columns" {
+  expect moved("tea..12.x|日本.3|salt|", columns(5, 3), 0, each(Straddle.all))
+    == ("12.tea..x|3..日本|...salt|", [])
+}
+
+test "a row is reported if wide items miss their aim, even if it doesn't change" {
+  expect moved("abcdefg|日本語x", columns(1, 2), 3, :include) == ("adebcfg|語日本x", [1])
+  expect moved("abcdefg|日本語x", columns(1, 2), 3, :exclude) == ("adebcfg|日本語x", [1])
+}
+
+test "an item that hangs over uses up filler, but gives way to content" {
+  expect moved("a...b日c.z|axy.b日c.z", columns(6, 3), 3, :include)
+    == ("a.日c..b.z|axy日c.b.z", [1])
+}
+
+test "nothing moves left of column 0" {
+  expect moved("a日b", columns(2, 2), 0, :include) == ("日ba", [0])
+}
+
+test "a row whose content ends up where it was keeps its filler" {
+  expect moved("日本.", columns(1, 2), 3, :exclude) == ("日本.", [0])
+  expect moved("a日..|a...", columns(2, 3), 2, each(Straddle.all)) == ("a日..|a...", [])
+  expect moved("a日..|a...", columns(2, 0), 5, each(Straddle.all)) == ("a日..|a...", [])
+}
+
+test "filler that carries an item of no width moves, and stands in the way, as content does" {
+  expect moved("a.'.b", columns(1, 2), 0, each(Straddle.all)) == (".'.ab", [])
+  expect moved(".'a日|.a日", columns(3, 1), 1, :include) == (".'日a|日a", [0])
+}
+
+test "a blank block can move as far as a Size goes" {
+  expect moved("a..b", columns(1, 2), 1 << 56, each(Straddle.all)) == ("ab", [])
+}
+
+test "the undo of a move is refused once its items have changed" {
+  var rows = parse("abc")
+  undo = editor(:include).move(edit rows, columns(0, 1), 1).inverse
+  rows[0][0] = 'x'
+  expect undo.apply(edit rows) fails StaleEdit {}
+  expect show(rows) == "xac"
+}
