@@ -25,3 +25,4 @@ pub type Edit<T: Owned + Copy + Equal> = edits.Edit<T>
 pub type Splice<T: Owned + Copy + Equal> = edits.Splice<T>
 pub type RowIndex = edits.RowIndex
 pub type StaleEdit = edits.StaleEdit
+pub type UnswappablePair = editor.UnswappablePair

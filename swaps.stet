@@ -6,6 +6,23 @@ part of editor
 // aimed for, in ascending order.
 pub data Reorder<T: Owned + Copy + Equal> { inverse: Edit<T>, missed_rows: List<RowIndex> }
 
+// The rectangles are neither side by side, nor of the same size and in different rows.
+pub data UnswappablePair {}
+
+UnswappablePair is Shown {
+  fn text(self) -> Text {
+    "the rectangles have to be side by side, or have the same size and share no row"
+  }
+}
+
+// Exchanges what's in two rectangles, which may be given in either order. If they're side by side,
+// what's between them shifts by the difference in their widths. Other content keeps its columns.
+pub fn Editor.swap(self, edit rows: List<List<T>>, a: Rect, b: Rect) -> Reorder<T>
+    fails UnswappablePair {
+  sides = sides_of(a, b) else sides_of(b, a) else fail UnswappablePair {}
+  @swap_sides(edit rows, a.top, a.bottom(), sides)
+}
+
 // Moves what's in the area sideways, so that its left edge is at the column. What it passes shifts
 // the other way.
 pub fn Editor.move(self, edit rows: List<List<T>>, area: Rect, column: Size) -> Reorder<T> {
@@ -22,6 +39,14 @@ pub fn Editor.move(self, edit rows: List<List<T>>, area: Rect, column: Size) -> 
 // Rects, since the far side of a move can be past a Size's range.
 data Sides { start: Size, left_width: Size, right_width: Size, end: Int }
   where start + left_width + right_width <= end
+
+fn sides_of(left: Rect, right: Rect) -> Sides? {
+  if left.top != right.top or left.height != right.height or left.right() > right.left {
+    return none
+  }
+
+  Sides { start: left.left, left_width: left.width, right_width: right.width, end: right.right() }
+}
 
 // What a swap will do to one row.
 data RowPlan<T: Owned + Copy + Equal> { splice: Splice<T>, has_missed: Bool }

@@ -1,6 +1,6 @@
 // Swaps and moves. Here wide items have to be told apart, so they're written as 日, 本 and 語,
 // which are two columns wide. A dot is the filler, W is four columns wide, and ' has no width.
-import ragged { Editor, Rect, Reorder, RowIndex, StaleEdit, Straddle }
+import ragged { Editor, Rect, Reorder, RowIndex, StaleEdit, Straddle, UnswappablePair }
 import ./helpers { columns }
 
 table width_of(item: Char) -> Size {
@@ -76,4 +76,51 @@ test "the undo of a move is refused once its items have changed" {
   rows[0][0] = 'x'
   expect undo.apply(edit rows) fails StaleEdit {}
   expect show(rows) == "xac"
+}
+
+// Tries the rectangles in both orders.
+fn swapped(text: Str, a: Rect, b: Rect, straddle: Straddle) -> (Text, List<RowIndex>) {
+  var rows = parse(text), other_rows = parse(text)
+  reorder = editor(straddle).swap(edit rows, a, b)
+  other_reorder = editor(straddle).swap(edit other_rows, b, a)
+  expect outcome(text, other_rows, other_reorder) == outcome(text, rows, reorder)
+  outcome(text, rows, reorder)
+}
+
+fn rect(top: Size, left: Size, height: Size, width: Size) -> Rect {
+  Rect { top, left, height, width }
+}
+
+test "rectangles of different widths swap side by side" {
+  expect swapped("ab-XYZ!|ab|....", columns(0, 2), columns(3, 3), each(Straddle.all))
+    == ("XYZ-ab!|....ab|....", [])
+}
+
+test "an item that straddles both sides goes with the left if it's included, or else with the rest" {
+  expect swapped("a日bz|a日b|a日b..", columns(0, 2), columns(2, 2), :include)
+    == ("ba日z|.ba日|.ba日..", [0])
+  expect swapped("a日bz|a日b|a日b..", columns(0, 2), columns(2, 2), :exclude)
+    == ("b日az|.b日a|.b日a..", [0, 1, 2])
+}
+
+test "filler on the right is used up if content follows it" {
+  expect swapped("a日b..z", columns(0, 2), columns(2, 2), :include) == (".ba日.z", [])
+}
+
+test "any other pair is refused, and changes nothing" {
+  (a, b) = each(
+    (rect(0, 0, 1, 2), rect(0, 1, 1, 2)),
+    (rect(0, 0, 1, 1), rect(1, 0, 1, 2)),
+    (rect(0, 0, 2, 1), rect(1, 2, 2, 1)),
+    (rect(0, 0, 1, 1), rect(0, 2, 2, 1)),
+    (rect(0, 0, 1, 1), rect(1, 0, 2, 1)),
+    (rect(0, 0, 1, 2), rect(0, 1, 1, 0)),
+    (rect(0, 0, 1, 1), rect(0, 0, 1, 1)),
+  )
+
+  real = editor(each(Straddle.all))
+  var rows = parse("abcd|efgh")
+  expect real.swap(edit rows, a, b) fails UnswappablePair {}
+  expect real.swap(edit rows, b, a) fails UnswappablePair {}
+  expect show(rows) == "abcd|efgh"
 }
