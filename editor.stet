@@ -3,7 +3,7 @@
 part swaps, rules, proofs/conservation, proofs/landing
 
 import ./blocks { Block, Position, Rect, Strip }
-import ./columns { Range, Ruler, Span, Straddle, without }
+import ./columns { Boundary, Range, Ruler, Span, Straddle, without }
 import ./edits { Edit, RowIndex, Splice, planned_row, row_at }
 import ./layout { Group, Piece }
 import ./padding { is_padded }

@@ -63,6 +63,11 @@ pub fn room_around<T: Owned + Copy + Equal>(
   Room { start: start.column, end: end.column }
 }
 
+pub fn Room.holds<T: Owned + Copy + Equal>(self, pieces: [Piece<T>]) -> Bool {
+  end = @end else return true
+  total_width(pieces) <= end - @start
+}
+
 // Puts each piece where it aims, or else just after the one before it, but never so far right that
 // those after it wouldn't fit.
 pub fn Room.settle<T: Owned + Copy + Equal>(self, aimed: [Piece<T>]) -> List<Piece<T>> {

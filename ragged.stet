@@ -26,3 +26,4 @@ pub type Splice<T: Owned + Copy + Equal> = edits.Splice<T>
 pub type RowIndex = edits.RowIndex
 pub type StaleEdit = edits.StaleEdit
 pub type UnswappablePair = editor.UnswappablePair
+pub type NoRoom = editor.NoRoom

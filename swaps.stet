@@ -15,12 +15,28 @@ UnswappablePair is Shown {
   }
 }
 
+// What would arrive in this row doesn't fit between the content that stays, or column 0. It's the
+// topmost such row.
+pub data NoRoom { row: RowIndex }
+
+NoRoom is Shown {
+  fn text(self) -> Text { "there's no room for the swap in row {@row}" }
+}
+
 // Exchanges what's in two rectangles, which may be given in either order. If they're side by side,
 // what's between them shifts by the difference in their widths. Other content keeps its columns.
 pub fn Editor.swap(self, edit rows: List<List<T>>, a: Rect, b: Rect) -> Reorder<T>
-    fails UnswappablePair {
-  sides = sides_of(a, b) else sides_of(b, a) else fail UnswappablePair {}
-  @swap_sides(edit rows, a.top, a.bottom(), sides)
+    fails UnswappablePair | NoRoom {
+  if (sides_of(a, b) else sides_of(b, a)) is some(sides) {
+    return @swap_sides(edit rows, a.top, a.bottom(), sides)
+  }
+
+  (upper, lower) = if a.top <= b.top { (a, b) } else { (b, a) }
+  if a.width != b.width or a.height != b.height or upper.bottom() > lower.top {
+    fail UnswappablePair {}
+  }
+
+  @swap_rows(edit rows, upper, lower)
 }
 
 // Moves what's in the area sideways, so that its left edge is at the column. What it passes shifts
@@ -122,6 +138,66 @@ fn Editor.groups(self, row: [T], whole: Span, sides: Sides) -> (Group, Group, Gr
     Group { span: rest, shift: right_width - left_width },
     Group { span: whole.after(rest.end), shift: start + right_width - end },
   )
+}
+
+fn Editor.swap_rows(self, edit rows: List<List<T>>, upper: Rect, lower: Rect) -> Reorder<T>
+    fails NoRoom {
+  // Any further down, a blank would be swapped for a blank.
+  height = min(upper.height, rows.size - upper.top)
+
+  var plan = Plan<T> {}
+  @plan_arrivals(edit plan, rows, upper, lower, height)
+  @plan_arrivals(edit plan, rows, lower, upper, height)
+  plan.commit(edit rows)
+}
+
+// Plans for the area's first `height` rows to get what's in the source's.
+fn Editor.plan_arrivals(
+  self,
+  edit plan: Plan<T>,
+  rows: [List<T>],
+  area: Rect,
+  source: Rect,
+  height: Int,
+) fails NoRoom {
+  for index in area.top..area.top + height {
+    source_row = row_at(rows, source.top + index - area.top)
+    row_plan = @plan_arrival(row_at(rows, index), area, source_row, source)
+      else fail NoRoom { row: index }
+    plan.add(index, row_plan)
+  }
+}
+
+// Returns none if there's no room.
+fn Editor.plan_arrival(self, row: [T], area: Rect, source_row: [T], source: Rect) -> RowPlan<T>? {
+  leaving = @select(row, area.left, area.right())
+  var arriving = @select(source_row, source.left, source.right())
+  if not @has_content(row, leaving) and not @has_content(source_row, arriving) {
+    return RowPlan { splice: no_change(row), has_missed: false }
+  }
+
+  // No filler goes to a row's end, even if it carries filler of no width.
+  if not layout.has_content(row[leaving.end.index..], @filler) {
+    arriving = @through_content(source_row, arriving)
+  }
+
+  aimed = @pieces(source_row, Group { span: arriving, shift: area.left - source.left })
+  room = layout.room_around(row, leaving, area.left, @ruler, @filler)
+  if not room.holds(aimed) { return none }
+
+  placed = room.settle(aimed)
+  RowPlan {
+    splice: layout.refill(row, leaving, placed, @ruler, @filler),
+    has_missed: not layout.is_off_by(placed, aimed, 0, @filler),
+  }
+}
+
+// The span without the filler at its end.
+fn Editor.through_content(self, row: [T], span: Span) -> Span {
+  items = row[span.start.index..span.end.index]
+  last = items.find_last_where(item => item != @filler) else return span.start.gap()
+  column = span.end.column - @width(items[last + 1..])
+  Span { ..span, end: Boundary { index: span.start.index + last + 1, column } }
 }
 
 fn Editor.pieces(self, row: [T], group: Group) -> List<Piece<T>> {

@@ -1,6 +1,6 @@
 // Swaps and moves. Here wide items have to be told apart, so they're written as 日, 本 and 語,
 // which are two columns wide. A dot is the filler, W is four columns wide, and ' has no width.
-import ragged { Editor, Rect, Reorder, RowIndex, StaleEdit, Straddle, UnswappablePair }
+import ragged { Editor, NoRoom, Rect, Reorder, RowIndex, StaleEdit, Straddle, UnswappablePair }
 import ./helpers { columns }
 
 table width_of(item: Char) -> Size {
@@ -123,4 +123,65 @@ test "any other pair is refused, and changes nothing" {
   expect real.swap(edit rows, a, b) fails UnswappablePair {}
   expect real.swap(edit rows, b, a) fails UnswappablePair {}
   expect show(rows) == "abcd|efgh"
+}
+
+// Returns the row that has no room, and checks that nothing changed.
+fn crowded_row(text: Str, a: Rect, b: Rect, straddle: Straddle) -> RowIndex? {
+  var rows = parse(text)
+  _ = editor(straddle).swap(edit rows, a, b) catch NoRoom(refusal) {
+    expect rows == parse(text)
+    expect editor(straddle).swap(edit rows, b, a) fails NoRoom { row: refusal.row }
+    return refusal.row
+  }
+
+  none
+}
+
+test "rectangles in different rows swap if there's room" {
+  (a, b) = (rect(0, 0, 1, 2), rect(1, 0, 1, 2))
+  expect swapped("a日b|xy.z", a, b, :include) == ("xy.b|a日z", [])
+  expect crowded_row("a日b|xy.z", a, b, :exclude) == 0
+  expect crowded_row("a日b|xyz", a, b, :include) == 1
+}
+
+test "a refusal gives the topmost row that has no room" {
+  expect crowded_row("日|ab|cd|本", rect(0, 0, 2, 1), rect(2, 0, 2, 1), :include) == 1
+}
+
+test "content backs away from what stays, and its rows are reported in ascending order" {
+  expect swapped(".日|.ab|.cd|.本", rect(0, 1, 2, 1), rect(2, 1, 2, 1), :include)
+    == (".c|本b|日d|.a", [1, 2])
+}
+
+test "only the items that are in the way back left" {
+  expect swapped("a..b日|.....z", rect(0, 0, 1, 5), rect(1, 0, 1, 5), :include) == ("|a.b日z", [1])
+}
+
+test "content that aims into the middle of an excluded item goes after it" {
+  (a, b) = (rect(0, 0, 1, 1), rect(1, 2, 1, 1))
+  expect swapped("a|.W.z", a, b, :exclude) == ("|.Waz", [1])
+  expect crowded_row("a|.Wz", a, b, :exclude) == 1
+}
+
+test "filler on the left is used up even at a row's end" {
+  expect swapped("日|..", rect(0, 1, 1, 1), rect(1, 2, 1, 1), :include) == ("|.日", [])
+}
+
+test "rows are added only down to the last one that gets content" {
+  expect swapped("abc..|d", rect(0, 1, 2, 2), rect(3, 2, 2, 2), each(Straddle.all))
+    == ("a..|d||..bc", [])
+}
+
+test "blank height below the last row costs no time" {
+  far = rect(1 << 56, 1 << 56, 1 << 56, 1)
+  expect swapped("a.b|c.", columns(1, 1), far, each(Straddle.all)) == ("a.b|c.", [])
+}
+
+test "rectangles of no height share no row" {
+  expect swapped("abc", rect(0, 0, 0, 2), rect(0, 1, 0, 2), each(Straddle.all)) == ("abc", [])
+}
+
+test "a refusal says why" {
+  expect "{NoRoom { row: 3 }}" == "there's no room for the swap in row 3"
+  expect "{UnswappablePair {}}".starts_with("the rectangles have to be side by side")
 }
