@@ -116,7 +116,35 @@ pub fn refill<T: Owned + Copy + Equal>(
     }
   }
 
-  replace_span(row, used, placed, 0, filler)
+  tail = row[used.end.index..]
+  var run = space_out(used.start.column, placed, tail, filler)
+  run.pad_for(tail, used.end.column, filler)
+  edits.splice_of(row, used.start.index, used.end.index, run.items)
+}
+
+// Joins pieces that don't overlap into a run that begins at the column `start`. Unlike `join`, this
+// pads up to a piece that's all filler, if there's content in a later one or in the tail.
+fn space_out<T: Owned + Copy + Equal>(
+  start: Int,
+  pieces: [Piece<T>],
+  tail: [T],
+  filler: T,
+) -> Run<T> {
+  last_padded = if has_content(tail, filler) {
+    pieces.size - 1
+  } else {
+    pieces.find_last_where(piece => has_content(piece.items, filler)) else -1
+  }
+
+  var run = Run<T> { items: [], end: start }
+  for at, piece in pieces {
+    gap = if at <= last_padded { piece.column - run.end } else { 0 }
+    run.items.grow_by(gap, filler)
+    run.items.extend(piece.items)
+    run.end += gap + piece.width
+  }
+
+  run
 }
 
 // Goes left over spare filler, until it's at the column or left of it.

@@ -1,21 +1,21 @@
 // Items whose `==` doesn't tell the whole story.
-import ragged { Change, Editor, FillerNotEqualToItself, Rect, StaleEdit, Straddle }
+import ragged { Change, Editor, FillerNotEqualToItself, NoRoom, Rect, StaleEdit, Straddle }
 import ./helpers { at }
 
 // Notes are equal if they have the same pitch, so every note of pitch 0 is filler.
-type Note { pitch: Int, length: Size = 1, id: Int = 0 }
+pub type Note { pitch: Int, length: Size = 1, id: Int = 0 }
 
-Note is Equal {
+pub Note is Equal {
   fn equals(self, other: Note) -> Bool { @pitch == other.pitch }
 }
 
 fn length_of(note: Note) -> Size { note.length }
 
-fn sequencer(straddle: Straddle = :include) -> Editor<Note> {
+pub fn sequencer(straddle: Straddle = :include) -> Editor<Note> {
   Editor<Note>.new(Note { pitch: 0 }, length_of, straddle)
 }
 
-fn ids(rows: [List<Note>]) -> List<List<Int>> { rows.map(row => row.map(note => note.id)) }
+pub fn ids(rows: [List<Note>]) -> List<List<Int>> { rows.map(row => row.map(note => note.id)) }
 
 test "a note that slides onto an equal one takes its place" {
   var rows: List<List<Note>> = [[Note { pitch: 60, id: 1 }], [Note { pitch: 60, id: 2 }]]
@@ -41,7 +41,7 @@ test "an undo doesn't notice that a note was replaced with an equal one" {
   expect ids(rows) == [[2]]
 }
 
-fn rest(length: Size, id: Int) -> Note { Note { pitch: 0, length, id } }
+pub fn rest(length: Size, id: Int) -> Note { Note { pitch: 0, length, id } }
 
 // Overwrites the track with note 9, which is two steps long, and returns the ids. Padding's is 0.
 fn pushed(track: [Note], column: Size) -> List<Int> {
@@ -73,10 +73,48 @@ test "a rest that carries an item of no width is kept, whichever side that's on"
   expect pushed([grace, rest(3, 2), rest(2, 3), last], 0) == [9, 1, 2, 4]
 }
 
+// Swaps note 9, which is two steps long, into the track from the row below. Returns the ids in
+// both.
+fn swapped_in(track: [Note], column: Size) -> List<List<Int>> {
+  var rows: List<List<Note>> = [track, [Note { pitch: 60, length: 2, id: 9 }]]
+  area = Rect { top: 0, left: column, height: 1, width: 2 }
+  _ = sequencer(:exclude).swap(edit rows, area, Rect { ..area, top: 1, left: 0 })
+  ids(rows)
+}
+
+test "a swap uses up a long rest on its right edge, and keeps one on its left" {
+  track = [rest(3, 1), rest(2, 2), Note { pitch: 60, id: 3 }]
+  expect swapped_in(track, 0) == [[9, 0, 2, 3], []]
+  expect swapped_in(track, 1) == [[1, 9, 3], []]
+  expect swapped_in([track[0], track[2]], 1) fails NoRoom { row: 0 }
+}
+
+test "a rest that carries only filler moves as content does, wherever content follows it" {
+  (first, last) = (Note { pitch: 60, id: 4 }, Note { pitch: 60, id: 5 })
+  track: List<Note> = [rest(1, 1), rest(0, 2), first, rest(1, 3)]
+  var rows: List<List<Note>> = [track + [last], track]
+  moved = sequencer().move(edit rows, Rect { top: 0, left: 0, height: 2, width: 1 }, 2)
+  expect ids(rows) == [[4, 0, 1, 2, 5], [4, 1, 2]]
+  expect moved.missed_rows.is_empty()
+}
+
+test "a swap takes no filler to the end of another row" {
+  expect swapped_in([rest(1, 1), rest(0, 2)], 0) == [[9], []]
+}
+
 fn one_step(_level: F64) -> Size { 1 }
 
 test "a filler that doesn't equal itself is refused" {
   expect Editor<F64>.new(0.0 / 0.0, one_step, :include) fails FillerNotEqualToItself {}
+}
+
+test "moving an item that doesn't equal itself can be undone" {
+  var rows: List<List<F64>> = [[0.0 / 0.0, 1.0]]
+  area = Rect { top: 0, left: 0, height: 1, width: 1 }
+  moved = Editor<F64>.new(0.0, one_step, :include).move(edit rows, area, 1)
+  expect rows[0][0] == 1.0 and rows[0][1].is_nan()
+  _ = moved.inverse.apply(edit rows)
+  expect rows[0].size == 2 and rows[0][0].is_nan() and rows[0][1] == 1.0
 }
 
 fn one_step_or_blank(_level: F64?) -> Size { 1 }
@@ -92,13 +130,13 @@ test "an undo is refused once a NaN has replaced a number, or a number a NaN" {
 }
 
 // There are just two pitches, so that equal notes often meet.
-type Pitch = Int where 0 <= it <= 1
-type Small = Int where 0 <= it <= 3
+pub type Pitch = Int where 0 <= it <= 1
+pub type Small = Int where 0 <= it <= 3
 type Track = List<(Pitch, Small)> where it.size <= 4
 type Pattern = List<Track> where it.size <= 3
 
 // Gives each note an id of its own.
-fn numbered(pattern: [List<(Pitch, Small)>], first_id: Int) -> List<List<Note>> {
+pub fn numbered(pattern: [List<(Pitch, Small)>], first_id: Int) -> List<List<Note>> {
   var rows = pattern.map(track => track.map(((pitch, length)) => Note { pitch, length }))
   var next_id = first_id
   for edit row in rows {
@@ -111,7 +149,7 @@ fn numbered(pattern: [List<(Pitch, Small)>], first_id: Int) -> List<List<Note>> 
   rows
 }
 
-fn content_ids(rows: [List<Note>]) -> List<Int> {
+pub fn content_ids(rows: [List<Note>]) -> List<Int> {
   rows.flat_map(row => row.filter(note => note.pitch != 0)).map(note => note.id).sorted()
 }
 
@@ -161,7 +199,7 @@ test "no edit, undo or redo takes a note for an equal one" (
 }
 
 // Where each note that isn't filler starts, by its id, once it's moved down and right.
-fn places(rows: [List<Note>], down: Int = 0, right: Int = 0) -> Map<Int, (Int, Int)> {
+pub fn places(rows: [List<Note>], down: Int = 0, right: Int = 0) -> Map<Int, (Int, Int)> {
   var found = Map<Int, (Int, Int)>()
   for index, row in rows {
     var column = right
