@@ -25,6 +25,14 @@ fn time_all(height: Size, length: Size) {
   time("insert", edit rows, (edit edited) => editor.insert(edit edited, to, block))
   time("overwrite", edit rows, (edit edited) => editor.overwrite(edit edited, to, block).inverse)
   time("slide", edit rows, (edit edited) => editor.slide(edit edited, area, to).inverse)
+  time("move", edit rows, (edit edited) => editor.move(edit edited, area, to.column).inverse)
+  upper = Rect { ..area, height: height / 2 - 1 }
+  lower = Rect { ..upper, top: height / 2 + 1 }
+  time("swap", edit rows, (edit edited) => {
+    swapped = editor.swap(edit edited, upper, lower) catch _ { panic("the rows' items line up") }
+    swapped.inverse
+  })
+
   time_push(height, length)
 }
 
