@@ -66,8 +66,11 @@ test "filler that carries an item of no width moves, and stands in the way, as c
   expect moved(".'a日|.a日", columns(3, 1), 1, :include) == (".'日a|日a", [0])
 }
 
+// These rows aren't parsed, since a thorough run would damage the text, and send content that far.
 test "a blank block can move as far as a Size goes" {
-  expect moved("a..b", columns(1, 2), 1 << 56, each(Straddle.all)) == ("ab", [])
+  var rows: List<List<Char>> = [['a', '.', '.', 'b']]
+  reorder = editor(each(Straddle.all)).move(edit rows, columns(1, 2), 1 << 56)
+  expect outcome("a..b", rows, reorder) == ("ab", [])
 }
 
 test "the undo of a move is refused once its items have changed" {
@@ -174,7 +177,9 @@ test "rows are added only down to the last one that gets content" {
 
 test "blank height below the last row costs no time" {
   far = rect(1 << 56, 1 << 56, 1 << 56, 1)
-  expect swapped("a.b|c.", columns(1, 1), far, each(Straddle.all)) == ("a.b|c.", [])
+  var rows: List<List<Char>> = [['a', '.', 'b'], ['c', '.']]
+  reorder = editor(each(Straddle.all)).swap(edit rows, columns(1, 1), far)
+  expect outcome("a.b|c.", rows, reorder) == ("a.b|c.", [])
 }
 
 test "rectangles of no height share no row" {
