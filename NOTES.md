@@ -46,12 +46,6 @@ The first five cover every edit, including a swap and a move.
 - An item is written even over an equal one, so an inverse may list a row that looks unchanged.
 - Only an undo removes rows. A cut that empties a row leaves it there.
 - A removed block has its rectangle's width and height, but strips only for the rows that existed.
-- A swap exchanges two rectangles that are side by side, or that have the same size and share no row.
-  A move is a swap with a rectangle of no width, and is never refused.
-- In a swap, content goes where it aims, or else just after the content before it, and then backs away
-  from content that takes no part. If it doesn't fit, the swap is refused with the topmost such row.
-- A swap drops the selected filler that carries nothing, and uses up other filler that it lands on or
-  passes, unless no content follows that. It leaves a row alone if no content arrives, leaves or moves.
 - Filler that a swap or a move lands on left of its rectangles is used up even at a row's end, since
   the content that arrives follows it.
 - Content that's swapped into the middle of an excluded item goes after it.

@@ -1,7 +1,7 @@
 # ragged
 A Stet package for column editing, as in a text editor or a step sequencer. It cuts, inserts,
-overwrites and slides rectangular blocks in rows of unequal length, even past a row's end or below
-the last row. Items may be several columns wide, and every edit returns its exact inverse.
+overwrites, slides, swaps and moves rectangular blocks in rows of unequal length, even past a row's end
+or below the last row. Items may be several columns wide, and every edit returns its exact inverse.
 
 Add it with `stet add DIR you/ragged`, where DIR is this folder.
 
@@ -58,9 +58,12 @@ demo/main.stet has a longer example of each kind.
 | `insert(edit rows, at, block)` | Moves the rest of each row right, and puts the block in the gap. |
 | `overwrite(edit rows, at, block)` | Replaces what's under the block, even where the block is blank. |
 | `slide(edit rows, area, to)` | Erases the block and overwrites with it at `to`, in any direction. |
+| `swap(edit rows, a, b)` | Exchanges what's in two rectangles, side by side or in different rows. |
+| `move(edit rows, area, column)` | Moves the block sideways, and shifts what it passes the other way. |
 
 An edit returns a `Change`, with the `removed` block and the `inverse`. For a slide, `removed` is what
-the block landed on. `insert` removes nothing, so it returns just the inverse.
+the block landed on. `insert` removes nothing, so it returns just the inverse. `swap` and `move` remove
+nothing either, and return a `Reorder`, with the `inverse` and the `missed_rows`.
 
 `inverse.apply(edit rows)` undoes the edit, and returns the redo. Undo the latest edit first. It fails
 with `StaleEdit` if the number of rows, the length of a row that it changes or the items that it
@@ -72,8 +75,8 @@ same. So if you've replaced an item with an equal one, the undo goes ahead and r
 slide and slide again from the start, so that what it passes over comes back.
 
 An edit's time grows with the lengths of the rows that it touches, which bench/main.stet measures.
-Padding is stored as items, so pasting content a billion columns out takes a billion items of memory. So
-does pasting it a billion rows down, or inserting a block that wide before content, even a blank one.
+Padding is stored as items, so putting content a billion columns out takes a billion items of memory. So
+does putting it a billion rows down, or inserting a block that wide before content, even a blank one.
 
 ## Wide items
 An item is never divided. The editor's policy, `straddle`, settles those that cross an edge.
@@ -107,10 +110,56 @@ used up. It isn't in the removed block, and the inverse brings it back. So overw
 `XY` at column 1 gives `日XYb.c.d`. Two kinds of filler are never used up, and move along: filler that
 no content follows in the new row, and filler that carries an item of no width.
 
+## Swapping and moving
+These reorder a table's columns or a song's bars in one edit. They keep all your content, and whatever
+takes no part stays in its columns.
+```stet
+import you/ragged { Rect }
+import you/ragged/text_rows
+
+fn main() {
+  editor = text_rows.editor(:include)
+  var rows = text_rows.from_lines(["abcdefg", "日本語x"])
+
+  moved = editor.move(edit rows, Rect { top: 0, left: 1, height: 2, width: 2 }, 3)
+  Console.print(text_rows.to_lines(rows).join("|"))  // adebcfg|語日本x
+  Console.print("{moved.missed_rows}")  // [1]
+  _ = moved.inverse.apply(edit rows)
+
+  corner = Rect { top: 0, left: 0, height: 1, width: 2 }
+  _ = editor.swap(edit rows, corner, Rect { ..corner, top: 1, left: 4 })
+  Console.print(text_rows.to_lines(rows).join("|"))  // 語cdefg|日本abx
+}
+```
+A swap takes its rectangles in either order.
+- **Side by side,** they have the same top and height and any widths, and one ends at or before the
+  other's left edge. What the policy selects between their outer edges takes part. The right one's items
+  shift so that it starts where the left one started, and the left one's so that it ends where the right
+  one ended. The rest go between them, shifted by the right width minus the left. An item that both
+  select belongs to the left.
+- **In different rows,** they have the same width and height, and share no row. What each selects goes
+  to the same offsets in the other.
+- Any other pair fails with `UnswappablePair`.
+
+A move puts the rectangle's left edge at `column`. It's a swap with a rectangle of no width at the far
+side of the columns that it passes, and it never fails.
+
+That gives each item a column to aim for, which wide items can make it miss. From left to right, each
+goes there, or else in the first column after the content before it, and never left of column 0. If the
+last would run into or past content that takes no part, it backs left just far enough, and so does each
+one in its way. `missed_rows` lists the rows where some content missed its aim, in ascending order. Side
+by side, everything fits. In different rows it may not, and then the swap fails with `NoRoom`, whose
+`row` is the topmost such row. A swap that fails changes nothing.
+
+Filler that carries an item of no width goes with it. Other selected filler is dropped, and gaps are
+padded only before content. Filler that isn't selected is used up if it's landed on or passed, though
+filler that no content follows moves along. A row in which no content arrives, leaves or changes column
+is left exactly as it was, even if it's in `missed_rows`.
+
 ## Filler
 Filler is added only where content follows it in the row, and content is any item that doesn't equal
 the filler. Rows are added at the bottom only down to the last one that gets content. Filler that's
-already outside the rectangle is never trimmed, though a push may use it up.
+already outside the rectangle is never trimmed, though a push, a swap or a move may use it up.
 
 ## What's proved
 An edit here is a cut, an erase, an insert, an overwrite or a slide, with any rectangle or block.

@@ -1,5 +1,5 @@
-// Cuts, pastes and slides rectangular blocks in rows of unequal length, whose items may be several
-// columns wide.
+// Cuts, pastes, slides and swaps rectangular blocks in rows of unequal length, whose items may be
+// several columns wide.
 
 pub module
 
