@@ -13,9 +13,32 @@ pub fn pieces_of<T: Owned + Copy + Equal>(
   ruler: Ruler<T>,
   filler: T,
 ) -> List<Piece<T>> {
+  spec grid = Grid { ruler, filler }
+  spec from = group.span.start.index
+  spec is_true_span = group.span.is_in(row, ruler)
+
+  claim if is_true_span {
+    are_aimed(result, grid.arrival(row, from, group.span.end.index, group.shift), grid)
+  }
+
+  claim if group.span.is_empty() { result.is_empty() }
+
   Group { span, shift } = group
   var pieces = List<Piece<T>>(), start = span.start, column = span.start.column
   for index in span.start.index..span.end.index {
+    invariant if is_true_span {
+      from <= start.index <= index
+        and start.is_in(row, ruler)
+        and column == ruler.column_of(row, index)
+    }
+
+    invariant not is_true_span
+      or every other in start.index..index { not grid.is_spare(row, other) }
+    invariant if is_true_span {
+      are_aimed(pieces, grid.arrival(row, from, start.index, shift), grid)
+    }
+
+    proof if is_true_span { grid.arrival_grows(row, from, start.index, index, shift) }
     here = Boundary { index, column }
     column += ruler.width_of(row[index])
     if is_spare(row, here, ruler, filler) {
@@ -25,6 +48,10 @@ pub fn pieces_of<T: Owned + Copy + Equal>(
 
       start = Boundary { index: index + 1, column }
     }
+  }
+
+  proof if is_true_span {
+    grid.arrival_grows(row, from, start.index, span.end.index, shift)
   }
 
   if start.index < span.end.index {
@@ -47,6 +74,8 @@ pub fn room_around<T: Owned + Copy + Equal>(
   ruler: Ruler<T>,
   filler: T,
 ) -> Room {
+  claim if span.is_in(row, ruler) { result.is_around(row, span, Grid { ruler, filler }) }
+
   // An excluded item on the left edge is kept, even if it's filler.
   is_straddled = span.start.column > left
   start = if is_straddled {
@@ -71,8 +100,19 @@ pub fn Room.holds<T: Owned + Copy + Equal>(self, pieces: [Piece<T>]) -> Bool {
 // Puts each piece where it aims, or else just after the one before it, but never so far right that
 // those after it wouldn't fit.
 pub fn Room.settle<T: Owned + Copy + Equal>(self, aimed: [Piece<T>]) -> List<Piece<T>> {
+  spec has_room = aimed.all(piece => piece.width >= 0)
+    and if @end is some(end) { @start + aimed.sum(piece => piece.width) <= end } else { true }
+
+  claim are_alike(result, aimed)
+  claim if has_room { @has_settled(result) }
+
   var placed = List<Piece<T>>(), free = @start, needed = total_width(aimed)
-  for piece in aimed {
+  for at, piece in aimed {
+    invariant are_alike(placed, aimed[..at]) and free == end_of(placed, at, @start)
+    invariant needed == aimed[at..].sum(later => later.width)
+    invariant if has_room { are_in_order(placed, @start) }
+    invariant if has_room and @end is some(end) { free + needed <= end }
+
     var column = max(piece.column, free)
     if @end is some(end) { column = min(column, end - needed) }
     placed.push(Piece { ..piece, column })
@@ -94,6 +134,8 @@ pub fn is_off_by<T: Owned + Copy + Equal>(
   distance: Int,
   filler: T,
 ) -> Bool {
+  claim if placed.size == aimed.size { result == are_off_by(placed, aimed, distance, filler) }
+
   every at, piece in placed {
     piece.column == aimed[at].column + distance or not has_content(piece.items, filler)
   }
@@ -108,6 +150,13 @@ pub fn refill<T: Owned + Copy + Equal>(
   ruler: Ruler<T>,
   filler: T,
 ) -> Splice<T> {
+  spec grid = Grid { ruler, filler }
+
+  claim result.fits(row)
+  claim if can_replace(placed, row, span, grid) {
+    has_in_place_of(result.applied_to(row), placed, row, span, grid)
+  }
+
   var used = span
   if placed.first() is some(first) and placed.last() is some(last) {
     used.start = back_over_filler(row, span.start, first.column, ruler, filler)
@@ -117,8 +166,13 @@ pub fn refill<T: Owned + Copy + Equal>(
   }
 
   tail = row[used.end.index..]
-  var run = space_out(used.start.column, placed, tail, filler)
+  var run = space_out(used.start.column, placed, tail, ruler, filler)
+  spec spaced = run
   run.pad_for(tail, used.end.column, filler)
+  proof if can_replace(placed, row, span, grid) {
+    spaced.refills(run.items, placed, row, span, used, grid)
+  }
+
   edits.splice_of(row, used.start.index, used.end.index, run.items)
 }
 
@@ -128,8 +182,19 @@ fn space_out<T: Owned + Copy + Equal>(
   start: Int,
   pieces: [Piece<T>],
   tail: [T],
+  ruler: Ruler<T>,
   filler: T,
 ) -> Run<T> {
+  spec grid = Grid { ruler, filler }
+  spec is_sound =
+    ruler.width(filler) == 1 and are_measured(pieces, grid) and are_in_order(pieces, start)
+
+  claim if is_sound {
+    is_padded(result.items + tail, items_of(pieces) + tail, filler)
+  }
+
+  claim if is_sound { result.has_pieces(pieces, start, grid) }
+
   last_padded = if has_content(tail, filler) {
     pieces.size - 1
   } else {
@@ -138,10 +203,22 @@ fn space_out<T: Owned + Copy + Equal>(
 
   var run = Run<T> { items: [], end: start }
   for at, piece in pieces {
+    invariant if is_sound {
+      is_padded(run.items + items_of(pieces[at..]) + tail, items_of(pieces) + tail, filler)
+    }
+
+    invariant if is_sound { run.has_pieces(pieces[..at], start, grid) }
+
+    spec before = run
     gap = if at <= last_padded { piece.column - run.end } else { 0 }
     run.items.grow_by(gap, filler)
     run.items.extend(piece.items)
     run.end += gap + piece.width
+    proof if is_sound {
+      content_is_in_a_piece(pieces[at..], grid)
+      prove (at <= last_padded) == grid.has_content(items_of(pieces[at..]) + tail)
+      run.spaces_one(before, pieces, at, gap, tail, start, grid)
+    }
   }
 
   run
@@ -155,8 +232,17 @@ fn back_over_filler<T: Owned + Copy + Equal>(
   ruler: Ruler<T>,
   filler: T,
 ) -> Boundary {
+  spec grid = Grid { ruler, filler }
+
+  claim if from.is_in(row, ruler) {
+    is_all_spare(row, Span { start: result, end: from }, grid)
+      and (result.column <= column or result.index == 0 or not grid.is_spare(row, result.index - 1))
+  }
+
   var here = from
   while here.index > 0 and here.column > column {
+    invariant if from.is_in(row, ruler) { is_all_spare(row, Span { start: here, end: from }, grid) }
+
     index = here.index - 1
     previous = Boundary { index, column: here.column - ruler.width_of(row[index]) }
     if not is_spare(row, previous, ruler, filler) { break }
@@ -174,8 +260,19 @@ fn skip_filler<T: Owned + Copy + Equal>(
   ruler: Ruler<T>,
   filler: T,
 ) -> Boundary {
+  spec grid = Grid { ruler, filler }
+
+  claim if from.is_in(row, ruler) {
+    is_all_spare(row, Span { start: from, end: result }, grid)
+      and (result.column >= column
+        or result.index == row.size
+        or not grid.is_spare(row, result.index))
+  }
+
   var here = from
   while here.index < row.size and here.column < column and is_spare(row, here, ruler, filler) {
+    invariant if from.is_in(row, ruler) { is_all_spare(row, Span { start: from, end: here }, grid) }
+
     here = Boundary { index: here.index + 1, column: here.column + ruler.width_of(row[here.index]) }
   }
 

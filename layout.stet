@@ -1,11 +1,11 @@
 // Puts runs of items at their columns. This is the only place where filler is added or used up.
 
-part fitting, proofs/pushing
+part fitting, proofs/pushing, proofs/refilling
 
 import ./columns { Boundary, Range, Ruler, Span, without }
 import ./edits { Splice }
 import ./padding { content, is_padded, is_spaced }
-import ./places { Grid, Paste }
+import ./places { Arrival, Grid, Paste, shifted }
 
 // A run of items that's `width` columns wide, and should start at `column`.
 pub data Piece<T: Owned + Copy + Equal> { column: Int, width: Int, items: [T] }

@@ -203,3 +203,58 @@ pub proof fn Grid.room_saves_a_push(self, after: [T], row: [T], paste: Paste<T>)
   @moves_as_one(row, next, gap.from, end)
   @moves_as_one(row, gap.to, row.size, @pushed_column(row, next, gap.from, end))
 }
+
+// The items that a swap puts in a row, and the column that each item of content aims for.
+pub spec data Arrival<T: Owned + Copy + Equal> { items: List<T>, aims: List<Int> }
+
+pub spec fn Arrival.followed_by(self, next: Arrival<T>) -> Arrival<T> {
+  Arrival { items: @items + next.items, aims: @aims + next.aims }
+}
+
+// The items of row[from..to] that a swap takes along, aimed `shift` columns to the right.
+pub spec fn Grid.arrival(self, row: [T], from: Int, to: Int, shift: Int) -> Arrival<T> {
+  if not 0 <= from <= to <= row.size { return Arrival { items: [], aims: [] } }
+
+  aims = @places(row[from..to], @ruler.column_of(row, from) + shift)
+  Arrival { items: @without_spare(row, from, to), aims }
+}
+
+pub spec fn Grid.without_spare(self, row: [T], from: Int, to: Int) -> [T] {
+  opaque
+  if not 0 <= from < to <= row.size { return [] }
+
+  earlier = @without_spare(row, from, to - 1)
+  if @is_spare(row, to - 1) { earlier } else { earlier + [row[to - 1]] }
+}
+
+pub spec fn shifted(places: [Int], distance: Int) -> [Int] {
+  places.map(column => column + distance)
+}
+
+pub proof fn Grid.places_shift(self, items: [T], start: Int, distance: Int) {
+  claim @places(items, start + distance) == shifted(@places(items, start), distance)
+  claim @has_content(items) == (@places(items, start).size > 0)
+  claim (@places(items, start + distance) == @places(items, start))
+    == (distance == 0 or not @has_content(items))
+
+  if items.size > 0 { @places_shift(items[..items.size - 1], start, distance) }
+}
+
+// An arrival grows by a run that has no spare filler, and not by any spare filler after that.
+pub proof fn Grid.arrival_grows(self, row: [T], from: Int, middle: Int, to: Int, shift: Int) {
+  require 0 <= from <= middle <= to <= row.size
+  require every index in middle..to { not @is_spare(row, index) }
+
+  spec run = row[middle..to]
+  spec earlier = @arrival(row, from, middle, shift)
+  spec whole = @arrival(row, from, to, shift)
+
+  claim whole.items == earlier.items + run
+  claim whole.aims == earlier.aims + @places(run, @ruler.column_of(row, middle) + shift)
+  claim @width(run) == @ruler.column_of(row, to) - @ruler.column_of(row, middle)
+  claim if to < row.size and @is_spare(row, to) { @arrival(row, from, to + 1, shift) == whole }
+
+  if to > middle { @arrival_grows(row, from, middle, to - 1, shift) }
+  prove row[from..to] == row[from..middle] + run
+  @places_of_join(row[from..middle], run, @ruler.column_of(row, from) + shift)
+}
