@@ -1,13 +1,13 @@
 // The operations on rectangles.
 
-part swaps, rules, proofs/conservation, proofs/landing
+part swaps, rules, swap_rules, proofs/conservation, proofs/landing, proofs/swapping
 
 import ./blocks { Block, Position, Rect, Strip }
 import ./columns { Boundary, Range, Ruler, Span, Straddle, without }
 import ./edits { Edit, RowIndex, Splice, planned_row, row_at }
 import ./layout { Group, Piece }
 import ./padding { is_padded }
-import ./places { Grid, Paste }
+import ./places { Arrival, Grid, Paste }
 
 // Says how to measure and pad rows. The rows stay with the caller, so one editor serves many.
 pub type Editor<T: Owned + Copy + Equal> {

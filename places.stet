@@ -258,3 +258,36 @@ pub proof fn Grid.arrival_grows(self, row: [T], from: Int, middle: Int, to: Int,
   prove row[from..to] == row[from..middle] + run
   @places_of_join(row[from..middle], run, @ruler.column_of(row, from) + shift)
 }
+
+pub proof fn Grid.only_filler_is_spare(self, row: [T], from: Int, to: Int) {
+  require 0 <= from <= to <= row.size
+
+  spec kept = @without_spare(row, from, to)
+
+  claim padding.content(kept, @filler) == padding.content(row[from..to], @filler)
+  claim @has_content(kept) == @has_content(row[from..to])
+  claim @width(kept) <= @ruler.column_of(row, to) - @ruler.column_of(row, from)
+
+  if to > from { @only_filler_is_spare(row, from, to - 1) }
+}
+
+pub proof fn Grid.filler_is_nowhere(self, items: [T]) {
+  claim @has_content(items) or padding.content(items, @filler).size == 0
+  claim every start: Int { @has_content(items) or @places(items, start).size == 0 } by {
+    @filler_has_no_places(items, start)
+  }
+}
+
+pub proof fn Grid.places_split(self, row: [T], from: Int, middle: Int, to: Int, shift: Int) {
+  require 0 <= from <= middle <= to <= row.size
+
+  spec start = @ruler.column_of(row, from) + shift
+
+  claim @places(row[from..to], start)
+    == @places(row[from..middle], start)
+      + @places(row[middle..to], @ruler.column_of(row, middle) + shift)
+
+  prove row[from..to] == row[from..middle] + row[middle..to]
+  prove @width(row[from..middle]) == @ruler.column_of(row, middle) - @ruler.column_of(row, from)
+  @places_of_join(row[from..middle], row[middle..to], start)
+}

@@ -8,6 +8,7 @@ pub type Operation =
   | insert(Position, Block<Int>)
   | overwrite(Position, Block<Int>)
   | slide(Rect, Position)
+  | move(Rect, Size)
 
 fn perform(editor: Editor<Int>, edit rows: List<List<Int>>, operation: Operation) -> Edit<Int> {
   claim result.turns(rows, old rows)
@@ -18,6 +19,7 @@ fn perform(editor: Editor<Int>, edit rows: List<List<Int>>, operation: Operation
     :insert(at, block) => editor.insert(edit rows, at, block)
     :overwrite(at, block) => editor.overwrite(edit rows, at, block).inverse
     :slide(area, to) => editor.slide(edit rows, area, to).inverse
+    :move(area, column) => editor.move(edit rows, area, column).inverse
   }
 }
 
@@ -83,6 +85,11 @@ pub fn content_is_conserved(
       removed = editor.slide(edit rows, area, to).removed
       proof lemmas.sliding_conserves(editor, old rows, rows, area, to, block, removed, item)
       removed
+    }
+    :move(area, column) => {
+      moved = editor.move(edit rows, area, column)
+      proof lemmas.moving_conserves(editor, old rows, rows, area, column, moved.missed_rows, item)
+      Block { width: 0, height: 0, strips: [] }
     }
   }
 }

@@ -42,6 +42,11 @@ pub fn Editor.swap(self, edit rows: List<List<T>>, a: Rect, b: Rect) -> Reorder<
 // Moves what's in the area sideways, so that its left edge is at the column. What it passes shifts
 // the other way.
 pub fn Editor.move(self, edit rows: List<List<T>>, area: Rect, column: Size) -> Reorder<T> {
+  claim result.inverse.turns(rows, old rows)
+  claim edits.adds_only_needed_rows(old rows, rows)
+  claim is_ascending(result.missed_rows)
+  claim @is_moved(rows, old rows, area, column, result.missed_rows)
+
   sides = if column < area.left {
     Sides { start: column, left_width: 0, right_width: area.width, end: area.right() }
   } else {
@@ -89,38 +94,83 @@ fn Editor.swap_sides(
   bottom: Int,
   sides: Sides,
 ) -> Reorder<T> {
+  spec band = Range { from: top, to: bottom }
+
+  claim result.inverse.turns(rows, old rows)
+  claim edits.adds_only_needed_rows(old rows, rows)
+  claim is_ascending(result.missed_rows)
+  claim @are_reordered(rows, old rows, band, sides.pair(), result.missed_rows)
+
   var plan = Plan<T> {}
-  for index in top..min(bottom, rows.size) { plan.add(index, @plan_sides(rows[index], sides)) }
+  for index in top..min(bottom, rows.size) {
+    invariant plan.is_above(index, rows)
+    invariant every other: RowIndex {
+      planned = planned_row(rows, plan.splices, other)
+      other >= index
+        or @is_reordered_at(planned, rows, other, band, sides.pair(), plan.missed_rows.has(other))
+    }
+
+    plan.add(index, @plan_sides(rows[index], sides))
+  }
 
   plan.commit(edit rows)
 }
 
 // There's always room, since the content goes back between the same neighbors.
 fn Editor.plan_sides(self, row: [T], sides: Sides) -> RowPlan<T> {
+  spec pair = sides.pair()
+  spec taking_part = @selection(row, sides.start, sides.end)
+
+  claim result.splice.fits(row)
+  claim @is_refilled(
+    result.splice.applied_to(row),
+    row,
+    taking_part,
+    @reordered(row, pair),
+    result.has_missed,
+  )
+
   whole = @select(row, sides.start, sides.end)
   (left, rest, right) = @groups(row, whole, sides)
+  proof @groups_are_in_order(row, pair)
   aimed = @pieces(row, right) + @pieces(row, rest) + @pieces(row, left)
-  placed = layout.room_around(row, whole, sides.start, @ruler, @filler).settle(aimed)
+  spec grid = Grid { ruler: @ruler, filler: @filler }
+  prove rest.span.range() == @between(row, pair) and rest.span.is_in(row, @ruler)
+  prove left.span == Span { start: whole.start, end: rest.span.start }
+    and left.span.is_in(row, @ruler)
+  prove right.span == Span { start: rest.span.end, end: whole.end }
+    and right.span.is_in(row, @ruler)
+  prove layout.are_aimed(aimed, @reordered(row, pair), grid)
+  room = layout.room_around(row, whole, sides.start, @ruler, @filler)
+  placed = room.settle(aimed)
+  has_missed = not layout.is_off_by(placed, aimed, 0, @filler)
 
   // Groups change places, so all the content can only keep its columns if it's in one of them.
-  is_unchanged = match (
-    @has_content(row, left.span),
-    @has_content(row, rest.span),
-    @has_content(row, right.span),
-  ) {
-    (_, false, false) => layout.is_off_by(placed, aimed, -left.shift, @filler)
-    (false, _, false) => layout.is_off_by(placed, aimed, -rest.shift, @filler)
-    (false, false, _) => layout.is_off_by(placed, aimed, -right.shift, @filler)
-    else => false
+  if @lone_group(row, left, rest, right) is some(group)
+      and layout.is_off_by(placed, aimed, -group.shift, @filler) {
+    proof @needs_no_change(row, pair, placed, aimed, group.shift)
+    return RowPlan { splice: no_change(row), has_missed }
   }
 
-  splice = if is_unchanged {
-    no_change(row)
-  } else {
-    layout.refill(row, whole, placed, @ruler, @filler)
+  splice = layout.refill(row, whole, placed, @ruler, @filler)
+  proof {
+    @reordered_fits(row, pair)
+    layout.widths_add_up(aimed, grid)
+    room.makes_way(placed, aimed, row, whole, grid)
+    @refills(splice.applied_to(row), row, whole, placed, aimed, @reordered(row, pair))
   }
 
-  RowPlan { splice, has_missed: not layout.is_off_by(placed, aimed, 0, @filler) }
+  RowPlan { splice, has_missed }
+}
+
+// A group that has all the content that's in the three.
+fn Editor.lone_group(self, row: [T], a: Group, b: Group, c: Group) -> Group? {
+  match (@has_content(row, a.span), @has_content(row, b.span), @has_content(row, c.span)) {
+    (_, false, false) => a
+    (false, _, false) => b
+    (false, false, _) => c
+    else => none
+  }
 }
 
 // Divides what's between the outer edges into the left side's items, the rest and the right side's.

@@ -271,3 +271,89 @@ proof fn count_without(row: [Int], from: Int, to: Int, hole: Range, item: Int) {
   claim without(row, from, to, hole).count_of(item)
     == without(row, 0, to, hole).count_of(item) - without(row, 0, from, hole).count_of(item)
 }
+
+proof fn count_of_refilled(
+  editor: Editor<Int>,
+  after: [Int],
+  row: [Int],
+  leaving: Range,
+  arrival: Arrival<Int>,
+  is_reported: Bool,
+  item: Int,
+) {
+  require item != editor.filler, editor.is_refilled(after, row, leaving, arrival, is_reported)
+  require 0 <= leaving.from <= leaving.to <= row.size
+
+  claim after.count_of(item) + row[leaving.from..leaving.to].count_of(item)
+    == row.count_of(item) + arrival.items.count_of(item)
+
+  count_of_content(after, editor.filler, item)
+  count_of_content(row[..leaving.from] + arrival.items + row[leaving.to..], editor.filler, item)
+}
+
+proof fn count_without_spare(grid: Grid<Int>, row: [Int], from: Int, to: Int, item: Int) {
+  require item != grid.filler, 0 <= from <= to <= row.size
+
+  claim grid.without_spare(row, from, to).count_of(item) == row[from..to].count_of(item)
+
+  if to > from { count_without_spare(grid, row, from, to - 1, item) }
+}
+
+proof fn reordering_conserves(
+  editor: Editor<Int>,
+  before: [List<Int>],
+  after: [List<Int>],
+  band: Range,
+  pair: Pair,
+  missed_rows: [RowIndex],
+  item: Int,
+) {
+  require item != editor.filler, pair.is_in_order()
+  require editor.are_reordered(after, before, band, pair, missed_rows)
+
+  claim count_in_rows(after, item) == count_in_rows(before, item)
+
+  ledger = Ledger { before: rows_tally(before, item), after: rows_tally(after, item) }
+  prove every index in 0..below_all_rows { ledger.balances_at(index) } by {
+    is_reported = missed_rows.has(index)
+    prove editor.is_reordered_at(row_at(after, index), before, index, band, pair, is_reported)
+    if band.from <= index < min(band.to, before.size) {
+      row = before[index]
+      grid = Grid { ruler: editor.ruler, filler: editor.filler }
+      whole = editor.selection(row, pair.left.from, pair.right.to)
+      rest = editor.between(row, pair)
+      editor.groups_are_in_order(row, pair)
+      count_of_refilled(
+        editor,
+        row_at(after, index),
+        row,
+        whole,
+        editor.reordered(row, pair),
+        is_reported,
+        item,
+      )
+      count_without_spare(grid, row, whole.from, rest.from, item)
+      count_without_spare(grid, row, rest.from, rest.to, item)
+      count_without_spare(grid, row, rest.to, whole.to, item)
+    }
+  }
+
+  ledger.add_up()
+}
+
+pub proof fn moving_conserves(
+  editor: Editor<Int>,
+  before: [List<Int>],
+  after: [List<Int>],
+  area: Rect,
+  column: Size,
+  missed_rows: [RowIndex],
+  item: Int,
+) {
+  require item != editor.filler, editor.is_moved(after, before, area, column, missed_rows)
+
+  claim count_in_rows(after, item) == count_in_rows(before, item)
+
+  pair = pair_for_move(area, column)
+  reordering_conserves(editor, before, after, rows_of(area), pair, missed_rows, item)
+}

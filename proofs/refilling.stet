@@ -288,3 +288,23 @@ proof fn content_is_in_a_piece<T: Owned + Copy + Equal>(pieces: [Piece<T>], grid
 
   if pieces.size > 0 { content_is_in_a_piece(pieces[..pieces.size - 1], grid) }
 }
+
+// Pieces that are settled in the room around a span can take its place.
+pub proof fn Room.makes_way<T: Owned + Copy + Equal>(
+  self,
+  placed: [Piece<T>],
+  aimed: [Piece<T>],
+  row: [T],
+  span: Span,
+  grid: Grid<T>,
+) {
+  require grid.ruler.width(grid.filler) == 1, @is_around(row, span, grid)
+  require are_measured(aimed, grid), are_alike(placed, aimed), @has_settled(placed)
+  require aimed.is_empty()
+    or grid.has_content(items_of(aimed))
+    or grid.has_content(row[span.end.index..])
+
+  claim can_replace(placed, row, span, grid)
+
+  pieces_move_whole(placed, aimed, 0, grid)
+}

@@ -1,0 +1,123 @@
+// The definitions that the claims on a swap and a move use. Like those in rules.stet, they mustn't
+// call the code that they check.
+
+part of editor
+
+spec fn columns_of(area: Rect) -> Range { Range { from: area.left, to: area.left + area.width } }
+
+spec fn rows_of(area: Rect) -> Range { Range { from: area.top, to: area.top + area.height } }
+
+// The columns of two rectangles that are side by side.
+pub spec data Pair { left: Range, right: Range }
+
+spec fn Pair.is_in_order(self) -> Bool { 0 <= @left.from <= @left.to <= @right.from <= @right.to }
+
+// A move is a swap with a rectangle of no width, at the far side of the columns that it passes.
+spec fn pair_for_move(area: Rect, column: Int) -> Pair {
+  if column < area.left {
+    return Pair { left: Range { from: column, to: column }, right: columns_of(area) }
+  }
+
+  far_side = column + area.width
+  Pair { left: columns_of(area), right: Range { from: far_side, to: far_side } }
+}
+
+pub spec fn Editor.is_moved(
+  self,
+  after: [List<T>],
+  rows: [List<T>],
+  area: Rect,
+  column: Int,
+  missed_rows: [RowIndex],
+) -> Bool {
+  @are_reordered(after, rows, rows_of(area), pair_for_move(area, column), missed_rows)
+}
+
+// The pair has been swapped in these rows. Any other row is as it was, and isn't reported.
+spec fn Editor.are_reordered(
+  self,
+  after: [List<T>],
+  rows: [List<T>],
+  band: Range,
+  pair: Pair,
+  missed_rows: [RowIndex],
+) -> Bool {
+  every index: RowIndex {
+    @is_reordered_at(row_at(after, index), rows, index, band, pair, missed_rows.has(index))
+  }
+}
+
+spec fn Editor.is_reordered_at(
+  self,
+  after: [T],
+  rows: [List<T>],
+  index: RowIndex,
+  band: Range,
+  pair: Pair,
+  is_reported: Bool,
+) -> Bool {
+  row = row_at(rows, index)
+  if not band.from <= index < min(band.to, rows.size) { return after == row and not is_reported }
+  @is_refilled(
+    after,
+    row,
+    @selection(row, pair.left.from, pair.right.to),
+    @reordered(row, pair),
+    is_reported,
+  )
+}
+
+// What takes part, in its new order, and where it aims.
+spec fn Editor.reordered(self, row: [T], pair: Pair) -> Arrival<T> {
+  opaque
+  grid = Grid { ruler: @ruler, filler: @filler }
+  Pair { left, right } = pair
+  whole = @selection(row, left.from, right.to)
+  rest = @between(row, pair)
+  grid.arrival(row, rest.to, whole.to, left.from - right.from)
+    .followed_by(
+      grid.arrival(row, rest.from, rest.to, (right.to - right.from) - (left.to - left.from))
+    )
+    .followed_by(grid.arrival(row, whole.from, rest.from, right.to - left.to))
+}
+
+// The items that take part, but that neither rectangle selects.
+spec fn Editor.between(self, row: [T], pair: Pair) -> Range {
+  whole = @selection(row, pair.left.from, pair.right.to)
+  left = @selection(row, pair.left.from, pair.left.to)
+  right = @selection(row, pair.right.from, pair.right.to)
+  from = if left.from < left.to { left.to } else { whole.from }
+  Range { from, to: if right.from < right.to { max(right.from, from) } else { whole.to } }
+}
+
+// The row has the arrival's content in place of what's leaving. Unless it's as it was, it ends in
+// just as much filler as if they'd been joined with no padding. Its other content is in its old
+// columns, and it's reported just if some that arrived isn't at its aim.
+spec fn Editor.is_refilled(
+  self,
+  after: [T],
+  row: [T],
+  leaving: Range,
+  arrival: Arrival<T>,
+  is_reported: Bool,
+) -> Bool {
+  opaque
+  if not 0 <= leaving.from <= leaving.to <= row.size { return false }
+
+  grid = Grid { ruler: @ruler, filler: @filler }
+  plain = row[..leaving.from] + arrival.items + row[leaving.to..]
+  head = grid.own_places(row, 0, leaving.from)
+  tail = grid.own_places(row, leaving.to, row.size)
+  found = grid.places(after, 0)
+  if found.size != head.size + arrival.aims.size + tail.size { return false }
+
+  landed = found[head.size..head.size + arrival.aims.size]
+  padding.content(after, @filler) == padding.content(plain, @filler)
+    and (after == row or is_padded(after, plain, @filler))
+    and found == head + landed + tail
+    and is_reported == (landed != arrival.aims)
+}
+
+spec fn is_ascending(indexes: [RowIndex]) -> Bool {
+  every at in 1..indexes.size { indexes[at - 1] < indexes[at] }
+}
