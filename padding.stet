@@ -108,3 +108,17 @@ pub proof fn padded_between<T: Owned + Copy + Equal>(
 
   padded_join(head, head, middle, plain, filler)
 }
+
+// Filler among the items is only padding, if there's content after all of it.
+pub proof fn spacing_is_padding<T: Owned + Copy + Equal>(items: [T], tail: [T], filler: T) {
+  require items.last() != filler or tail.any(item => item != filler)
+
+  claim is_padded(items + tail, content(items, filler) + tail, filler)
+
+  content_is_bare(items, filler)
+  if items.last() != filler {
+    padded_join(items, content(items, filler), tail, tail, filler)
+  } else {
+    same_before_content(items, content(items, filler), tail, filler)
+  }
+}

@@ -94,6 +94,29 @@ pub fn content_is_conserved(
   }
 }
 
+// A swap may be refused, so it has these two laws to itself.
+pub fn undo_restores_a_swap(editor: Editor<Int>, edit rows: List<List<Int>>, a: Rect, b: Rect) {
+  claim succeeds and rows == old rows
+
+  swapped = editor.swap(edit rows, a, b) catch _ { return }
+  _ = swapped.inverse.apply(edit rows)
+}
+
+pub fn swap_conserves_content(
+  editor: Editor<Int>,
+  edit rows: List<List<Int>>,
+  a: Rect,
+  b: Rect,
+  item: Int,
+) {
+  require item != editor.filler
+
+  claim count_in_rows(rows, item) == count_in_rows(old rows, item)
+
+  swapped = editor.swap(edit rows, a, b)
+  proof lemmas.swapping_conserves(editor, old rows, rows, a, b, swapped.missed_rows, item)
+}
+
 // Which undos are refused, without the `fits` that decides it in the code.
 pub fn stale_undo_is_refused(undo: Edit<Int>, edit rows: List<List<Int>>) {
   // The rows that it changes are as long as the edit left them, and hold what the edit wrote.

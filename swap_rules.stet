@@ -121,3 +121,94 @@ spec fn Editor.is_refilled(
 spec fn is_ascending(indexes: [RowIndex]) -> Bool {
   every at in 1..indexes.size { indexes[at - 1] < indexes[at] }
 }
+
+spec fn is_left_of(a: Rect, b: Rect) -> Bool {
+  a.top == b.top and a.height == b.height and a.left + a.width <= b.left
+}
+
+spec fn are_side_by_side(a: Rect, b: Rect) -> Bool { is_left_of(a, b) or is_left_of(b, a) }
+
+spec fn are_in_different_rows(a: Rect, b: Rect) -> Bool {
+  a.width == b.width
+    and a.height == b.height
+    and (a.top + a.height <= b.top or b.top + b.height <= a.top)
+}
+
+pub spec fn Editor.is_swapped(
+  self,
+  after: [List<T>],
+  rows: [List<T>],
+  a: Rect,
+  b: Rect,
+  missed_rows: [RowIndex],
+) -> Bool {
+  if are_side_by_side(a, b) {
+    return @are_reordered(after, rows, rows_of(a), pair_of(a, b), missed_rows)
+  }
+
+  are_in_different_rows(a, b) and every index: RowIndex {
+    @is_exchanged_at(row_at(after, index), rows, index, a, b, missed_rows.has(index))
+  }
+}
+
+spec fn pair_of(a: Rect, b: Rect) -> Pair {
+  (left, right) = if is_left_of(a, b) { (a, b) } else { (b, a) }
+  Pair { left: columns_of(left), right: columns_of(right) }
+}
+
+// A row of either rectangle has the other's content. Any other row is as it was, and isn't
+// reported.
+spec fn Editor.is_exchanged_at(
+  self,
+  after: [T],
+  rows: [List<T>],
+  index: RowIndex,
+  a: Rect,
+  b: Rect,
+  is_reported: Bool,
+) -> Bool {
+  if a.top <= index < a.top + a.height {
+    return @has_arrived_at(after, rows, index, a, b, is_reported)
+  }
+
+  if b.top <= index < b.top + b.height {
+    return @has_arrived_at(after, rows, index, b, a, is_reported)
+  }
+
+  after == row_at(rows, index) and not is_reported
+}
+
+spec fn Editor.has_arrived_at(
+  self,
+  after: [T],
+  rows: [List<T>],
+  index: RowIndex,
+  area: Rect,
+  source: Rect,
+  is_reported: Bool,
+) -> Bool {
+  source_row = rows.get(source.top + index - area.top) else []
+  @has_arrived(after, row_at(rows, index), area, source_row, source, is_reported)
+}
+
+spec fn Editor.has_arrived(
+  self,
+  after: [T],
+  row: [T],
+  area: Rect,
+  source_row: [T],
+  source: Rect,
+  is_reported: Bool,
+) -> Bool {
+  opaque
+  leaving = @selection(row, area.left, area.left + area.width)
+  @is_refilled(after, row, leaving, @sent(source_row, source, area.left), is_reported)
+}
+
+// The content that the area selects, aimed at the same offsets from the column `left`.
+spec fn Editor.sent(self, row: [T], area: Rect, left: Int) -> Arrival<T> {
+  grid = Grid { ruler: @ruler, filler: @filler }
+  Range { from, to } = @selection(row, area.left, area.left + area.width)
+  aims = grid.places(row[from..to], @ruler.column_of(row, from) - area.left + left)
+  Arrival { items: padding.content(row[from..to], @filler), aims }
+}

@@ -27,6 +27,13 @@ NoRoom is Shown {
 // what's between them shifts by the difference in their widths. Other content keeps its columns.
 pub fn Editor.swap(self, edit rows: List<List<T>>, a: Rect, b: Rect) -> Reorder<T>
     fails UnswappablePair | NoRoom {
+  claim if succeeds { result.inverse.turns(rows, old rows) } else { rows == old rows }
+  claim edits.adds_only_needed_rows(old rows, rows)
+  claim if succeeds { is_ascending(result.missed_rows) }
+  claim if succeeds { @is_swapped(rows, old rows, a, b, result.missed_rows) }
+  claim (fails UnswappablePair) == not (are_side_by_side(a, b) or are_in_different_rows(a, b))
+  claim if are_side_by_side(a, b) { succeeds }
+
   if (sides_of(a, b) else sides_of(b, a)) is some(sides) {
     return @swap_sides(edit rows, a.top, a.bottom(), sides)
   }
@@ -192,8 +199,28 @@ fn Editor.groups(self, row: [T], whole: Span, sides: Sides) -> (Group, Group, Gr
 
 fn Editor.swap_rows(self, edit rows: List<List<T>>, upper: Rect, lower: Rect) -> Reorder<T>
     fails NoRoom {
+  require upper.height == lower.height, upper.bottom() <= lower.top
+
+  claim if succeeds { result.inverse.turns(rows, old rows) } else { rows == old rows }
+  claim edits.adds_only_needed_rows(old rows, rows)
+  claim if succeeds { is_ascending(result.missed_rows) }
+  claim if succeeds {
+    every index: RowIndex {
+      @is_exchanged_at(
+        row_at(rows, index),
+        old rows,
+        index,
+        upper,
+        lower,
+        result.missed_rows.has(index),
+      )
+    }
+  }
+
   // Any further down, a blank would be swapped for a blank.
   height = min(upper.height, rows.size - upper.top)
+  proof @nothing_arrives([], upper, [], lower)
+  proof @nothing_arrives([], lower, [], upper)
 
   var plan = Plan<T> {}
   @plan_arrivals(edit plan, rows, upper, lower, height)
@@ -210,7 +237,15 @@ fn Editor.plan_arrivals(
   source: Rect,
   height: Int,
 ) fails NoRoom {
+  spec is_next = (old plan).is_above(area.top, rows)
+
+  claim plan.extends(old plan, rows, area.top, area.top + height)
+  claim if succeeds and is_next { @plans_arrivals(plan, rows, area, source, area.top + height) }
+
   for index in area.top..area.top + height {
+    invariant plan.extends(old plan, rows, area.top, index)
+    invariant if is_next { @plans_arrivals(plan, rows, area, source, index) }
+
     source_row = row_at(rows, source.top + index - area.top)
     row_plan = @plan_arrival(row_at(rows, index), area, source_row, source)
       else fail NoRoom { row: index }
@@ -220,9 +255,22 @@ fn Editor.plan_arrivals(
 
 // Returns none if there's no room.
 fn Editor.plan_arrival(self, row: [T], area: Rect, source_row: [T], source: Rect) -> RowPlan<T>? {
+  claim if result is some(planned) {
+    planned.splice.fits(row)
+      and @has_arrived(
+        planned.splice.applied_to(row),
+        row,
+        area,
+        source_row,
+        source,
+        planned.has_missed,
+      )
+  }
+
   leaving = @select(row, area.left, area.right())
   var arriving = @select(source_row, source.left, source.right())
   if not @has_content(row, leaving) and not @has_content(source_row, arriving) {
+    proof @nothing_arrives(row, area, source_row, source)
     return RowPlan { splice: no_change(row), has_missed: false }
   }
 
@@ -236,10 +284,20 @@ fn Editor.plan_arrival(self, row: [T], area: Rect, source_row: [T], source: Rect
   if not room.holds(aimed) { return none }
 
   placed = room.settle(aimed)
-  RowPlan {
-    splice: layout.refill(row, leaving, placed, @ruler, @filler),
-    has_missed: not layout.is_off_by(placed, aimed, 0, @filler),
+  splice = layout.refill(row, leaving, placed, @ruler, @filler)
+  has_missed = not layout.is_off_by(placed, aimed, 0, @filler)
+  proof {
+    grid = Grid { ruler: @ruler, filler: @filler }
+    Range { from, to } = arriving.range()
+    arrival = grid.arrival(source_row, from, to, area.left - source.left)
+    prove arriving.is_in(source_row, @ruler)
+    grid.only_filler_is_spare(source_row, from, to)
+    room.makes_way(placed, aimed, row, leaving, grid)
+    @refills(splice.applied_to(row), row, leaving, placed, aimed, arrival)
+    @arrives(splice.applied_to(row), row, area, source_row, source, to, has_missed)
   }
+
+  RowPlan { splice, has_missed }
 }
 
 // The span without the filler at its end.

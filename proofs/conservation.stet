@@ -357,3 +357,88 @@ pub proof fn moving_conserves(
   pair = pair_for_move(area, column)
   reordering_conserves(editor, before, after, rows_of(area), pair, missed_rows, item)
 }
+
+// How often an item occurs in what the area selects, this many rows below its top.
+spec fn count_selected(
+  editor: Editor<Int>,
+  rows: [List<Int>],
+  area: Rect,
+  down: Int,
+  item: Int,
+) -> Int {
+  opaque
+  row = rows.get(area.top + down) else []
+  Range { from, to } = editor.selection(row, area.left, area.left + area.width)
+  row[from..to].count_of(item)
+}
+
+proof fn count_of_arrived(
+  editor: Editor<Int>,
+  after: [Int],
+  rows: [List<Int>],
+  index: RowIndex,
+  area: Rect,
+  source: Rect,
+  is_reported: Bool,
+  item: Int,
+) {
+  require item != editor.filler,
+    editor.has_arrived_at(after, rows, index, area, source, is_reported)
+
+  spec down = index - area.top
+  spec row = row_at(rows, index)
+
+  claim after.count_of(item) + count_selected(editor, rows, area, down, item)
+    == row.count_of(item) + count_selected(editor, rows, source, down, item)
+
+  source_row = rows.get(source.top + down) else []
+  leaving = editor.selection(row, area.left, area.left + area.width)
+  Range { from, to } = editor.selection(source_row, source.left, source.left + source.width)
+  sent = editor.sent(source_row, source, area.left)
+  count_of_refilled(editor, after, row, leaving, sent, is_reported, item)
+  count_of_content(source_row[from..to], editor.filler, item)
+}
+
+pub proof fn swapping_conserves(
+  editor: Editor<Int>,
+  before: [List<Int>],
+  after: [List<Int>],
+  a: Rect,
+  b: Rect,
+  missed_rows: [RowIndex],
+  item: Int,
+) {
+  require item != editor.filler, editor.is_swapped(after, before, a, b, missed_rows)
+
+  claim count_in_rows(after, item) == count_in_rows(before, item)
+
+  if are_side_by_side(a, b) {
+    reordering_conserves(editor, before, after, rows_of(a), pair_of(a, b), missed_rows, item)
+  } else {
+    // What each row of one rectangle gains, the same row of the other loses.
+    counts = range_list(0, a.height).map(
+      down => count_selected(editor, before, b, down, item)
+        - count_selected(editor, before, a, down, item)
+    )
+    ledger = Ledger {
+      before: rows_tally(before, item),
+      after: rows_tally(after, item),
+      pasted: Tally { top: a.top, counts },
+      lifted: Tally { top: b.top, counts },
+    }
+
+    prove every index in 0..below_all_rows { ledger.balances_at(index) } by {
+      (row, is_reported) = (row_at(after, index), missed_rows.has(index))
+      prove editor.is_exchanged_at(row, before, index, a, b, is_reported)
+      if a.top <= index < a.top + a.height {
+        count_of_arrived(editor, row, before, index, a, b, is_reported, item)
+      }
+
+      if b.top <= index < b.top + b.height {
+        count_of_arrived(editor, row, before, index, b, a, is_reported, item)
+      }
+    }
+
+    ledger.add_up()
+  }
+}

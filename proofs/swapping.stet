@@ -142,3 +142,84 @@ proof fn Editor.lone_group_is_all(self, row: [T], pair: Pair, shift: Int) {
   grid.places_split(row, whole.from, rest.to, whole.to, shift)
   prove selected == row[whole.from..rest.from] + row[rest.from..rest.to] + row[rest.to..whole.to]
 }
+
+// A row that no content leaves or arrives in is as the rules say without any change.
+proof fn Editor.nothing_arrives(self, row: [T], area: Rect, source_row: [T], source: Rect) {
+  spec grid = Grid { ruler: @ruler, filler: @filler }
+  spec leaving = @selection(row, area.left, area.left + area.width)
+  spec arriving = @selection(source_row, source.left, source.left + source.width)
+
+  require not grid.has_content(row[leaving.from..leaving.to])
+  require not grid.has_content(source_row[arriving.from..arriving.to])
+
+  claim @has_arrived(row, row, area, source_row, source, false)
+
+  grid.filler_is_nowhere(row[leaving.from..leaving.to])
+  grid.filler_is_nowhere(source_row[arriving.from..arriving.to])
+  grid.places_split(row, 0, leaving.from, leaving.to, 0)
+  grid.places_split(row, 0, leaving.to, row.size, 0)
+  prove row == row[..leaving.from] + row[leaving.from..leaving.to] + row[leaving.to..]
+}
+
+// What's sent may stop at the index `end`, after its last content. It has to, if no content follows
+// where it arrives.
+proof fn Editor.arrives(
+  self,
+  after: [T],
+  row: [T],
+  area: Rect,
+  source_row: [T],
+  source: Rect,
+  end: Int,
+  is_reported: Bool,
+) {
+  spec grid = Grid { ruler: @ruler, filler: @filler }
+  spec leaving = @selection(row, area.left, area.left + area.width)
+  spec selected = @selection(source_row, source.left, source.left + source.width)
+  spec arrival = grid.arrival(source_row, selected.from, end, area.left - source.left)
+  spec tail = row[leaving.to..]
+
+  require selected.from <= end <= selected.to, not grid.has_content(source_row[end..selected.to])
+  require grid.has_content(tail) or end == selected.from or source_row[end - 1] != @filler
+  require @is_refilled(after, row, leaving, arrival, is_reported)
+
+  claim @has_arrived(after, row, area, source_row, source, is_reported)
+
+  sent = @sent(source_row, source, area.left)
+  head = row[..leaving.from]
+  grid.only_filler_is_spare(source_row, selected.from, end)
+  grid.filler_is_nowhere(source_row[end..selected.to])
+  grid.places_split(source_row, selected.from, end, selected.to, area.left - source.left)
+  prove source_row[selected.from..selected.to]
+    == source_row[selected.from..end] + source_row[end..selected.to]
+  prove sent.aims == arrival.aims
+  prove sent.items == padding.content(arrival.items, @filler)
+  prove grid.has_content(tail) or arrival.items.last() != @filler
+  padding.spacing_is_padding(arrival.items, tail, @filler)
+  padding.padded_join(head, head, arrival.items + tail, sent.items + tail, @filler)
+}
+
+// The plan has what `earlier` had, and nothing else outside the rows top..bottom.
+spec fn Plan.extends(self, earlier: Plan<T>, rows: [List<T>], top: Int, bottom: Int) -> Bool {
+  every index: RowIndex {
+    top <= index < bottom
+      or (planned_row(rows, @splices, index) == planned_row(rows, earlier.splices, index)
+        and @missed_rows.has(index) == earlier.missed_rows.has(index))
+  }
+}
+
+// The plan has the source's content arrive in the area's rows, above the row `bottom`.
+spec fn Editor.plans_arrivals(
+  self,
+  plan: Plan<T>,
+  rows: [List<T>],
+  area: Rect,
+  source: Rect,
+  bottom: Int,
+) -> Bool {
+  plan.is_above(max(area.top, bottom), rows) and every index: RowIndex {
+    planned = planned_row(rows, plan.splices, index)
+    not area.top <= index < bottom
+      or @has_arrived_at(planned, rows, index, area, source, plan.missed_rows.has(index))
+  }
+}
