@@ -110,7 +110,6 @@ pub fn Room.settle<T: Owned + Copy + Equal>(self, aimed: [Piece<T>]) -> List<Pie
   for at, piece in aimed {
     invariant are_alike(placed, aimed[..at]) and free == end_of(placed, at, @start)
     invariant needed == aimed[at..].sum(later => later.width)
-    invariant if has_room { are_in_order(placed, @start) }
     invariant if has_room and @end is some(end) { free + needed <= end }
 
     var column = max(piece.column, free)
@@ -216,7 +215,6 @@ fn space_out<T: Owned + Copy + Equal>(
     run.end += gap + piece.width
     proof if is_sound {
       content_is_in_a_piece(pieces[at..], grid)
-      prove (at <= last_padded) == grid.has_content(items_of(pieces[at..]) + tail)
       run.spaces_one(before, pieces, at, gap, tail, start, grid)
     }
   }
@@ -241,8 +239,6 @@ fn back_over_filler<T: Owned + Copy + Equal>(
 
   var here = from
   while here.index > 0 and here.column > column {
-    invariant if from.is_in(row, ruler) { is_all_spare(row, Span { start: here, end: from }, grid) }
-
     index = here.index - 1
     previous = Boundary { index, column: here.column - ruler.width_of(row[index]) }
     if not is_spare(row, previous, ruler, filler) { break }
@@ -271,8 +267,6 @@ fn skip_filler<T: Owned + Copy + Equal>(
 
   var here = from
   while here.index < row.size and here.column < column and is_spare(row, here, ruler, filler) {
-    invariant if from.is_in(row, ruler) { is_all_spare(row, Span { start: from, end: here }, grid) }
-
     here = Boundary { index: here.index + 1, column: here.column + ruler.width_of(row[here.index]) }
   }
 

@@ -115,10 +115,7 @@ pub proof fn spacing_is_padding<T: Owned + Copy + Equal>(items: [T], tail: [T], 
 
   claim is_padded(items + tail, content(items, filler) + tail, filler)
 
-  content_is_bare(items, filler)
   if items.last() != filler {
     padded_join(items, content(items, filler), tail, tail, filler)
-  } else {
-    same_before_content(items, content(items, filler), tail, filler)
   }
 }

@@ -255,8 +255,6 @@ pub proof fn Grid.arrival_grows(self, row: [T], from: Int, middle: Int, to: Int,
   claim if to < row.size and @is_spare(row, to) { @arrival(row, from, to + 1, shift) == whole }
 
   if to > middle { @arrival_grows(row, from, middle, to - 1, shift) }
-  prove row[from..to] == row[from..middle] + run
-  @places_of_join(row[from..middle], run, @ruler.column_of(row, from) + shift)
 }
 
 pub proof fn Grid.only_filler_is_spare(self, row: [T], from: Int, to: Int) {
@@ -287,7 +285,5 @@ pub proof fn Grid.places_split(self, row: [T], from: Int, middle: Int, to: Int, 
     == @places(row[from..middle], start)
       + @places(row[middle..to], @ruler.column_of(row, middle) + shift)
 
-  prove row[from..to] == row[from..middle] + row[middle..to]
-  prove @width(row[from..middle]) == @ruler.column_of(row, middle) - @ruler.column_of(row, from)
   @places_of_join(row[from..middle], row[middle..to], start)
 }

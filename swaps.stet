@@ -139,7 +139,6 @@ fn Editor.plan_sides(self, row: [T], sides: Sides) -> RowPlan<T> {
 
   whole = @select(row, sides.start, sides.end)
   (left, rest, right) = @groups(row, whole, sides)
-  proof @groups_are_in_order(row, pair)
   aimed = @pieces(row, right) + @pieces(row, rest) + @pieces(row, left)
   spec grid = Grid { ruler: @ruler, filler: @filler }
   prove rest.span.range() == @between(row, pair) and rest.span.is_in(row, @ruler)
@@ -220,7 +219,6 @@ fn Editor.swap_rows(self, edit rows: List<List<T>>, upper: Rect, lower: Rect) ->
   // Any further down, a blank would be swapped for a blank.
   height = min(upper.height, rows.size - upper.top)
   proof @nothing_arrives([], upper, [], lower)
-  proof @nothing_arrives([], lower, [], upper)
 
   var plan = Plan<T> {}
   @plan_arrivals(edit plan, rows, upper, lower, height)
@@ -243,7 +241,6 @@ fn Editor.plan_arrivals(
   claim if succeeds and is_next { @plans_arrivals(plan, rows, area, source, area.top + height) }
 
   for index in area.top..area.top + height {
-    invariant plan.extends(old plan, rows, area.top, index)
     invariant if is_next { @plans_arrivals(plan, rows, area, source, index) }
 
     source_row = row_at(rows, source.top + index - area.top)

@@ -288,7 +288,6 @@ proof fn count_of_refilled(
     == row.count_of(item) + arrival.items.count_of(item)
 
   count_of_content(after, editor.filler, item)
-  count_of_content(row[..leaving.from] + arrival.items + row[leaving.to..], editor.filler, item)
 }
 
 proof fn count_without_spare(grid: Grid<Int>, row: [Int], from: Int, to: Int, item: Int) {
@@ -316,7 +315,6 @@ proof fn reordering_conserves(
   ledger = Ledger { before: rows_tally(before, item), after: rows_tally(after, item) }
   prove every index in 0..below_all_rows { ledger.balances_at(index) } by {
     is_reported = missed_rows.has(index)
-    prove editor.is_reordered_at(row_at(after, index), before, index, band, pair, is_reported)
     if band.from <= index < min(band.to, before.size) {
       row = before[index]
       grid = Grid { ruler: editor.ruler, filler: editor.filler }
@@ -393,10 +391,8 @@ proof fn count_of_arrived(
 
   source_row = rows.get(source.top + down) else []
   leaving = editor.selection(row, area.left, area.left + area.width)
-  Range { from, to } = editor.selection(source_row, source.left, source.left + source.width)
   sent = editor.sent(source_row, source, area.left)
   count_of_refilled(editor, after, row, leaving, sent, is_reported, item)
-  count_of_content(source_row[from..to], editor.filler, item)
 }
 
 pub proof fn swapping_conserves(
@@ -429,7 +425,6 @@ pub proof fn swapping_conserves(
 
     prove every index in 0..below_all_rows { ledger.balances_at(index) } by {
       (row, is_reported) = (row_at(after, index), missed_rows.has(index))
-      prove editor.is_exchanged_at(row, before, index, a, b, is_reported)
       if a.top <= index < a.top + a.height {
         count_of_arrived(editor, row, before, index, a, b, is_reported, item)
       }

@@ -165,16 +165,6 @@ pub proof fn pieces_move_whole<T: Owned + Copy + Equal>(
       aimed[last].column + distance,
       placed[last].column - aimed[last].column - distance,
     )
-    prove places_of(placed, grid)
-      == places_of(placed[..last], grid) + grid.places(items, placed[last].column)
-    prove places_of(aimed, grid)
-      == places_of(aimed[..last], grid) + grid.places(items, aimed[last].column)
-    prove shifted(places_of(aimed, grid), distance)
-      == shifted(places_of(aimed[..last], grid), distance)
-        + grid.places(items, aimed[last].column + distance)
-    prove are_off_by(placed, aimed, distance, grid.filler)
-      == (are_off_by(placed[..last], aimed[..last], distance, grid.filler)
-        and (placed[last].column == aimed[last].column + distance or not grid.has_content(items)))
   }
 }
 
@@ -276,11 +266,9 @@ proof fn Run.spaces_one(
   }
 
   prove if grid.ruler.width(grid.filler) == 1 { grid.width(fillers) == gap }
-  grid.places_of_join(before.items, fillers, start)
   grid.places_of_join(before.items + fillers, piece.items, start)
   grid.filler_has_no_places(fillers, before.end)
   grid.filler_has_no_places(piece.items, before.end)
-  grid.filler_has_no_places(piece.items, piece.column)
 }
 
 proof fn content_is_in_a_piece<T: Owned + Copy + Equal>(pieces: [Piece<T>], grid: Grid<T>) {

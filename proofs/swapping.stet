@@ -193,8 +193,6 @@ proof fn Editor.arrives(
   prove source_row[selected.from..selected.to]
     == source_row[selected.from..end] + source_row[end..selected.to]
   prove sent.aims == arrival.aims
-  prove sent.items == padding.content(arrival.items, @filler)
-  prove grid.has_content(tail) or arrival.items.last() != @filler
   padding.spacing_is_padding(arrival.items, tail, @filler)
   padding.padded_join(head, head, arrival.items + tail, sent.items + tail, @filler)
 }
