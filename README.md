@@ -162,7 +162,8 @@ the filler. Rows are added at the bottom only down to the last one that gets con
 already outside the rectangle is never trimmed, though a push, a swap or a move may use it up.
 
 ## What's proved
-An edit here is a cut, an erase, an insert, an overwrite or a slide, with any rectangle or block.
+An edit here is a cut, an erase, an insert, an overwrite, a slide, a swap or a move, with any rectangle
+or block.
 - **Undo.** An edit's inverse is accepted by the rows that it left, and restores every row, its length
   and the number of rows. An undo can always be redone.
 - **Stale undos.** An undo is refused if the number of rows, the length of a row that it changes or the
@@ -174,8 +175,8 @@ An edit here is a cut, an erase, an insert, an overwrite or a slide, with any re
   and exactly those inside it under `:exclude`. Items of no width are selected with their neighbor.
   Where a block lands, the rectangle is widened in each row by the content that hangs over it, after
   any move to column 0. An insertion goes before an included item, and after an excluded one.
-- **Each row.** An edit takes just the selected content out of a row, puts the block's content in its
-  place, and keeps the rest in order. It leaves the items of other rows alone.
+- **Each row.** An edit takes just the selected content out of a row, puts the content that arrives in
+  its place, and keeps the rest in order. It leaves the items of other rows alone.
 - **Columns after a cut or an erase.** What's left of the selected items stays as it is. Content to
   their right keeps its columns after an erase. After a cut it moves left by the rectangle's width, but
   no further than where the selected items started.
@@ -185,26 +186,37 @@ An edit here is a cut, an erase, an insert, an overwrite or a slide, with any re
   free, and otherwise goes in the first free one after the item before it. Filler is in its way only
   if it carries an item of no width. The pasted content keeps its own spacing, and starts at its own
   column, or else at column 0 or just after what's kept on its left.
+- **Columns after a swap or a move.** Under either policy, content that takes no part keeps its columns.
+  What takes part is in its new order, and a row is in `missed_rows` exactly if some of that isn't in
+  the column that it aimed for. Those rows are in ascending order.
+- **Refused swaps.** A swap that fails changes nothing. It fails with `UnswappablePair` exactly if its
+  rectangles are neither kind of pair, and never fails if they're side by side.
 - **The number of rows.** An edit drops no row, and the last one that it adds isn't empty.
 - **The returned block.** A copied or removed block has its rectangle's width and height, and a strip
   for each row that existed. Each strip is exactly the selected items, at their offset. For a slide,
   the proof only says that it has the content that was landed on and didn't slide away, in order.
 - **Your own block.** `block_of` keeps each row as it is, at offset 0, and is as wide as the widest.
 - **Filler.** No edit adds filler after a row's last content. A row ends in just as much as it would
-  if the items that it kept and the pasted content were joined with no padding.
+  if the items that it kept and the pasted content were joined with no padding, or else a swap or a move
+  left it as it was.
 
-proved.stet has the laws. rules.stet and places.stet define the words in the claims on the editor's
-methods. The proofs are checked for rows of Int with any function for their widths, and cover calls
-that return. Indexes and sums that aren't proved safe are checked at run time, and so is the filler.
+proved.stet has the laws. rules.stet, swap_rules.stet and places.stet define the words in the claims on
+the editor's methods. The proofs are checked for rows of Int with any function for their widths, and
+cover calls that return. Indexes and sums that aren't proved safe are checked at run time, and so is the
+filler.
 
 ## What's only tested
 - The columns that items end up in after an insert. In the rows that it touches, the proofs allow any
   amount of filler before an item, even outside the rectangle.
 - The offsets in a slide's removed block.
+- When a swap fails with `NoRoom`, and which row that gives.
+- Where content goes when it misses its aim in a swap or a move, which filler before a row's last
+  content is kept, and that a row whose content doesn't move is left exactly as it was.
 - `text_rows`, and items such as floats, whose `==` is unusual. That includes a push onto a long rest,
   which equals the filler but has another width.
 
 The first two are compared with a slow model, on every short row and on generated series of edits.
 Those paste blocks that were copied under either policy, returned by an earlier edit, made by
 `block_of` or built by hand. Items that are equal without being the same are followed one by one
-through generated edits.
+through generated edits. Swaps and moves have a slow model of their own, which is compared with them on
+short and generated rows of such items, with long rests and filler of no width.
