@@ -1,14 +1,7 @@
 # Notes
 
 ## Open questions about the spec
-Both are about a swap or a move, and items that equal the filler but have another width.
-- **May a swap that's short of room use up an excluded long rest on its left edge?** That rest is to
-  be kept, but it isn't content, and only content is said to limit the room. Here it's kept, and the
-  swap is refused.
-- **How far is filler like content, if all that it carries is filler of no width?** Here it goes along,
-  or stands in the way, wherever content follows it. Elsewhere rule 3 comes first: nothing is padded up
-  to it, and no filler goes to the end of another row. On its own, it never gets a row changed or
-  reported.
+None.
 
 ## Rules that must always hold
 The first five cover every edit, including a swap and a move.
@@ -17,7 +10,8 @@ The first five cover every edit, including a swap and a move.
    policy in every row.
 3. Filler is added only where real content follows it in the row.
 4. None of my content is lost or doubled: it's either still in the rows or in the removed block.
-5. An undo that no longer fits my rows is refused, and changes nothing.
+5. An undo that no longer fits my rows is refused, and changes nothing. A group is one undo, so that holds
+   whichever of its inverses is refused.
 6. Under include, an overwrite or a slide leaves all my other content in its columns: whatever it
    doesn't slide or remove.
 7. Under exclude, such content moves only if its column has been taken, and only as far as the first
@@ -25,6 +19,9 @@ The first five cover every edit, including a swap and a move.
 8. Under either policy, a swap or a move keeps all my content, and whatever takes no part stays in its
    columns.
 9. Whatever takes part lands where it aimed, unless I'm told of its row. A refused swap changes nothing.
+10. If I join the inverses of edits that I made one after another, the group gives me back exactly the
+    rows that I had before the first.
+11. Its redo gives me back exactly the rows that I had after the last.
 
 ## Other rules
 - A slide overwrites what it lands on.
@@ -33,8 +30,13 @@ The first five cover every edit, including a swap and a move.
   on part of it. The columns that are left are padded, so the next note stays on the beat. That goes for
   an excluded one on the right edge too. An excluded one on the left edge is kept, and what arrives
   starts after it.
+- That rest on the left edge is kept even if a swap has no room without its columns, and then the swap
+  is refused.
 - Filler that carries an item of no width is kept even if that item is filler too. A push goes on past
-  both, and a swap or a move that selects them takes them along.
+  both.
+- In a swap or a move, filler that carries only filler of no width goes along, or stands in the way,
+  wherever content follows it. Elsewhere rule 3 comes first: nothing is padded up to it, and no filler
+  goes to the end of another row. On its own, it never gets a row changed or reported.
 - Filler that an edit leaves at a row's end isn't trimmed.
 - Inserting a cut block where it was needn't restore rows with straddling items. Only the inverse is
   exact.
