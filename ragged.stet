@@ -7,6 +7,7 @@ import ./blocks
 import ./columns
 import ./editor
 import ./edits
+import ./groups
 
 pub type Editor<T: Owned + Copy + Equal> = editor.Editor<T>
 pub type FillerNotOneColumn = editor.FillerNotOneColumn
@@ -22,6 +23,7 @@ pub type Strip<T: Owned + Copy + Equal> = blocks.Strip<T>
 pub type Change<T: Owned + Copy + Equal> = editor.Change<T>
 pub type Reorder<T: Owned + Copy + Equal> = editor.Reorder<T>
 pub type Edit<T: Owned + Copy + Equal> = edits.Edit<T>
+pub type EditGroup<T: Owned + Copy + Equal> = groups.EditGroup<T>
 pub type Splice<T: Owned + Copy + Equal> = edits.Splice<T>
 pub type RowIndex = edits.RowIndex
 pub type StaleEdit = edits.StaleEdit

@@ -1,5 +1,7 @@
 // Items whose `==` doesn't tell the whole story.
-import ragged { Change, Editor, FillerNotEqualToItself, NoRoom, Rect, StaleEdit, Straddle }
+import ragged {
+  Change, EditGroup, Editor, FillerNotEqualToItself, NoRoom, Rect, StaleEdit, Straddle,
+}
 import ./helpers { at }
 
 // Notes are equal if they have the same pitch, so every note of pitch 0 is filler.
@@ -127,6 +129,29 @@ test "an undo is refused once a NaN has replaced a number, or a number a NaN" {
   expect rows[0].size == 2 and undo.fits(rows)
   rows[0][1] = later
   expect undo.apply(edit rows) fails StaleEdit {}
+}
+
+test "a refused group puts back the very notes that it found, and not equal ones" {
+  note = sequencer().block_of([[Note { pitch: 60, id: 1 }]])
+  var rows = List<List<Note>>(), undo = EditGroup<Note>.of([])
+  for row in 0..2 { undo.push(sequencer().insert(edit rows, at(row, 0), note)) }
+
+  rows[0][0].pitch = 61
+  rows[1][0].id = 2
+  expect undo.apply(edit rows) fails StaleEdit {}
+  expect ids(rows) == [[1], [2]]
+}
+
+test "a refused group puts back an item that doesn't equal itself" {
+  levels = Editor<F64>.new(0.0, one_step, :include)
+  var rows: List<List<F64>> = [[1.0, 2.0], [0.0 / 0.0, 3.0]], undo = EditGroup<F64>.of([])
+  for row in 0..2 {
+    undo.push(levels.move(edit rows, Rect { top: row, left: 0, height: 1, width: 1 }, 1).inverse)
+  }
+
+  rows[0].clear()
+  expect undo.apply(edit rows) fails StaleEdit {}
+  expect rows[1].size == 2 and rows[1][0] == 3.0 and rows[1][1].is_nan()
 }
 
 // There are just two pitches, so that equal notes often meet.

@@ -10,11 +10,11 @@ table width_of(item: Char) -> Size {
   else                 => 1
 }
 
-fn editor(straddle: Straddle) -> Editor<Char> { Editor<Char>.new('.', width_of, straddle) }
+pub fn editor(straddle: Straddle) -> Editor<Char> { Editor<Char>.new('.', width_of, straddle) }
 
-fn parse(text: Str) -> List<List<Char>> { text.split('|').map(row => row.char_list()) }
+pub fn parse(text: Str) -> List<List<Char>> { text.split('|').map(row => row.char_list()) }
 
-fn show(rows: [List<Char>]) -> Text {
+pub fn show(rows: [List<Char>]) -> Text {
   rows.map(row => row.map(item => "{item}").join("")).join("|")
 }
 
@@ -90,7 +90,7 @@ fn swapped(text: Str, a: Rect, b: Rect, straddle: Straddle) -> (Text, List<RowIn
   outcome(text, rows, reorder)
 }
 
-fn rect(top: Size, left: Size, height: Size, width: Size) -> Rect {
+pub fn rect(top: Size, left: Size, height: Size, width: Size) -> Rect {
   Rect { top, left, height, width }
 }
 
