@@ -1,6 +1,6 @@
 // Several inverses that are undone and redone as one.
 
-import ./edits { Edit, StaleEdit }
+import ./edits { Edit, RowIndex, StaleEdit }
 
 // The inverses are in the order that their edits were made, so the last is applied first.
 pub type EditGroup<T: Owned + Copy + Equal> { pub readonly inverses: List<Edit<T>> }
@@ -13,6 +13,14 @@ pub fn EditGroup.push(edit self, take inverse: Edit<T>) { @inverses.push(inverse
 
 // Joins the inverses in a later group.
 pub fn EditGroup.append(edit self, take later: EditGroup<T>) { @inverses.append(later.inverses) }
+
+// The rows that any of the inverses has a splice for, in ascending order, each once.
+pub fn EditGroup.written_rows(self) -> List<RowIndex> {
+  var indexes = @inverses.flat_map(inverse => inverse.splices.keys())
+  indexes.sort()
+  indexes.dedup()
+  indexes
+}
 
 // Applies the inverses, latest first, and returns the group that redoes them all. If one is refused
 // when its turn comes, the rows are left as they were before the first.

@@ -25,6 +25,7 @@ test "typing over a column selection is undone in one step" {
   expect show(rows) == "abXz|c.X|deX"
 
   undo = EditGroup.of([cut.inverse, undo_insert])
+  expect undo.written_rows() == [0, 1, 2]
   expect_round_trip(undo, first, rows)
 }
 
@@ -37,6 +38,7 @@ test "a group removes the rows that its edits added" {
   expect show(rows) == "ab..||.||XY"
 
   undo = EditGroup.of([written.inverse, slid.inverse])
+  expect undo.written_rows() == [2, 4]
   expect_round_trip(undo, first, rows)
 }
 
@@ -48,6 +50,7 @@ test "inverses from different editors and policies can be joined" {
   expect show(rows) == "adebcfg|語XY日本x"
 
   undo = EditGroup.of([moved.inverse, written.inverse])
+  expect undo.written_rows() == [0, 1]
   expect_round_trip(undo, first, rows)
 }
 
@@ -76,12 +79,14 @@ test "a group may come back to a row, and leave it as it was" {
   undo.push(real.move(edit rows, rect(0, 0, 1, 1), 2).inverse)
   undo.push(real.move(edit rows, rect(2, 2, 1, 1), 0).inverse)
   expect show(rows) == "bca|d|efg"
+  expect undo.written_rows() == [0, 2]
   expect_round_trip(undo, first, rows)
 }
 
 test "a group of none changes nothing" {
   rows = each(parse("ab.."), List<List<Char>>())
   undo = EditGroup<Char>.of([])
+  expect undo.written_rows().is_empty()
   expect_round_trip(undo, rows, rows)
 }
 
