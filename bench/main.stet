@@ -1,5 +1,5 @@
 // Times each operation and its undo, on many rows and on very long ones.
-import ragged { Edit, Editor, Position, Rect }
+import ragged { Edit, EditGroup, Editor, Position, Rect }
 
 fn width_of(item: u8) -> Size {
   if item == 'W' { 2 } else { 1 }
@@ -45,7 +45,34 @@ fn time_push(height: Size, length: Size) {
   time("push", edit rows, (edit edited) => editor.overwrite(edit edited, to, block).inverse)
 }
 
+// Makes a series of cuts, and undoes them by hand and as a group.
+fn time_group(count: Size, height: Size) {
+  Console.print("{count} cuts of {height.with_noun("row", "rows")} each, in 1000000 rows")
+  editor = Editor<u8>.new(' ', width_of, :include)
+  var rows = List.filled(1_000_000, copy "abcdefgh".bytes), undo = EditGroup<u8>.of([])
+  for index in 0..count {
+    area = Rect { top: index * height % rows.size, left: 1, height, width: 1 }
+    undo.push(editor.cut(edit rows, area).inverse)
+  }
+
+  var other_rows = copy rows, redos = List<Edit<u8>>()
+  start = Clock.monotonic()
+  for inverse in reverse undo.inverses { redos.push(inverse.apply(edit other_rows)) }
+  walked = Clock.monotonic()
+  redo = undo.apply(edit rows)
+  applied = Clock.monotonic()
+  written = redo.written_rows()
+  listed = Clock.monotonic()
+  if rows != other_rows or redo.inverses != redos { panic("the group did something else") }
+
+  Console.print("  undo one at a time: {(walked - start).ms()} ms")
+  Console.print("  undo as a group: {(applied - walked).ms()} ms")
+  Console.print("  list its {written.size} rows: {(listed - applied).ms()} ms")
+}
+
 fn main() {
   time_all(1_000_000, 80)
   time_all(8, 10_000_000)
+  time_group(1_000_000, 1)
+  time_group(4, 1_000_000)
 }
