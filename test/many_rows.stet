@@ -4,13 +4,17 @@ import ragged { EditGroup, Editor, Position, Rect }
 
 const time_limit = 500ms
 
-fn one_column(_item: u8) -> Size { 1 }
+// `stet prove` checks the methods that this script doesn't call for Int, and can't do that unless
+// the script has a function that measures one.
+type Item = Int
+
+fn one_column(_item: Item) -> Size { 1 }
 
 // Types an X over column 1 of each of the first 1,000 rows, and returns a group for each.
-fn type_over(edit rows: List<List<u8>>) -> List<EditGroup<u8>> {
-  editor = Editor<u8>.new('.', one_column, :include)
+fn type_over(edit rows: List<List<Item>>) -> List<EditGroup<Item>> {
+  editor = Editor<Item>.new('.', one_column, :include)
   block = editor.block_of([['X']])
-  var undos = List<EditGroup<u8>>()
+  var undos = List<EditGroup<Item>>()
   for row in 0..1000 {
     cut = editor.cut(edit rows, Rect { top: row, left: 1, height: 1, width: 1 })
     undo_insert = editor.insert(edit rows, Position { row, column: 1 }, block)
@@ -21,7 +25,7 @@ fn type_over(edit rows: List<List<u8>>) -> List<EditGroup<u8>> {
 }
 
 fn main() -> u8 {
-  original = List.filled(200_000, copy "abcdef".bytes)
+  original = List.filled(200_000, "abcdef".bytes.map(byte => Int(byte)))
   var rows = copy original
   undos = type_over(edit rows)
 
