@@ -1,6 +1,7 @@
 // Laws about several calls. This file is only here for its proofs, and users can't import it.
 import ./editor as lemmas { count_in_block, count_in_rows }
-import ./ragged { Block, Edit, Editor, Position, Rect }
+import ./groups { all_turn }
+import ./ragged { Block, Edit, EditGroup, Editor, Position, Rect }
 
 pub type Operation =
   | cut(Rect)
@@ -131,6 +132,44 @@ pub fn stale_undo_is_refused(undo: Edit<Int>, edit rows: List<List<Int>>) {
   claim every index, row in old rows { undo.splices.has(index) or row == (rows.get(index) else []) }
 
   _ = undo.apply(edit rows)
+}
+
+// One edit in a series, in which each may have an editor of its own.
+pub type Step = operation(Editor<Int>, Operation) | swap(Editor<Int>, Rect, Rect)
+
+fn perform_all(edit rows: List<List<Int>>, steps: [Step]) -> EditGroup<Int> {
+  claim all_turn(result.inverses, rows, old rows)
+
+  var undo = EditGroup<Int>.of([])
+  for step in steps {
+    invariant all_turn(undo.inverses, rows, old rows)
+
+    match step {
+      :operation(editor, operation) => undo.push(perform(editor, edit rows, operation))
+      :swap(editor, a, b) => {
+        swapped = editor.swap(edit rows, a, b) catch _ { continue }
+        undo.push(swapped.inverse)
+      }
+    }
+  }
+
+  undo
+}
+
+// The group of a series of edits is always accepted, and restores the rows from before the first.
+pub fn group_restores(edit rows: List<List<Int>>, steps: [Step]) {
+  claim succeeds and rows == old rows
+
+  undo = perform_all(edit rows, steps)
+  _ = undo.apply(edit rows)
+}
+
+// Any group, on any rows, is either refused and changes nothing, or can be redone exactly.
+pub fn group_redo_restores(undo: EditGroup<Int>, edit rows: List<List<Int>>) {
+  claim succeeds and rows == old rows
+
+  redo = undo.apply(edit rows) catch _ { return }
+  _ = redo.apply(edit rows)
 }
 
 // Which fillers are refused. This also has Editor's own claims checked for a type that has a NaN.
