@@ -78,6 +78,46 @@ An edit's time grows with the lengths of the rows that it touches, which bench/m
 Padding is stored as items, so putting content a billion columns out takes a billion items of memory. So
 does putting it a billion rows down, or inserting a block that wide before content, even a blank one.
 
+## Undoing several edits in one step
+Typing over a column selection is a cut and then an insert. Join their inverses into an `EditGroup`, and
+your user can undo and redo them as one action.
+```stet
+import you/ragged { EditGroup, Position, Rect }
+import you/ragged/text_rows
+
+fn main() {
+  editor = text_rows.editor(:include)
+  var rows = text_rows.from_lines(["ab12z", "c", "de34"])
+  typed = editor.block_of(text_rows.from_lines(["X", "X", "X"]))
+
+  cut = editor.cut(edit rows, Rect { top: 0, left: 2, height: 3, width: 2 })
+  undo_insert = editor.insert(edit rows, Position { row: 0, column: 2 }, typed)
+  undo = EditGroup.of([cut.inverse, undo_insert])
+  Console.print("{undo.written_rows()}")  // [0, 1, 2]
+
+  redo = undo.apply(edit rows)
+  Console.print(text_rows.to_lines(rows).join("|"))  // ab12z|c|de34
+  _ = redo.apply(edit rows)
+  Console.print(text_rows.to_lines(rows).join("|"))  // abXz|c X|deX
+}
+```
+| Call | What it does |
+|-|-|
+| `EditGroup.of(inverses)` | Joins inverses, given in the order that you made their edits. |
+| `group.push(inverse)` | Joins the inverse of a later edit. |
+| `group.append(later)` | Joins a later group, which stands for its inverses. |
+| `group.apply(edit rows)` | Applies the inverses, latest first, and returns the group that redoes them all. Applying that returns the undo again. |
+| `group.written_rows()` | Lists the rows in any inverse's `splices`, in ascending order, each once, for redrawing. |
+
+Any inverse can be joined, whichever editor or policy made it, and `group.inverses` lists them. A group
+of none changes nothing, on any rows. An empty row that's only added or dropped isn't listed as written.
+
+Each inverse is checked when its turn comes, as it would be alone. If any is refused, the group fails
+with `StaleEdit` and changes nothing, since it puts back what it had already undone.
+
+A group takes about as long as its inverses do one at a time, however many other rows you have. One
+that's refused can take twice that.
+
 ## Wide items
 An item is never divided. The editor's policy, `straddle`, settles those that cross an edge.
 
@@ -169,6 +209,11 @@ or block.
 - **Stale undos.** An undo is refused if the number of rows, the length of a row that it changes or the
   items that it would remove have changed, and then it changes nothing. It never loses an item from
   any other row.
+- **Groups.** The group of any series of edits, by any editors, is accepted by the rows that the last
+  one left, and restores those from before the first. On any rows, a group is accepted exactly if each
+  inverse fits when its turn comes, latest first. Then it leaves what they would, and its redo restores
+  the rows that it found. Otherwise it changes nothing. Joining keeps every inverse, in order, and
+  `written_rows` is exactly the rows that they list, in ascending order, each once.
 - **No content is lost or doubled.** Each item that isn't filler occurs as often in the new rows and
   the removed block as it did in the old rows and any pasted block.
 - **The policy.** In every row, a rectangle selects exactly the items that overlap it under `:include`,
@@ -212,6 +257,7 @@ filler.
 - When a swap fails with `NoRoom`, and which row that gives.
 - Where content goes when it misses its aim in a swap or a move, which filler before a row's last
   content is kept, and that a row whose content doesn't move is left exactly as it was.
+- That the group that a redo returns equals the first undo, and how long a group takes.
 - `text_rows`, and items such as floats, whose `==` is unusual. That includes a push onto a long rest,
   which equals the filler but has another width.
 
@@ -219,4 +265,6 @@ The first two are compared with a slow model, on every short row and on generate
 Those paste blocks that were copied under either policy, returned by an earlier edit, made by
 `block_of` or built by hand. Items that are equal without being the same are followed one by one
 through generated edits. Swaps and moves have a slow model of their own, which is compared with them on
-short and generated rows of such items, with long rests and filler of no width.
+short and generated rows of such items, with long rests and filler of no width. Groups are compared with
+walking their inverses by hand, on generated edits of such items, including series that leave an edit
+out. test/many_rows.stet times 1,000 groups among 200,000 rows.
