@@ -285,5 +285,6 @@ pub proof fn Grid.places_split(self, row: [T], from: Int, middle: Int, to: Int, 
     == @places(row[from..middle], start)
       + @places(row[middle..to], @ruler.column_of(row, middle) + shift)
 
+  // The range is its two parts joined.
   @places_of_join(row[from..middle], row[middle..to], start)
 }

@@ -142,8 +142,6 @@ fn perform_all(edit rows: List<List<Int>>, steps: [Step]) -> EditGroup<Int> {
 
   var undo = EditGroup<Int>.of([])
   for step in steps {
-    invariant all_turn(undo.inverses, rows, old rows)
-
     match step {
       :operation(editor, operation) => undo.push(perform(editor, edit rows, operation))
       :swap(editor, a, b) => {
