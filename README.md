@@ -203,60 +203,63 @@ already outside the rectangle is never trimmed, though a push, a swap or a move 
 
 ## What's proved
 An edit here is a cut, an erase, an insert, an overwrite, a slide, a swap or a move, with any rectangle
-or block.
+or block. The proofs are checked for rows of Int, with any widths. Text and other kinds of item run
+the same code, but aren't covered by the proofs. Nor do the proofs rule out a panic, or running out of
+memory.
 - **Undo.** An edit's inverse is accepted by the rows that it left, and restores every row, its length
   and the number of rows. An undo can always be redone.
 - **Stale undos.** An undo is refused if the number of rows, the length of a row that it changes or the
   items that it would remove have changed, and then it changes nothing. It never loses an item from
-  any other row.
-- **Groups.** The group of any series of edits, by any editors, is accepted by the rows that the last
-  one left, and restores those from before the first. On any rows, a group is accepted exactly if each
-  inverse fits when its turn comes, latest first. Then it leaves what they would, and its redo restores
-  the rows that it found. Otherwise it changes nothing. Joining keeps every inverse, in order, and
-  `written_rows` is exactly the rows that they list, in ascending order, each once.
+  any other row. Other changes can get past it: a cut's undo often removes nothing, and then accepts
+  any rows of the right number and lengths.
+- **Undoing a group.** The group of any series of edits, by any editors, is accepted by the rows that
+  the last one left, and restores those from before the first. Its redo restores the rows that it found.
+- **Refused groups.** A group is accepted exactly if each inverse fits when its turn comes, latest first.
+  Then it does what they would do one at a time. Otherwise it changes nothing.
+- **Joining.** A group keeps every inverse, in order. `written_rows` is exactly the rows that they
+  list, in ascending order, each once.
 - **No content is lost or doubled.** Each item that isn't filler occurs as often in the new rows and
   the removed block as it did in the old rows and any pasted block.
 - **The policy.** In every row, a rectangle selects exactly the items that overlap it under `:include`,
   and exactly those inside it under `:exclude`. Items of no width are selected with their neighbor.
-  Where a block lands, the rectangle is widened in each row by the content that hangs over it, after
-  any move to column 0. An insertion goes before an included item, and after an excluded one.
+  An overwrite or a slide selects from the block's columns, widened in each row to reach any content
+  that hangs over. An insertion goes before an included item, and after an excluded one.
 - **Each row.** An edit takes just the selected content out of a row, puts the content that arrives in
   its place, and keeps the rest in order. It leaves the items of other rows alone.
-- **Columns after a cut or an erase.** What's left of the selected items stays as it is. Content to
-  their right keeps its columns after an erase. After a cut it moves left by the rectangle's width, but
-  no further than where the selected items started.
-- **Columns after an overwrite or a slide.** Under `:include`, all the content that isn't slid or
-  removed keeps its columns. Under `:exclude`, so does content on the paste's left, or in a row that
-  the block doesn't land on. Each item of content on the paste's right keeps its column if that's
-  free, and otherwise goes in the first free one after the item before it. Filler is in its way only
-  if it carries an item of no width. The pasted content keeps its own spacing, and starts at its own
-  column, or else at column 0 or just after what's kept on its left.
+- **Columns after a cut or an erase.** Everything before the selected items stays as it is. Content
+  after them keeps its columns in an erase. In a cut it moves left by the rectangle's width, but no
+  further than where the selected items started.
+- **Where an overwrite or a slide lands.** The pasted content keeps its own spacing, and starts at its
+  own column, or else at column 0 or just after what's kept on its left.
+- **What an overwrite or a slide pushes.** Content that isn't slid or removed keeps its columns, with
+  one exception. Under `:exclude`, an item on the paste's right whose column has been taken goes in the
+  first free one after the item before it. Filler is in its way only if it carries an item of no width.
 - **Columns after a swap or a move.** Under either policy, content that takes no part keeps its columns.
-  What takes part is in its new order, and a row is in `missed_rows` exactly if some of that isn't in
-  the column that it aimed for. Those rows are in ascending order.
+  What takes part is in its new order. `missed_rows` lists exactly the rows where some of it missed the
+  column that it aimed for, in ascending order.
 - **Refused swaps.** A swap that fails changes nothing. It fails with `UnswappablePair` exactly if its
   rectangles are neither kind of pair, and never fails if they're side by side.
 - **The number of rows.** An edit drops no row, and the last one that it adds isn't empty.
 - **The returned block.** A copied or removed block has its rectangle's width and height, and a strip
-  for each row that existed. Each strip is exactly the selected items, at their offset. For a slide,
-  the proof only says that it has the content that was landed on and didn't slide away, in order.
+  for each row that existed. A strip holds exactly that row's selected items, and their offset from the
+  block's left edge. A slide's is only proved to hold the content that was landed on and didn't slide
+  away, in order.
 - **Your own block.** `block_of` keeps each row as it is, at offset 0, and is as wide as the widest.
-- **Filler.** No edit adds filler after a row's last content. A row ends in just as much as it would
-  if the items that it kept and the pasted content were joined with no padding, or else a swap or a move
-  left it as it was.
+- **Filler.** No edit pads a row after its last content. If a row ends in filler, that's filler which it
+  already had.
 
 proved.stet has the laws. rules.stet, swap_rules.stet and places.stet define the words in the claims on
-the editor's methods. The proofs are checked for rows of Int with any function for their widths, and
-cover calls that return. Indexes and sums that aren't proved safe are checked at run time, and so is the
-filler.
+the editor's methods.
 
 ## What's only tested
 - The columns that items end up in after an insert. In the rows that it touches, the proofs allow any
   amount of filler before an item, even outside the rectangle.
 - The offsets in a slide's removed block.
 - When a swap fails with `NoRoom`, and which row that gives.
-- Where content goes when it misses its aim in a swap or a move, which filler before a row's last
-  content is kept, and that a row whose content doesn't move is left exactly as it was.
+- When content misses its aim in a swap or a move, and where it goes then. The proofs allow any miss
+  that's reported, even in a row with no wide items.
+- Which filler a swap or a move keeps before a row's last content, and that a row whose content doesn't
+  move is left exactly as it was.
 - That the group that a redo returns equals the first undo, and how long a group takes.
 - `text_rows`, and items such as floats, whose `==` is unusual. That includes a push onto a long rest,
   which equals the filler but has another width.
