@@ -134,6 +134,21 @@ pub fn stale_undo_is_refused(undo: Edit<Int>, edit rows: List<List<Int>>) {
   _ = undo.apply(edit rows)
 }
 
+// `left` is any rows that the undo fits, such as those that its edit left. It's refused unless what
+// it would replace, and the 16 items on either side, are as they are there.
+pub fn undo_notices_nearby_changes(undo: Edit<Int>, left: [List<Int>], edit rows: List<List<Int>>) {
+  require undo.fits(left)
+
+  claim fails or every index, splice in undo.splices {
+    (row, row_left) = ((old rows).get(index) else [], left.get(index) else [])
+    row.size == row_left.size and every at in 0..row.size {
+      row[at] == row_left[at] or not splice.at - 16 <= at < splice.at + splice.removed.size + 16
+    }
+  }
+
+  _ = undo.apply(edit rows)
+}
+
 // One edit in a series, in which each may have an editor of its own.
 pub type Step = operation(Editor<Int>, Operation) | swap(Editor<Int>, Rect, Rect)
 

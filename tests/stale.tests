@@ -1,6 +1,7 @@
 // Which changes near an edit its undo notices. Rows are written as in swap.tests.
-import ragged { EditGroup, StaleEdit, Straddle }
-import ./helpers { columns }
+import ragged { Edit, EditGroup, Rect, StaleEdit, Straddle }
+import ./equality { Note, Pitch, Small, ids, numbered, sequencer }
+import ./helpers { at, columns }
 import ./swap { editor, parse, rect, show }
 
 test "a cut's undo is refused while its rows are swapped" {
@@ -33,4 +34,61 @@ test "an undo checks 16 items on either side, and no more" {
   expect undo_past_an_x(35, straddle) fails StaleEdit {}
   expect undo_past_an_x(3, straddle) == 3
   expect undo_past_an_x(36, straddle) == 37
+}
+
+// Changes each pitch in turn. The undo has to notice just those that it would replace, and the 16
+// on either side.
+fn expect_to_notice_nearby_changes(undo: Edit<Note>, left: [List<Note>]) {
+  for index, row in left {
+    for place, note in row {
+      var rows = copy left
+      rows[index][place] = numbered([[(1 - note.pitch, 1)]], 999)[0][0]
+      before = ids(rows)
+      if undo.splices.get(index) is some(splice) and splice.at - 16 <= place < splice.end() + 16 {
+        expect undo.apply(edit rows) fails StaleEdit {}
+        expect EditGroup.of([undo]).apply(edit rows) fails StaleEdit {}
+        expect ids(rows) == before
+      } else {
+        _ = undo.apply(edit rows)
+        expect ids(rows)[index].has(999)
+      }
+    }
+  }
+}
+
+type Operation = cut | erase | insert | overwrite | slide | move | swap
+type Across = Int where 0 <= it <= 40
+type Bar = List<(Pitch, Small)> where it.size <= 6
+
+test "every undo and redo notices the changes within 16 items, and keeps the others" (
+  bars: (Bar, Bar),
+  operation: Operation,
+  straddle: Straddle,
+  left: Across,
+  width: Small,
+  column: Across,
+) {
+  real = sequencer(straddle)
+  var rows = numbered([bars.0, bars.1].map(bar => List.filled(8, bar).flat_map(notes => notes)), 1)
+  area = Rect { top: 0, left, height: 2, width }
+  block = real.copy_block(rows, area)
+  undo = match operation {
+    :cut => real.cut(edit rows, area).inverse
+    :erase => real.erase(edit rows, area).inverse
+    :insert => real.insert(edit rows, at(1, column), block)
+    :overwrite => real.overwrite(edit rows, at(1, column), block).inverse
+    :slide => real.slide(edit rows, area, at(1, column)).inverse
+    :move => real.move(edit rows, area, column).inverse
+    :swap => {
+      swapped = real.swap(edit rows, rect(0, left, 1, width), rect(1, column, 1, width)) catch _ {
+        return
+      }
+
+      swapped.inverse
+    }
+  }
+
+  expect_to_notice_nearby_changes(undo, rows)
+  redo = undo.apply(edit rows)
+  expect_to_notice_nearby_changes(redo, rows)
 }
