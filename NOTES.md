@@ -10,8 +10,9 @@ The first five cover every edit, including a swap and a move.
    policy in every row.
 3. Filler is added only where real content follows it in the row.
 4. None of my content is lost or doubled: it's either still in the rows or in the removed block.
-5. An undo that no longer fits my rows is refused, and changes nothing. A group is one undo, so that holds
-   whichever of its inverses is refused.
+5. An undo that no longer fits my rows is refused, and changes nothing. It doesn't fit if what it would
+   replace or the 16 items on either side have changed. A group is one undo, so that holds whichever of
+   its inverses is refused.
 6. Under include, an overwrite or a slide leaves all my other content in its columns: whatever it
    doesn't slide or remove.
 7. Under exclude, such content moves only if its column has been taken, and only as far as the first

@@ -66,10 +66,14 @@ the block landed on. `insert` removes nothing, so it returns just the inverse. `
 nothing either, and return a `Reorder`, with the `inverse` and the `missed_rows`.
 
 `inverse.apply(edit rows)` undoes the edit, and returns the redo. Undo the latest edit first. It fails
-with `StaleEdit` if the number of rows, the length of a row that it changes or the items that it
-would remove aren't what it expects, or if it would drop a row that's been written to. It doesn't
-notice other changes, or any that `==` can't see, and it takes any two items that hold a NaN for the
-same. So if you've replaced an item with an equal one, the undo goes ahead and removes it.
+with `StaleEdit` if the number of rows has changed, or if it would drop a row that's been written to.
+In each row that it changes, it also checks the row's length, the items that it would replace, and the
+16 items on either side of them, or as many as there are. A redo checks the same.
+
+An undo doesn't hold whole rows, so it doesn't notice a change that's more than 16 items away. If you
+swap two rows that are alike that far, it still puts their text back in the wrong ones. Nor does it
+notice a change that `==` can't see, and it takes any two items that hold a NaN for the same. So if
+you've replaced an item with an equal one, the undo goes ahead and removes it.
 
 `inverse.splices` says which rows were written and where, for redrawing. To drag a block, undo the last
 slide and slide again from the start, so that what it passes over comes back.
@@ -208,10 +212,9 @@ the same code, but aren't covered by the proofs. Nor do the proofs rule out a pa
 memory.
 - **Undo.** An edit's inverse is accepted by the rows that it left, and restores every row, its length
   and the number of rows. An undo can always be redone.
-- **Stale undos.** An undo is refused if the number of rows, the length of a row that it changes or the
-  items that it would remove have changed, and then it changes nothing. It never loses an item from
-  any other row. Other changes can get past it: a cut's undo often removes nothing, and then accepts
-  any rows of the right number and lengths.
+- **Stale undos.** An undo or a redo is refused if the number of rows, the length of a row that it
+  changes, the items that it would replace or the 16 on either side of them have changed, and then it
+  changes nothing. It never loses an item from any other row.
 - **Undoing a group.** The group of any series of edits, by any editors, is accepted by the rows that
   the last one left, and restores those from before the first. Its redo restores the rows that it found.
 - **Refused groups.** A group is accepted exactly if each inverse fits when its turn comes, latest first.
@@ -260,6 +263,7 @@ the editor's methods.
   that's reported, even in a row with no wide items.
 - Which filler a swap or a move keeps before a row's last content, and that a row whose content doesn't
   move is left exactly as it was.
+- That an undo is still accepted after a change that's more than 16 items away.
 - That the group that a redo returns equals the first undo, and how long a group takes.
 - `text_rows`, and items such as floats, whose `==` is unusual. That includes a push onto a long rest,
   which equals the filler but has another width.

@@ -3,12 +3,19 @@
 // A block's top row and its height are Sizes, so its last row can be past a Size's range.
 pub type RowIndex = Int where it >= 0
 
+// How many items an undo checks on either side of what it would replace.
+const context_size = 16
+
 // In a row of row_size items, replaces `removed`, which starts at the index `at`, with `inserted`.
+// It only fits between the items `leading` and `trailing`. A plan needs none, since it's committed
+// before the row can change.
 pub data Splice<T: Owned + Copy + Equal> {
   row_size: Size,
   at: Size,
   removed: List<T>,
   inserted: List<T>,
+  leading: List<T> = [],
+  trailing: List<T> = [],
 }
 
 // Plans to replace row[from..to].
@@ -29,7 +36,11 @@ pub fn Splice.end(self) -> Int { @at + @removed.size }
 fn Splice.new_row_size(self) -> Int { @row_size - @removed.size + @inserted.size }
 
 pub fn Splice.fits(self, row: [T]) -> Bool {
-  row.size == @row_size and @end() <= row.size and items_match(row[@at..@end()], @removed)
+  row.size == @row_size
+    and @end() <= row.size
+    and items_match(row[@at..@end()], @removed)
+    and items_match(row[..@at].last_items(@leading.size), @leading)
+    and items_match(row[@end()..].first_items(@trailing.size), @trailing)
 }
 
 // An item that holds a NaN doesn't equal itself, so `==` alone would refuse to undo moving one.
@@ -41,12 +52,15 @@ fn items_match<T: Owned + Copy + Equal>(a: [T], b: [T]) -> Bool {
 // Makes the change, and returns the splice that undoes it.
 fn Splice.apply(self, edit row: List<T>) -> Splice<T> {
   claim if @fits(old row) { @turns(old row, row) and result.turns(row, old row) }
+  claim result.has_context()
 
   tail = row.split_off(@end())
   removed = row.split_off(@at)
+  leading = copy row.last_items(context_size)
+  trailing = copy tail.first_items(context_size)
   row.extend(@inserted)
   row.append(tail)
-  Splice { row_size: row.size, at: @at, removed: @inserted, inserted: removed }
+  Splice { row_size: row.size, at: @at, removed: @inserted, inserted: removed, leading, trailing }
 }
 
 // A change to row_count rows that leaves new_row_count of them. The splices are keyed by row.
@@ -55,6 +69,7 @@ pub type Edit<T: Owned + Copy + Equal> {
   pub readonly new_row_count: Size,
   pub readonly splices: Map<RowIndex, Splice<T>>,
 }
+  claim every _, splice in @splices { splice.has_context() }
 
 // The rows aren't the ones that the edit was made for.
 pub data StaleEdit {}
@@ -139,6 +154,12 @@ pub fn row_at<T: Owned>(rows: [List<T>], index: RowIndex) -> [T] {
 
 pub spec fn Splice.turns(self, before: [T], after: [T]) -> Bool {
   @fits(before) and after == before[..@at] + @inserted + before[@end()..]
+}
+
+// It checks context_size items on either side, or as many as there are.
+spec fn Splice.has_context(self) -> Bool {
+  @leading.size == min(context_size, @at)
+    and @trailing.size == min(context_size, @row_size - @at - @removed.size)
 }
 
 pub spec fn Splice.applied_to(self, row: [T]) -> [T] {

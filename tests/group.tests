@@ -133,8 +133,9 @@ test "a refused group puts back the rows that it had removed, and a refused redo
 }
 
 test "a group keeps a later change that none of its inverses notices" {
-  var rows = parse("ab|cd")
+  between = "b".repeat(16)
+  var rows = parse("a{between}b|cd")
   undo = cut_each_row(edit rows)
-  rows[0][0] = 'x'
-  expect_round_trip(undo, parse("ax|cd"), rows)
+  rows[0][16] = 'x'
+  expect_round_trip(undo, parse("a{between}x|cd"), rows)
 }
