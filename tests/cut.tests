@@ -1,5 +1,5 @@
 import ragged { Rect, Straddle }
-import ./helpers { columns, editor, parse, show, undone }
+import ./helpers { columns, editor, parse, show, strip, undone }
 
 // Returns the rows that are left and the removed block, and checks the inverse.
 fn cut(text: Str, area: Rect, straddle: Straddle = :include) -> (Text, Text) {
@@ -50,4 +50,22 @@ test "the largest rectangles cost nothing" {
   far = 1 << 56
   expect cut("abc|d", columns(1, far)) == ("a|d", "bc|")
   expect erase("abc", Rect { top: far, left: far, height: far, width: far }) == ("abc", "")
+}
+
+test "a cut uses up the filler whose new column is taken, so the rest stays in line" {
+  expect cut("abcdZ|2..Z", columns(0, 1), :exclude) == ("bcdZ|2.Z", "a|")
+  expect cut("abcdZ|2..Z", columns(0, 1), :include) == ("bcdZ|...Z", "a|2")
+}
+
+test "a cut doesn't use up filler that no content follows" {
+  text = "a2b2c..d.e|a2b2c.."
+  expect cut(text, columns(2, 3), :exclude) == ("a22cd.e|a22c..", "b|b")
+
+  var rows = parse(text)
+  expect editor(:exclude).cut(edit rows, columns(2, 3)).removed.strips
+    == [strip(1, "b"), strip(1, "b")]
+}
+
+test "a cut doesn't use up filler that carries an item of no width" {
+  expect cut("2.0.c", columns(0, 1), :exclude) == ("2.0c", "")
 }
