@@ -83,6 +83,10 @@ pub fn Editor.cut(self, edit rows: List<List<T>>, area: Rect) -> Change<T> {
     @is_shifted(row_at(rows, index), old rows, index, area, -area.width)
   }
 
+  claim every index: RowIndex {
+    @is_closed_up(row_at(rows, index), old rows, index, area, area.width)
+  }
+
   @remove(edit rows, area, shift: -area.width)
 }
 

@@ -56,6 +56,17 @@ pub spec fn Grid.pushed_places(self, row: [T], from: Int, to: Int, free: Int) ->
   earlier + [@pushed_column(row, from, to - 1, free)]
 }
 
+// The row has lost the range, and what followed it has moved `distance` columns left if it could.
+// Columns are counted as they were before that move, so an item that got there has its own.
+pub spec fn Grid.is_closed_up(self, after: [T], row: [T], taken: Range, distance: Int) -> Bool {
+  opaque
+  if not 0 <= taken.from <= min(row.size, after.size) { return false }
+
+  free = @ruler.column_of(row, taken.from) + distance
+  after[..taken.from] == row[..taken.from]
+    and @places(after[taken.from..], free) == @pushed_places(row, taken.to, row.size, free)
+}
+
 // One row of a paste. The row loses the ranges `lifted` and `covered`, which may overlap, and gets
 // the items in place of `covered`. They're meant to start at `column`.
 pub spec data Paste<T: Owned + Copy + Equal> {

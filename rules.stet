@@ -68,6 +68,23 @@ pub spec fn Editor.is_shifted(
   padding.is_spaced(after, row[..taken.from], gap, row[taken.to..], @filler)
 }
 
+// In a row of the area, what's before the selected items is as it was. Each item of content after
+// them has moved `distance` columns left, or else is in the first free column.
+pub spec fn Editor.is_closed_up(
+  self,
+  after: [T],
+  rows: [List<T>],
+  index: RowIndex,
+  area: Rect,
+  distance: Int,
+) -> Bool {
+  if not area.top <= index < min(area.top + area.height, rows.size) { return true }
+
+  row = rows[index]
+  taken = @selection(row, area.left, area.left + area.width)
+  Grid { ruler: @ruler, filler: @filler }.is_closed_up(after, row, taken, distance)
+}
+
 // A row beside the block has all of its items, and the block's content. Any other row is as it was.
 pub spec fn Editor.is_inserted(
   self,

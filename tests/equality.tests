@@ -75,6 +75,21 @@ test "a rest that carries an item of no width is kept, whichever side that's on"
   expect pushed([grace, rest(3, 2), rest(2, 3), last], 0) == [9, 1, 2, 4]
 }
 
+// Cuts these columns of the track, and returns the ids.
+fn closed_up(track: [Note], left: Size, width: Size) -> List<Int> {
+  var rows: List<List<Note>> = [track]
+  _ = sequencer(:exclude).cut(edit rows, Rect { top: 0, left, height: 1, width })
+  ids(rows)[0]
+}
+
+test "a cut uses up a long rest whole, unless it's on the left edge or no note follows it" {
+  held = Note { pitch: 60, length: 2, id: 1 }
+  expect closed_up([held, rest(3, 2), rest(1, 3), held], 0, 1) == [1, 0, 0, 3, 1]
+  expect closed_up([rest(3, 2), held], 0, 1) == [0, 0, 1]
+  expect closed_up([rest(3, 2), rest(1, 3), rest(1, 4), held], 2, 1) == [2, 4, 1]
+  expect closed_up([held, rest(3, 2)], 0, 1) == [1, 2]
+}
+
 // Swaps note 9, which is two steps long, into the track from the row below. Returns the ids in
 // both.
 fn swapped_in(track: [Note], column: Size) -> List<List<Int>> {
@@ -316,6 +331,34 @@ test "other notes move only under exclude, and only as far as they must" (
     expect row == old_row and column >= old_column
     if column > old_column {
       expect editor.straddle is :exclude and not has_room_before(rows[row], before[row], id)
+    }
+  }
+}
+
+test "a cut moves each later note by its width, unless there's no room" (
+  track: LongTrack,
+  width: Small,
+) {
+  editor = sequencer(each(Straddle.all))
+  area = Rect { top: 0, left: each(0..8), height: 1, width: width + 1 }
+  before = numbered([track], 1)
+  var rows = copy before
+  _ = editor.cut(edit rows, area)
+
+  (old_row, row) = (before[0], rows[0])
+  for id, (_, column) in places(rows) {
+    // A note of no length goes with the one before it.
+    leader = old_row[..index_of(old_row, id) + 1].find_last_where(note => note.length > 0) else 0
+    old_column = places(before)[id].1
+    if editor.width(old_row[..leader]) < area.left {
+      expect column == old_column
+    } else if column != old_column - area.width {
+      expect editor.straddle is :exclude and column > old_column - area.width
+
+      // A rest that starts left of the cut stays, so it isn't room.
+      start = index_of(row, old_row[leader].id)
+      is_after_kept = start == 0 or editor.width(row[..start - 1]) < area.left
+      expect is_after_kept or not has_room_before(row, old_row, id)
     }
   }
 }

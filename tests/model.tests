@@ -114,7 +114,7 @@ fn Step.model_row(self, index: Int, cells: [Cell], block: Pasted) -> (List<Cell>
     :cut => {
       distance = if @area.top <= index < @area.top + @area.height { -@area.width } else { 0 }
       tail = moved(unselected.filter(cell => cell.left >= @area.left), distance)
-      (unselected.filter(cell => cell.left < @area.left) + tail, selected)
+      (followed_by(unselected.filter(cell => cell.left < @area.left), tail), selected)
     }
     :insert => (@model_insert(index, cells, block), [])
     :overwrite => @model_overwrite(index, cells, block)
@@ -155,7 +155,7 @@ fn Step.model_overwrite(
   )
 }
 
-// Adds the cells that are right of a paste, without the filler that's used up.
+// Adds the cells that are right of a paste or a cut, without the filler that's used up.
 fn followed_by(take cells: List<Cell>, tail: [Cell]) -> List<Cell> {
   for place, cell in tail {
     is_used_up = cell.item == '.'
@@ -385,6 +385,18 @@ test "a push through every short row matches the model, and can be undone" {
   area = Rect { top: 0, left: each(3..8), height: original.size, width: each(1..5) }
   to = at(each(0..2), each(0..2))
   step = Step { operation: each(Operation.overwrite, :slide), straddle: :exclude, area, to }
+
+  var rows = copy original
+  (inverse, _) = step.run_and_check(edit rows)
+  _ = inverse.apply(edit rows)
+  expect rows == original
+}
+
+test "a cut before every short row matches the model, and can be undone" {
+  prefix = each("3", "a4", "23.", "3a.b")
+  original = all_short_rows().map(row => prefix.bytes + row)
+  area = Rect { top: 0, left: each(0..4), height: original.size, width: each(1..5) }
+  step = Step { operation: :cut, straddle: :exclude, area, to: at(0, 0) }
 
   var rows = copy original
   (inverse, _) = step.run_and_check(edit rows)
