@@ -23,6 +23,8 @@ The first five cover every edit, including a swap and a move.
 10. If I join the inverses of edits that I made one after another, the group gives me back exactly the
     rows that I had before the first.
 11. Its redo gives me back exactly the rows that I had after the last.
+12. After a cut, content on its right has moved left by the cut's width, unless that column is taken.
+    Then it's in the first free one.
 
 ## Other rules
 - A slide overwrites what it lands on.
@@ -31,6 +33,8 @@ The first five cover every edit, including a swap and a move.
   on part of it. The columns that are left are padded, so the next note stays on the beat. That goes for
   an excluded one on the right edge too. An excluded one on the left edge is kept, and what arrives
   starts after it.
+- So is a long rest after a cut, if any of its new columns is taken or would be left of column 0. One
+  that starts left of the cut is kept.
 - That rest on the left edge is kept even if a swap has no room without its columns, and then the swap
   is refused.
 - Filler that carries an item of no width is kept even if that item is filler too. A push goes on past

@@ -127,7 +127,7 @@ An item is never divided. The editor's policy, `straddle`, settles those that cr
 
 | | `:include` | `:exclude` |
 |-|-|-|
-| Copying, cutting, erasing or sliding | It's taken whole, and hangs over the block's edge. | It stays, and what follows moves only as far as it can. |
+| Copying, cutting, erasing or sliding | It's taken whole, and hangs over the block's edge. | It stays. After a cut, what follows moves left as far as it can, up to the cut's width. |
 | Inserting in its middle | That row of the block goes before it. | That row of the block goes after it. |
 | Overwriting or landing on part of it | It's removed whole. | It's kept, and if the pasted items don't fit beside it, they push what's in their way right. |
 
@@ -138,7 +138,7 @@ own row. Anything whose column is taken goes in the first free one.
 An item of no width, such as an accent, goes with the item before it, or at the start of a row with
 the one after it.
 
-## When an overwrite or a slide is short of room
+## When an edit is short of room
 Here a dot is the filler, and `日` is two columns wide.
 
 **Content that would land left of column 0 overwrites.** That row of the block moves right as a whole,
@@ -153,6 +153,11 @@ free, and otherwise goes in the first free one after the item before it. Filler 
 used up. It isn't in the removed block, and the inverse brings it back. So overwriting `日ab..c.d` with
 `XY` at column 1 gives `日XYb.c.d`. Two kinds of filler are never used up, and move along: filler that
 no content follows in the new row, and filler that carries an item of no width.
+
+**So does a cut.** Each item of content after the selected items moves left by the rectangle's width, if
+that column is free. Under `:exclude` it may not be, and then the item goes in the first free one after
+the item before it. Filler whose new column is taken is used up, with the same two exceptions. So cutting
+column 0 of `abcdZ` and `日..Z` gives `bcdZ` and `日.Z`, and the Zs still line up.
 
 ## Swapping and moving
 These reorder a table's columns or a song's bars in one edit. They keep all your content, and whatever
@@ -203,7 +208,7 @@ is left exactly as it was, even if it's in `missed_rows`.
 ## Filler
 Filler is added only where content follows it in the row, and content is any item that doesn't equal
 the filler. Rows are added at the bottom only down to the last one that gets content. Filler that's
-already outside the rectangle is never trimmed, though a push, a swap or a move may use it up.
+already outside the rectangle is never trimmed, though a push, a cut, a swap or a move may use it up.
 
 ## What's proved
 An edit here is a cut, an erase, an insert, an overwrite, a slide, a swap or a move, with any rectangle
@@ -230,8 +235,9 @@ memory.
 - **Each row.** An edit takes just the selected content out of a row, puts the content that arrives in
   its place, and keeps the rest in order. It leaves the items of other rows alone.
 - **Columns after a cut or an erase.** Everything before the selected items stays as it is. Content
-  after them keeps its columns in an erase. In a cut it moves left by the rectangle's width, but no
-  further than where the selected items started.
+  after them keeps its columns in an erase. In a cut each item of it moves left by the rectangle's width,
+  or if that column is taken, goes in the first free one after the item before it. Filler after the
+  selected items is in its way only if it carries an item of no width.
 - **Where an overwrite or a slide lands.** The pasted content keeps its own spacing, and starts at its
   own column, or else at column 0 or just after what's kept on its left.
 - **What an overwrite or a slide pushes.** Content that isn't slid or removed keeps its columns, with
@@ -265,8 +271,8 @@ the editor's methods.
   move is left exactly as it was.
 - That an undo is still accepted after a change that's more than 16 items away.
 - That the group that a redo returns equals the first undo, and how long a group takes.
-- `text_rows`, and items such as floats, whose `==` is unusual. That includes a push onto a long rest,
-  which equals the filler but has another width.
+- `text_rows`, and items such as floats, whose `==` is unusual. That includes what a push or a cut does
+  to a long rest, which equals the filler but has another width.
 
 The first two are compared with a slow model, on every short row and on generated series of edits.
 Those paste blocks that were copied under either policy, returned by an earlier edit, made by

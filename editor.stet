@@ -71,8 +71,8 @@ pub fn Editor.copy_block(self, rows: [List<T>], area: Rect) -> Block<T> {
   Block { width: area.width, height: area.height, strips }
 }
 
-// Removes what's in the area, and moves what's to its right left by the area's width, or as far as
-// an excluded item allows.
+// Removes what's in the area, and moves what's to its right left by the area's width. Content whose
+// new column is taken goes in the first free one, and filler whose new column is taken is used up.
 pub fn Editor.cut(self, edit rows: List<List<T>>, area: Rect) -> Change<T> {
   claim result.inverse.turns(rows, old rows)
   claim edits.adds_only_needed_rows(old rows, rows)
@@ -87,7 +87,7 @@ pub fn Editor.cut(self, edit rows: List<List<T>>, area: Rect) -> Change<T> {
     @is_closed_up(row_at(rows, index), old rows, index, area, area.width)
   }
 
-  @remove(edit rows, area, shift: -area.width)
+  @remove(edit rows, area, distance: area.width)
 }
 
 // Removes what's in the area, and leaves the rest of the content in its columns.
@@ -99,17 +99,21 @@ pub fn Editor.erase(self, edit rows: List<List<T>>, area: Rect) -> Change<T> {
   claim every index: RowIndex { @is_cleared(row_at(rows, index), old rows, index, area) }
   claim every index: RowIndex { @is_shifted(row_at(rows, index), old rows, index, area, 0) }
 
-  @remove(edit rows, area, shift: 0)
+  @remove(edit rows, area, distance: 0)
 }
 
-fn Editor.remove(self, edit rows: List<List<T>>, area: Rect, shift: Int) -> Change<T> {
+fn Editor.remove(self, edit rows: List<List<T>>, area: Rect, distance: Size) -> Change<T> {
   claim result.inverse.turns(rows, old rows)
   claim edits.adds_only_needed_rows(old rows, rows)
   claim @wrote_no_loose_filler(rows, result.inverse)
   claim @is_copy(result.removed, old rows, area)
   claim every index: RowIndex { @is_cleared(row_at(rows, index), old rows, index, area) }
   claim every index: RowIndex {
-    @is_shifted(row_at(rows, index), old rows, index, area, shift)
+    @is_shifted(row_at(rows, index), old rows, index, area, -distance)
+  }
+
+  claim every index: RowIndex {
+    @is_closed_up(row_at(rows, index), old rows, index, area, distance)
   }
 
   var strips = List<Strip<T>>(), splices = Map<RowIndex, Splice<T>>()
@@ -120,7 +124,9 @@ fn Editor.remove(self, edit rows: List<List<T>>, area: Rect, shift: Int) -> Chan
     invariant every other: RowIndex {
       if other < index {
         planned = planned_row(rows, splices, other)
-        @is_cleared(planned, rows, other, area) and @is_shifted(planned, rows, other, area, shift)
+        @is_cleared(planned, rows, other, area)
+          and @is_shifted(planned, rows, other, area, -distance)
+          and @is_closed_up(planned, rows, other, area, distance)
       } else {
         not splices.has(other)
       }
@@ -129,7 +135,7 @@ fn Editor.remove(self, edit rows: List<List<T>>, area: Rect, shift: Int) -> Chan
     row = rows[index]
     span = @select(row, area.left, area.right())
     strips.push(strip_of(row, span, area.left))
-    splices[index] = layout.replace_span(row, span, [], shift, @filler)
+    splices[index] = layout.close_up(row, span, distance, @ruler, @filler)
   }
 
   removed = Block { width: area.width, height: area.height, strips }

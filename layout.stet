@@ -61,6 +61,17 @@ fn Run.rejoin(edit self, row: [T], kept: Span, tail: Boundary, ruler: Ruler<T>, 
     has_no_loose_filler(@items, row[result..], filler)
   }
 
+  claim if kept == tail.gap() and old @end <= tail.column {
+    result == tail.index
+      and is_spaced(
+        @items + row[result..],
+        old @items,
+        tail.column - old @end,
+        row[result..],
+        filler,
+      )
+  }
+
   // Filler is only used up if content follows it in the new row.
   is_pushing = @end > kept.start.column
   lifted = Span { start: kept.end, end: tail }
@@ -98,6 +109,7 @@ fn Run.use_up_filler(
   spec grid = Grid { ruler, filler }
 
   claim @has_used_up(old self, row, from, result, limit, grid)
+  claim if limit <= from.index { result == from and identical(self, old self) }
 
   var done = from, column = from.column
   for index in from.index..limit {
@@ -165,6 +177,37 @@ pub fn replace_span<T: Owned + Copy + Equal>(
   proof padding.padded_join(run.items, items_of(pieces), tail, tail, filler)
   run.pad_for(tail, span.end.column + shift, filler)
   edits.splice_of(row, span.start.index, span.end.index, run.items)
+}
+
+// Plans to take out the span, and to move the rest of the row `distance` columns left. What can't
+// go that far is pushed back, and uses up filler.
+pub fn close_up<T: Owned + Copy + Equal>(
+  row: [T],
+  span: Span,
+  distance: Size,
+  ruler: Ruler<T>,
+  filler: T,
+) -> Splice<T> {
+  require span.start.index <= span.end.index <= row.size
+
+  spec grid = Grid { ruler, filler }
+  spec head = row[..span.start.index]
+  spec tail = row[span.end.index..]
+  spec gap = span.end.column - distance - span.start.column
+
+  claim result.fits(row)
+  claim is_padded(result.applied_to(row), head + tail, filler)
+  claim has_no_loose_filler(result.inserted, row[result.end()..], filler)
+  claim if gap >= 0 { is_spaced(result.applied_to(row), head, gap, tail, filler) }
+  claim if ruler.width(filler) == 1 and span.is_in(row, ruler) {
+    grid.is_closed_up(result.applied_to(row), row, span.range(), distance)
+  }
+
+  // The run is counted in the columns from before the move, so the rest has only to keep its own.
+  var run = Run<T> { items: [], end: span.start.column + distance }
+  end = run.rejoin(row, span.end.gap(), span.end, ruler, filler)
+  proof run.closes_up(row, span, distance, end, grid)
+  edits.splice_of(row, span.start.index, end, run.items)
 }
 
 // Plans to take out both spans, which may overlap, and to put the piece where `covered` was. What's

@@ -50,8 +50,8 @@ pub spec fn Editor.is_cleared(
   is_padded(after, row[..taken.from] + row[taken.to..], @filler)
 }
 
-// In a row of the area, what follows the selected items has moved `shift` columns right, but no
-// further left than where they started.
+// In a row of the area, what follows the selected items has moved `shift` columns right as one,
+// if there's room for that. There always is unless the shift is negative.
 pub spec fn Editor.is_shifted(
   self,
   after: [T],
@@ -65,7 +65,7 @@ pub spec fn Editor.is_shifted(
   row = rows[index]
   taken = @selection(row, area.left, area.left + area.width)
   gap = @ruler.column_of(row, taken.to) + shift - @ruler.column_of(row, taken.from)
-  padding.is_spaced(after, row[..taken.from], gap, row[taken.to..], @filler)
+  gap < 0 or padding.is_spaced(after, row[..taken.from], gap, row[taken.to..], @filler)
 }
 
 // In a row of the area, what's before the selected items is as it was. Each item of content after

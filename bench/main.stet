@@ -43,6 +43,8 @@ fn time_push(height: Size, length: Size) {
   block = editor.block_of(List.filled(height, copy "xy".bytes))
   to = Position { row: 0, column: 1 }
   time("push", edit rows, (edit edited) => editor.overwrite(edit edited, to, block).inverse)
+  edge = Rect { top: 0, left: 0, height, width: 1 }
+  time("crowded cut", edit rows, (edit edited) => editor.cut(edit edited, edge).inverse)
 }
 
 // Makes a series of cuts, and undoes them by hand and as a group.

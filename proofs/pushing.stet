@@ -350,3 +350,23 @@ proof fn Run.lays_out(
     == pasted.places(grid) + grid.places_after(row, paste)
   grid.places_of_join(head, @items + row[parts.end..], 0)
 }
+
+// A run that began empty, and was rejoined to what follows the span, closes up the row.
+proof fn Run.closes_up(self, row: [T], span: Span, distance: Int, end: Int, grid: Grid<T>) {
+  spec empty = Run<T> { items: [], end: span.start.column + distance }
+
+  require span.start.index <= span.end.index
+  require @has_rejoined(empty, row, span.end.gap(), span.end, end, grid)
+
+  spec head = row[..span.start.index]
+  spec rest = @items + row[end..]
+
+  claim is_padded(head + rest, head + row[span.end.index..], grid.filler)
+  claim if grid.ruler.width(grid.filler) == 1 and span.is_in(row, grid.ruler) {
+    grid.is_closed_up(head + rest, row, span.range(), distance)
+  }
+
+  padding.padded_join(head, head, rest, row[span.end.index..], grid.filler)
+  grid.push_splits(row, span.end.index, span.end.index, row.size, empty.end)
+  prove (head + rest)[span.start.index..] == rest
+}
