@@ -30,7 +30,7 @@ fn outcome(
   (edited, reorder.missed_rows)
 }
 
-fn moved(text: Str, area: Rect, column: Size, straddle: Straddle) -> (Text, List<RowIndex>) {
+pub fn moved(text: Str, area: Rect, column: Size, straddle: Straddle) -> (Text, List<RowIndex>) {
   var rows = parse(text)
   reorder = editor(straddle).move(edit rows, area, column)
   outcome(text, rows, reorder)
@@ -82,7 +82,7 @@ test "the undo of a move is refused once its items have changed" {
 }
 
 // Tries the rectangles in both orders.
-fn swapped(text: Str, a: Rect, b: Rect, straddle: Straddle) -> (Text, List<RowIndex>) {
+pub fn swapped(text: Str, a: Rect, b: Rect, straddle: Straddle) -> (Text, List<RowIndex>) {
   var rows = parse(text), other_rows = parse(text)
   reorder = editor(straddle).swap(edit rows, a, b)
   other_reorder = editor(straddle).swap(edit other_rows, b, a)
