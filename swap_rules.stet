@@ -3,7 +3,20 @@
 
 part of editor
 
-spec fn columns_of(area: Rect) -> Range { Range { from: area.left, to: area.left + area.width } }
+// The columns of a rectangle that's moved, or swapped side by side. One of the largest width ends
+// where its longest row does.
+spec fn Editor.columns_of(self, rows: [List<T>], area: Rect) -> Range {
+  if area.width != 1 << 56 { return Range { from: area.left, to: area.left + area.width } }
+  Range { from: area.left, to: max(area.left, @longest(rows, area.top, area.top + area.height)) }
+}
+
+// The width of the longest of the rows top..bottom.
+spec fn Editor.longest(self, rows: [List<T>], top: Int, bottom: Int) -> Int {
+  opaque
+  last = min(bottom, rows.size) - 1
+  if not 0 <= top <= last { return 0 }
+  max(@longest(rows, top, last), @ruler.column_of(rows[last], rows[last].size))
+}
 
 spec fn rows_of(area: Rect) -> Range { Range { from: area.top, to: area.top + area.height } }
 
@@ -13,13 +26,14 @@ pub spec data Pair { left: Range, right: Range }
 spec fn Pair.is_in_order(self) -> Bool { 0 <= @left.from <= @left.to <= @right.from <= @right.to }
 
 // A move is a swap with a rectangle of no width, at the far side of the columns that it passes.
-spec fn pair_for_move(area: Rect, column: Int) -> Pair {
+spec fn Editor.pair_for_move(self, rows: [List<T>], area: Rect, column: Int) -> Pair {
+  moving = @columns_of(rows, area)
   if column < area.left {
-    return Pair { left: Range { from: column, to: column }, right: columns_of(area) }
+    return Pair { left: Range { from: column, to: column }, right: moving }
   }
 
-  far_side = column + area.width
-  Pair { left: columns_of(area), right: Range { from: far_side, to: far_side } }
+  far_side = column + moving.to - moving.from
+  Pair { left: moving, right: Range { from: far_side, to: far_side } }
 }
 
 pub spec fn Editor.is_moved(
@@ -30,7 +44,7 @@ pub spec fn Editor.is_moved(
   column: Int,
   missed_rows: [RowIndex],
 ) -> Bool {
-  @are_reordered(after, rows, rows_of(area), pair_for_move(area, column), missed_rows)
+  @are_reordered(after, rows, rows_of(area), @pair_for_move(rows, area, column), missed_rows)
 }
 
 // The pair has been swapped in these rows. Any other row is as it was, and isn't reported.
@@ -143,7 +157,7 @@ pub spec fn Editor.is_swapped(
   missed_rows: [RowIndex],
 ) -> Bool {
   if are_side_by_side(a, b) {
-    return @are_reordered(after, rows, rows_of(a), pair_of(a, b), missed_rows)
+    return @are_reordered(after, rows, rows_of(a), @pair_of(rows, a, b), missed_rows)
   }
 
   are_in_different_rows(a, b) and every index: RowIndex {
@@ -151,9 +165,10 @@ pub spec fn Editor.is_swapped(
   }
 }
 
-spec fn pair_of(a: Rect, b: Rect) -> Pair {
+// The left one stops at the right one, even if a row is longer than the largest width.
+spec fn Editor.pair_of(self, rows: [List<T>], a: Rect, b: Rect) -> Pair {
   (left, right) = if is_left_of(a, b) { (a, b) } else { (b, a) }
-  Pair { left: columns_of(left), right: columns_of(right) }
+  Pair { left: @columns_of(rows, left).before(right.left), right: @columns_of(rows, right) }
 }
 
 // A row of either rectangle has the other's content. Any other row is as it was, and isn't

@@ -352,7 +352,7 @@ pub proof fn moving_conserves(
 
   claim count_in_rows(after, item) == count_in_rows(before, item)
 
-  pair = pair_for_move(area, column)
+  pair = editor.pair_for_move(before, area, column)
   reordering_conserves(editor, before, after, rows_of(area), pair, missed_rows, item)
 }
 
@@ -409,7 +409,8 @@ pub proof fn swapping_conserves(
   claim count_in_rows(after, item) == count_in_rows(before, item)
 
   if are_side_by_side(a, b) {
-    reordering_conserves(editor, before, after, rows_of(a), pair_of(a, b), missed_rows, item)
+    pair = editor.pair_of(before, a, b)
+    reordering_conserves(editor, before, after, rows_of(a), pair, missed_rows, item)
   } else {
     // What each row of one rectangle gains, the same row of the other loses.
     counts = range_list(0, a.height).map(

@@ -18,8 +18,10 @@ pub fn strip(offset: Int, text: Str) -> Strip<u8> { Strip { offset, items: copy 
 
 pub fn at(row: Size, column: Size) -> Position { Position { row, column } }
 
+pub const largest = 1 << 56
+
 // These columns of every row.
-pub fn columns(left: Size, width: Size) -> Rect { Rect { top: 0, left, height: 1 << 56, width } }
+pub fn columns(left: Size, width: Size) -> Rect { Rect { top: 0, left, height: largest, width } }
 
 pub fn undone(take rows: List<List<u8>>, inverse: Edit<u8>) -> Text {
   _ = inverse.apply(edit rows)

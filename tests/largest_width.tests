@@ -1,9 +1,7 @@
 // Blocks and rectangles that reach "to the end of every row". Rows are written as in swap.tests.
 import ragged { Straddle }
-import ./helpers { at, columns }
+import ./helpers { at, columns, largest }
 import ./swap { editor, moved, parse, rect, show, swapped }
-
-const largest = 1 << 56
 
 test "a cut to the end of every row can be inserted" {
   real = editor(each(Straddle.all))

@@ -1,7 +1,7 @@
 // Compares every operation with a slow model that gives each item a column, and checks the rules in
 // NOTES.md without the model.
 import ragged { Block, Edit, Editor, Position, Rect, Straddle, Strip }
-import ./helpers { at, editor, parse, show, width_of }
+import ./helpers { at, editor, largest, parse, show, width_of }
 
 // An item at its column. It's selected as if it covered left..right, which for an item of no width
 // are the columns of the item that it goes with.
@@ -171,7 +171,12 @@ fn followed_by(take cells: List<Cell>, tail: [Cell]) -> List<Cell> {
 // Returns the new rows, and the removed block.
 fn Step.model(self, rows: [List<u8>]) -> (List<List<u8>>, Block<u8>?) {
   block = @block(rows)
-  pasted = pasted_of(block)
+  var pasted = pasted_of(block)
+  if @operation is :insert and block.width == largest {
+    ends = block.strips.map(strip => strip.offset + strip.items.sum(width_of))
+    pasted.width = max(ends.max() else 0, 0)
+  }
+
   corner = if @operation is :cut | :erase { at(@area.top, @area.left) } else { @to }
   var new_rows = List<List<u8>>(), strips = List<Strip<u8>>()
   for index in 0..max(rows.size, @to.row + block.height) {
@@ -274,6 +279,7 @@ fn Step.run_and_check(self, edit rows: List<List<u8>>) -> (Edit<u8>, Block<u8>?)
 type Kind = Int where 0 <= it < 9
 type Down = Int where 0 <= it <= 3
 type Across = Int where 0 <= it <= 7
+type Width = Int where 0 <= it <= 9  // 8 and 9 stand for the largest.
 type ShortRow = List<Kind> where it.size <= 8
 type FewRows = List<ShortRow> where it.size <= 4
 
@@ -295,12 +301,13 @@ data SmallStep {
   operation: Operation,
   straddle: Straddle,
   from: (Down, Across),
-  size: (Down, Across),
+  size: (Down, Width),
   to: (Down, Across),
 }
 
 fn SmallStep.step(self, rows: [List<u8>], last_removed: Block<u8>?) -> Step {
-  area = Rect { top: @from.0, left: @from.1, height: @size.0, width: @size.1 }
+  width = if @size.1 >= 8 { largest } else { @size.1 }
+  area = Rect { top: @from.0, left: @from.1, height: @size.0, width }
   clipboard: Block<u8>? = match @source {
     :fresh_copy => none
     :copy_under(straddle) => editor(straddle).copy_block(rows, area)
@@ -369,7 +376,7 @@ test "a block with any offset can be pasted on every short row, and be undone" {
     straddle: each(Straddle.all),
     area: Rect { top: 0, left: 0, height: 0, width: 0 },
     to: at(1, each(0..4)),
-    clipboard: Block { width: each(0..3), height: strips.size, strips },
+    clipboard: Block { width: each(0, 1, 2, largest), height: strips.size, strips },
   }
 
   var rows = copy original

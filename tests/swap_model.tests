@@ -2,6 +2,7 @@
 // in NOTES.md without the model's placing.
 import ragged { NoRoom, Rect, Reorder, RowIndex, Straddle, UnswappablePair }
 import ./equality { Note, Pitch, Small, content_ids, ids, numbered, places, sequencer }
+import ./helpers { largest }
 
 // An item and those of no width that go with it, and the columns where it is and where it aims.
 data Unit { notes: List<Note>, column: Int, aim: Int }
@@ -202,8 +203,22 @@ fn Pair.check_rules(self, before: [List<Note>], after: [List<Note>], reorder: Re
   expect ids(rows) == ids(after)
 }
 
+// A rectangle of the largest width ends where the longest of its rows does.
+fn ended(area: Rect, rows: [List<Note>]) -> Rect {
+  if area.width != largest { return area }
+
+  var width = 0
+  for index, row in rows {
+    while area.top <= index < area.bottom() and area.left + width < width_of(row) { width += 1 }
+  }
+
+  Rect { ..area, width }
+}
+
 fn check_swap(before: [List<Note>], a: Rect, b: Rect, straddle: Straddle) {
-  pair = Pair(a, b, straddle)
+  var pair = Pair(a, b, straddle)
+  if pair.is_side_by_side() { pair = Pair(ended(a, before), ended(b, before), straddle) }
+
   real = sequencer(straddle)
   var rows = copy before
   reorder = real.swap(edit rows, a, b) catch failure {
@@ -222,8 +237,9 @@ fn check_swap(before: [List<Note>], a: Rect, b: Rect, straddle: Straddle) {
 }
 
 fn check_move(before: [List<Note>], area: Rect, column: Size, straddle: Straddle) {
-  far_side = if column <= area.left { column } else { column + area.width }
-  pair = Pair(area, Rect { ..area, left: far_side, width: 0 }, straddle)
+  moving = ended(area, before)
+  far_side = if column <= area.left { column } else { column + moving.width }
+  pair = Pair(moving, Rect { ..area, left: far_side, width: 0 }, straddle)
   var rows = copy before
   reorder = sequencer(straddle).move(edit rows, area, column)
   pair.check_rules(before, rows, reorder)
@@ -249,6 +265,24 @@ test "swaps and moves of any pattern match the model" (
       check_swap(before, Rect { ..a, left: a.right() + other, width: widths.1 }, a, straddle)
       check_swap(before, a, Rect { ..a, top: 0, left: other }, straddle)
       check_swap(before, a, Rect { top: 1, left: other, height: 1, width: widths.1 }, straddle)
+    }
+  }
+}
+
+test "swaps and moves of the ends of any pattern's rows match the model" (
+  pattern: Pattern,
+  top: Small,
+  height: Small,
+  width: Small,
+) {
+  before = numbered(pattern, 1)
+  straddle = each(Straddle.all)
+  for left in 0..10 {
+    for other in 0..6 {
+      ends = Rect { top, left, height, width: largest }
+      check_move(before, ends, other, straddle)
+      check_swap(before, ends, Rect { top, left: other, height, width }, straddle)
+      check_swap(before, ends, Rect { ..ends, top: 0, left: other }, straddle)
     }
   }
 }
