@@ -48,6 +48,9 @@ The first five cover every edit, including a swap and a move.
 - A hand-built strip that's clear of its block covers the columns between the two.
 - An undo notices only changes that `==` can see, and takes any two items that hold a NaN for the same.
 - Sizes have no limit.
+- In a block of the largest width, a hand-built strip with no items still ends at its offset.
+- A moved or swapped rectangle of that width reaches a row's end even if that's more than 2^56 columns
+  away, but the left one of a pair stops at the right one.
 - A rectangle of no width selects nothing, even in the middle of a wide item.
 - A slide to the place where the block already is changes nothing.
 - An item is written even over an equal one, so an inverse may list a row that looks unchanged.

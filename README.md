@@ -78,9 +78,17 @@ you've replaced an item with an equal one, the undo goes ahead and removes it.
 `inverse.splices` says which rows were written and where, for redrawing. To drag a block, undo the last
 slide and slide again from the start, so that what it passes over comes back.
 
+To reach the end of every row, use the largest width, `1 << 56`. For an insert, a block of exactly that
+width ends where its longest row ends, counting offsets and filler. For a move or a side-by-side swap,
+so does a rectangle, by the rows that it covers. If no row reaches past its left edge, it has no width.
+So if you cut `abc` and `de` from column 1, and insert that block at column 0, you get `bca` and `e.d`,
+where a dot is the filler. Everything else goes by the full width: the other edits, the width of a
+copied or removed block, and which pairs can be swapped.
+
 An edit's time grows with the lengths of the rows that it touches, which bench/main.stet measures.
 Padding is stored as items, so putting content a billion columns out takes a billion items of memory. So
-does putting it a billion rows down, or inserting a block that wide before content, even a blank one.
+does putting it a billion rows down, or inserting a block that wide before content, even a blank one, or
+moving or swapping such a rectangle past content. Only a width of exactly `1 << 56` ends with its rows.
 
 ## Undoing several edits in one step
 Typing over a column selection is a cut and then an insert. Join their inverses into an `EditGroup`, and
@@ -245,7 +253,8 @@ memory.
   first free one after the item before it. Filler is in its way only if it carries an item of no width.
 - **Columns after a swap or a move.** Under either policy, content that takes no part keeps its columns.
   What takes part is in its new order. `missed_rows` lists exactly the rows where some of it missed the
-  column that it aimed for, in ascending order.
+  column that it aimed for, in ascending order. In a move or a side-by-side swap, those aims take a
+  rectangle of the largest width to end with its longest row.
 - **Refused swaps.** A swap that fails changes nothing. It fails with `UnswappablePair` exactly if its
   rectangles are neither kind of pair, and never fails if they're side by side.
 - **The number of rows.** An edit drops no row, and the last one that it adds isn't empty.
@@ -261,8 +270,9 @@ proved.stet has the laws. rules.stet, swap_rules.stet and places.stet define the
 the editor's methods.
 
 ## What's only tested
-- The columns that items end up in after an insert. In the rows that it touches, the proofs allow any
-  amount of filler before an item, even outside the rectangle.
+- The columns that items end up in after an insert, and so where a block of the largest width ends. In
+  the rows that it touches, the proofs allow any amount of filler before an item, even outside the
+  rectangle.
 - The offsets in a slide's removed block.
 - When a swap fails with `NoRoom`, and which row that gives.
 - When content misses its aim in a swap or a move, and where it goes then. The proofs allow any miss

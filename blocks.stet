@@ -3,7 +3,8 @@
 // Rows and columns are counted from 0. A position may be past a row's end, or below the last row.
 pub data Position { row: Size, column: Size }
 
-// A rectangle may reach past the end of any row, and below the last one.
+// A rectangle may reach past the end of any row, and below the last one. The largest width,
+// `1 << 56`, means "to the end of every row".
 pub data Rect { top: Size, left: Size, height: Size, width: Size }
 
 // The first row below the rectangle.

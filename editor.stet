@@ -376,9 +376,15 @@ fn Editor.landing(self, block: Block<T>, index: Int, left: Size) -> Piece<T> {
   Piece { ..piece, column: max(piece.column, 0) }
 }
 
-// The offsets where the block starts and ends, counting the items that hang over its edges.
+// The offsets where the block starts and ends, counting the items that hang over its edges. One of
+// the largest width ends where its longest row does.
 fn Editor.extent(self, block: Block<T>) -> (Int, Int) {
   var start = 0, end: Int = block.width
+  if block.width == Size.largest() {
+    end = 0
+    for strip in block.strips { end = max(end, strip.offset + @width(strip.items)) }
+  }
+
   for index in 0..block.strips.size {
     piece = @content(block, index, 0)
     start = min(start, piece.column)

@@ -13,6 +13,9 @@ spec fn Editor.columns_of(self, rows: [List<T>], area: Rect) -> Range {
 // The width of the longest of the rows top..bottom.
 spec fn Editor.longest(self, rows: [List<T>], top: Int, bottom: Int) -> Int {
   opaque
+
+  decreases max(bottom, 0)
+
   last = min(bottom, rows.size) - 1
   if not 0 <= top <= last { return 0 }
   max(@longest(rows, top, last), @ruler.column_of(rows[last], rows[last].size))

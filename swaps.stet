@@ -34,7 +34,7 @@ pub fn Editor.swap(self, edit rows: List<List<T>>, a: Rect, b: Rect) -> Reorder<
   claim (fails UnswappablePair) == not (are_side_by_side(a, b) or are_in_different_rows(a, b))
   claim if are_side_by_side(a, b) { succeeds }
 
-  if (sides_of(a, b) else sides_of(b, a)) is some(sides) {
+  if (@sides_of(rows, a, b) else @sides_of(rows, b, a)) is some(sides) {
     return @swap_sides(edit rows, a.top, a.bottom(), sides)
   }
 
@@ -54,26 +54,47 @@ pub fn Editor.move(self, edit rows: List<List<T>>, area: Rect, column: Size) -> 
   claim is_ascending(result.missed_rows)
   claim @is_moved(rows, old rows, area, column, result.missed_rows)
 
+  width = @side_width(rows, area)
   sides = if column < area.left {
-    Sides { start: column, left_width: 0, right_width: area.width, end: area.right() }
+    Sides { start: column, left_width: 0, right_width: width, end: area.left + width }
   } else {
-    Sides { start: area.left, left_width: area.width, right_width: 0, end: column + area.width }
+    Sides { start: area.left, left_width: width, right_width: 0, end: column + width }
   }
 
   @swap_sides(edit rows, area.top, area.bottom(), sides)
 }
 
 // Two rectangles that are side by side, one at each end of the columns start..end. These aren't
-// Rects, since the far side of a move can be past a Size's range.
-data Sides { start: Size, left_width: Size, right_width: Size, end: Int }
-  where start + left_width + right_width <= end
+// Rects, since the far side of a move, or a row's end, can be past a Size's range.
+data Sides { start: Size, left_width: Int, right_width: Int, end: Int }
+  where left_width >= 0 and right_width >= 0 and start + left_width + right_width <= end
 
-fn sides_of(left: Rect, right: Rect) -> Sides? {
+fn Editor.sides_of(self, rows: [List<T>], left: Rect, right: Rect) -> Sides? {
   if left.top != right.top or left.height != right.height or left.right() > right.left {
     return none
   }
 
-  Sides { start: left.left, left_width: left.width, right_width: right.width, end: right.right() }
+  // The left one stops at the right one, even if a row is longer than the largest width.
+  left_width = min(@side_width(rows, left), right.left - left.left)
+  right_width = @side_width(rows, right)
+  Sides { start: left.left, left_width, right_width, end: right.left + right_width }
+}
+
+// How wide a rectangle is when it's moved, or swapped side by side. One of the largest width ends
+// where its longest row does.
+fn Editor.side_width(self, rows: [List<T>], area: Rect) -> Int {
+  claim result >= 0 and area.left + result == @columns_of(rows, area).to
+
+  if area.width != Size.largest() { return area.width }
+
+  var end: Int = area.left
+  for index in area.top..min(area.bottom(), rows.size) {
+    invariant end == max(area.left, @longest(rows, area.top, index))
+
+    end = max(end, @width(rows[index]))
+  }
+
+  end - area.left
 }
 
 // What a swap will do to one row.
