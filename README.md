@@ -23,8 +23,14 @@ fn main() {
   Console.print(text_rows.to_lines(rows).join("|"))  // a12z|b|c日
 }
 ```
-An item here is a grapheme, with its width in a terminal. A tab has a fixed width, `tab_width`, which
-is right for indentation. Expand other tabs first.
+An item here is a grapheme, with its width in a terminal.
+
+**A tab has a fixed width,** `tab_width`, which is 8 by default. That matches a terminal only if its tab
+stops are that far apart and the tab starts on one, as in indentation that's all tabs. An edit can spoil
+that by moving the tab. Here `→` is a tab. If you insert `//` at column 0 of `→foo`, a terminal still
+shows `foo` at column 8, but the package has it at 10. So a copy of columns 8 to 10 under `:include`
+gives `→f`. To keep to a terminal's columns, expand every tab to spaces, up to its next tab stop, before
+you call `from_lines`. That goes for indentation too, and for text that you paste.
 
 ## With your own items
 Keep your rows in a `List<List<T>>`, for any T that can be copied and compared. Give the editor a

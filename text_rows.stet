@@ -6,8 +6,9 @@ pub module
 import unicode
 import ./ragged { Editor, Straddle }
 
-// An item's width can't depend on where it is, so every tab counts as tab_width columns. That's
-// right for indentation. Expand other tabs to spaces first.
+// An item's width can't depend on where it is, so every tab counts as tab_width columns. That
+// matches a terminal only while the tab starts on a tab stop, and an edit can move it off one, even
+// in indentation. To keep to a terminal's columns, expand every tab to spaces first.
 pub fn editor(straddle: Straddle, tab_width: Size = 8) -> Editor<Text> {
   Editor<Text>.new(" ", grapheme_width(_, tab_width), straddle) catch _ {
     panic("a space is one column wide")

@@ -1,4 +1,4 @@
-import ./ragged { Rect }
+import ./ragged { Edit, Position, Rect }
 
 fn cut_line(line: Str, left: Size, width: Size, tool: Editor<Text>) -> (Text, Text) {
   var rows = from_lines([line])
@@ -28,4 +28,18 @@ test "a tab is 8 columns wide by default" {
   expect editor(:include).width(["\t"]) == 8
   expect cut_line("\tab", 7, 1, editor(:include)) == (" ".repeat(7) + "ab", "\t")
   expect cut_line("\tab", 8, 1, editor(:include)) == ("\tb", "a")
+}
+
+// Inserts the text in the first row, and returns the undo.
+fn type_in(edit rows: List<List<Text>>, column: Size, text: Str) -> Edit<Text> {
+  tool = editor(:exclude)
+  tool.insert(edit rows, Position { row: 0, column }, tool.block_of(from_lines([text])))
+}
+
+test "a tab keeps its width when it's moved off a tab stop, so it should be expanded first" {
+  (line, expected) = each(("\tfoo", "\tf"), ("        foo", "  f"))
+  var rows = from_lines([line])
+  _ = type_in(edit rows, 0, "//")
+  copied = editor(:include).copy_block(rows, Rect { top: 0, left: 8, height: 1, width: 3 })
+  expect to_lines(copied.rows()) == [expected]
 }
