@@ -149,6 +149,11 @@ Each row of a block keeps its offset, so the rows still line up when they're pas
 hang over, `insert` widens the gap in every row, while `overwrite` and `slide` cover more of just their
 own row. Anything whose column is taken goes in the first free one.
 
+**Under `:exclude`, typing into a wide item one letter at a time comes out backward,** since each letter
+goes just after that item. In `→b`, where `→` is a tab, inserting `X` at column 4, `Y` at 5 and `Z` at 6
+gives `→ZYXb`. Instead, for each new letter, undo the last insert, and insert the whole word again at the
+column where it began. Inserting `X`, then `XY` and then `XYZ` at column 4 that way gives `→XYZb`.
+
 An item of no width, such as an accent, goes with the item before it, or at the start of a row with
 the one after it.
 

@@ -43,3 +43,23 @@ test "a tab keeps its width when it's moved off a tab stop, so it should be expa
   copied = editor(:include).copy_block(rows, Rect { top: 0, left: 8, height: 1, width: 3 })
   expect to_lines(copied.rows()) == [expected]
 }
+
+test "letters that are typed into an excluded item one at a time come out backward" {
+  var rows = from_lines(["\tb"])
+  for at, letter in ["X", "Y", "Z"] { _ = type_in(edit rows, 4 + at, letter) }
+  expect to_lines(rows) == ["\tZYXb"]
+}
+
+test "undoing, and inserting the whole word again, keeps its letters in order" {
+  var rows = from_lines(["\tb"])
+  var undo = type_in(edit rows, 4, "X")
+  for word in ["XY", "XYZ"] {
+    _ = undo.apply(edit rows)
+    expect to_lines(rows) == ["\tb"]
+    undo = type_in(edit rows, 4, word)
+  }
+
+  expect to_lines(rows) == ["\tXYZb"]
+  _ = undo.apply(edit rows)
+  expect to_lines(rows) == ["\tb"]
+}
