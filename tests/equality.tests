@@ -134,6 +134,14 @@ test "moving an item that doesn't equal itself can be undone" {
   expect rows[0].size == 2 and rows[0][0].is_nan() and rows[0][1] == 1.0
 }
 
+test "a NaN beside an edit doesn't get its undo refused" {
+  var rows: List<List<F64>> = [[0.0 / 0.0, 1.0, 0.0 / 0.0]]
+  area = Rect { top: 0, left: 1, height: 1, width: 1 }
+  cut = Editor<F64>.new(0.0, one_step, :include).cut(edit rows, area)
+  _ = cut.inverse.apply(edit rows)
+  expect rows[0].size == 3 and rows[0][1] == 1.0
+}
+
 fn one_step_or_blank(_level: F64?) -> Size { 1 }
 
 test "an undo is refused once a NaN has replaced a number, or a number a NaN" {
