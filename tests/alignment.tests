@@ -1,15 +1,15 @@
 // An overwrite or a slide that's short of room leaves the rest of the row where it is, if it can.
 import ragged { Block, Straddle, Strip }
-import ./helpers { at, columns, editor, parse, show, strip, undone }
+import ./helpers/notation { at, block, columns, editor, parse, show, strip, undone }
 
 // Overwrites from the top row down. Returns the new rows and the removed strips, and checks the
 // inverse and the removed block's size.
 fn overwrite(
   text: Str,
   column: Size,
-  pasted: Block<u8>,
+  pasted: Block<Char>,
   straddle: Straddle,
-) -> (Text, List<Strip<u8>>) {
+) -> (Text, List<Strip<Char>>) {
   var rows = parse(text)
   change = editor(straddle).overwrite(edit rows, at(0, column), pasted)
   expect undone(rows, change.inverse) == text
@@ -18,7 +18,7 @@ fn overwrite(
 }
 
 // Columns 1 and 2 of these rows, with any item that hangs over them.
-fn hanging(text: Str = "2p") -> Block<u8> {
+fn hanging(text: Str = "2p") -> Block<Char> {
   editor(:include).copy_block(parse(text), columns(1, 2))
 }
 
@@ -37,30 +37,27 @@ test "a row that moved right to column 0 still covers the block's own columns" {
   expect overwrite("abcdef", 1, wide, each(Straddle.all)) == ("3..f", [strip(-1, "abcde")])
 }
 
-fn xy() -> Block<u8> { editor().block_of(parse("XY")) }
-
 test "a push uses up the filler that it lands on, and no more" {
-  expect overwrite("2ab..c.d", 1, xy(), :exclude) == ("2XYb.c.d", [strip(1, "a")])
-  expect overwrite("22.a.b.c", 1, xy(), :exclude) == ("2XY2ab.c", [strip(0, "")])
+  expect overwrite("2ab..c.d", 1, block("XY"), :exclude) == ("2XYb.c.d", [strip(1, "a")])
+  expect overwrite("22.a.b.c", 1, block("XY"), :exclude) == ("2XY2ab.c", [strip(0, "")])
 }
 
 test "a pasted row keeps its own spacing when it's pushed" {
-  spaced = editor().block_of(parse("X.Y"))
+  spaced = block("X.Y")
   expect overwrite("2ab.c", 1, spaced, :exclude) == ("2X.Yc", [strip(1, "ab")])
 }
 
 test "a push doesn't use up filler that carries an item of no width" {
-  expect overwrite("2a.0.c", 1, xy(), :exclude) == ("2XY.0c", [strip(1, "a")])
-  expect overwrite("2a..0c", 1, xy(), :exclude) == ("2XY.0c", [strip(1, "a")])
+  expect overwrite("2a.0.c", 1, block("XY"), :exclude) == ("2XY.0c", [strip(1, "a")])
+  expect overwrite("2a..0c", 1, block("XY"), :exclude) == ("2XY.0c", [strip(1, "a")])
 }
 
 test "a push doesn't use up filler that no content follows" {
-  expect overwrite("2a..", 1, xy(), :exclude) == ("2XY..", [strip(1, "a")])
+  expect overwrite("2a..", 1, block("XY"), :exclude) == ("2XY..", [strip(1, "a")])
 }
 
 test "a push rewrites the row only as far as the last filler that it uses up" {
   var rows = parse("2ab.c.d|2abcd")
-  inverse =
-    editor(:exclude).overwrite(edit rows, at(0, 1), editor().block_of(parse("XY|XY"))).inverse
+  inverse = editor(:exclude).overwrite(edit rows, at(0, 1), block("XY|XY")).inverse
   expect show(inverse.splices.values().map(splice => splice.inserted)) == "ab.|a"
 }

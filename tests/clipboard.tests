@@ -1,13 +1,13 @@
 // Pastes the blocks that edits return.
 import ragged { Block, Rect, Straddle }
-import ./helpers { at, columns, editor, parse, show, strip }
+import ./helpers/notation { at, block, columns, editor, parse, show, strip }
 
 type Removal = cut | erase | overwrite | slide
 
 test "a removed block has its rectangle's size, and strips for the rows that existed" {
   var rows = parse("wxyz|2ab|c")
   area = Rect { top: 1, left: 1, height: 4, width: 5 }
-  pasted = editor().block_of(parse("p|p|p|ppppp"))
+  pasted = block("p|p|p|ppppp")
   change = match each(Removal.all) {
     :cut => editor().cut(edit rows, area)
     :erase => editor().erase(edit rows, area)
@@ -21,7 +21,7 @@ test "a removed block has its rectangle's size, and strips for the rows that exi
 test "a block of a user's rows is as wide as the widest, in columns" {
   expect editor().block_of(parse("abc|4|"))
     == Block { width: 4, height: 3, strips: [strip(0, "abc"), strip(0, "4"), strip(0, "")] }
-  expect editor().block_of([]) == Block<u8> { width: 0, height: 0, strips: [] }
+  expect editor().block_of([]) == Block<Char> { width: 0, height: 0, strips: [] }
 }
 
 test "inserting a cut block where it was puts the rows back" {
@@ -58,7 +58,7 @@ test "the rows of a cut block still line up when they're pasted, under either po
 
 test "overwriting with what was overwritten puts it back, blanks and all" {
   var rows = parse("ab|c")
-  change = editor().overwrite(edit rows, at(0, 1), editor().block_of(parse("xyz|xyz")))
+  change = editor().overwrite(edit rows, at(0, 1), block("xyz|xyz"))
   expect show(rows) == "axyz|cxyz"
   _ = editor().overwrite(edit rows, at(0, 1), change.removed)
   expect show(rows) == "ab|c"

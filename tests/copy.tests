@@ -1,9 +1,9 @@
 import ragged { Editor, FillerNotOneColumn, Rect, Straddle }
-import ./helpers { columns, editor, parse, show, width_of }
+import ./helpers/notation { columns, editor, parse, show, width_of }
 
 test "the filler has to be one column wide" {
-  filler: u8 = each('0', '2')
-  expect Editor<u8>.new(filler, width_of, :include) fails FillerNotOneColumn { .. }
+  filler: Char = each('0', '2')
+  expect Editor<Char>.new(filler, width_of, :include) fails FillerNotOneColumn { .. }
 }
 
 test "a rectangle may reach past short rows and below the last" {

@@ -1,5 +1,5 @@
 import ragged { Rect, Straddle }
-import ./helpers { columns, editor, parse, show, strip, undone }
+import ./helpers/notation { columns, editor, parse, show, strip, undone }
 
 // Returns the rows that are left and the removed block, and checks the inverse.
 fn cut(text: Str, area: Rect, straddle: Straddle = :include) -> (Text, Text) {

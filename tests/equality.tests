@@ -2,7 +2,7 @@
 import ragged {
   Change, EditGroup, Editor, FillerNotEqualToItself, NoRoom, Rect, StaleEdit, Straddle,
 }
-import ./helpers { at }
+import ./helpers/notation { at }
 
 // Notes are equal if they have the same pitch, so every note of pitch 0 is filler.
 pub type Note { pitch: Int, length: Size = 1, id: Int = 0 }

@@ -1,9 +1,6 @@
-// Groups of inverses. Rows are written as in swap.tests.
-import ragged { Block, EditGroup, StaleEdit, Straddle }
-import ./helpers { at, columns }
-import ./swap { editor, parse, rect, show }
-
-fn block(text: Str) -> Block<Char> { editor(:include).block_of(parse(text)) }
+// Groups of inverses.
+import ragged { EditGroup, StaleEdit, Straddle }
+import ./helpers/notation { at, block, columns, editor, parse, rect, show }
 
 // Undoes, redoes, and undoes again with the group that the redo returns.
 fn expect_round_trip(undo: EditGroup<Char>, first: [List<Char>], last: [List<Char>]) {
@@ -18,7 +15,7 @@ fn expect_round_trip(undo: EditGroup<Char>, first: [List<Char>], last: [List<Cha
 
 test "typing over a column selection is undone in one step" {
   real = editor(each(Straddle.all))
-  first = parse("ab12z|c|de34")
+  first = parse("abpqz|c|ders")
   var rows = copy first
   cut = real.cut(edit rows, rect(0, 2, 3, 2))
   undo_insert = real.insert(edit rows, at(0, 2), block("X|X|X"))

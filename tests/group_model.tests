@@ -2,7 +2,7 @@
 // The notes have ids, so one that's taken for an equal one is noticed.
 import ragged { Edit, EditGroup, Rect, RowIndex, StaleEdit, Straddle }
 import ./equality { Note, Pitch, Small, ids, numbered, sequencer }
-import ./helpers { at }
+import ./helpers/notation { at }
 
 type Track = List<(Pitch, Small)> where it.size <= 5
 type Pattern = List<Track> where it.size <= 4

@@ -1,7 +1,7 @@
-// Blocks and rectangles that reach "to the end of every row". Rows are written as in swap.tests.
-import ragged { Block, Editor, Straddle, Strip, UnswappablePair }
-import ./helpers { at, columns, largest }
-import ./swap { editor, moved, parse, rect, show, swapped }
+// Blocks and rectangles that reach "to the end of every row".
+import ragged { Block, Editor, Straddle, UnswappablePair }
+import ./helpers/notation { at, columns, editor, largest, parse, rect, show, strip }
+import ./swap { moved, swapped }
 
 test "a cut to the end of every row can be inserted" {
   real = editor(each(Straddle.all))
@@ -27,14 +27,14 @@ test "such a block still overwrites to the end of every row" {
 }
 
 test "the ends of the rows can be moved" {
-  expect moved("tea..350|日本.9|salt", rect(0, 5, 3, largest), 0, each(Straddle.all))
-    == ("350tea|9..日本|...salt", [])
+  expect moved("tea..xyz|日本.w|salt", rect(0, 5, 3, largest), 0, each(Straddle.all))
+    == ("xyztea|w..日本|...salt", [])
 }
 
 test "the ends of the rows can be swapped with what's beside them" {
   ends = rect(0, 5, 3, largest)
-  expect swapped("tea..350|日本.9|salt", ends, rect(0, 0, 3, 4), each(Straddle.all))
-    == ("350.tea|9...日本|....salt", [])
+  expect swapped("tea..xyz|日本.w|salt", ends, rect(0, 0, 3, 4), each(Straddle.all))
+    == ("xyz.tea|w...日本|....salt", [])
 }
 
 // Inserts a block of the largest width at column 1.
@@ -42,7 +42,7 @@ fn inserted(text: Str, strips: [(Int, Str)]) -> Text {
   block = Block<Char> {
     width: largest,
     height: 2,
-    strips: strips.map(((offset, items)) => Strip { offset, items: items.char_list() }),
+    strips: strips.map(((offset, items)) => strip(offset, items)),
   }
 
   var rows = parse(text)

@@ -1,13 +1,13 @@
 // Compares every operation with a slow model that gives each item a column, and checks the rules in
 // NOTES.md without the model.
 import ragged { Block, Edit, Editor, Position, Rect, Straddle, Strip }
-import ./helpers { at, editor, largest, parse, show, width_of }
+import ./helpers/notation { at, editor, largest, parse, show, width_of }
 
 // An item at its column. It's selected as if it covered left..right, which for an item of no width
 // are the columns of the item that it goes with.
-data Cell { item: u8, column: Int, left: Int, right: Int }
+data Cell { item: Char, column: Int, left: Int, right: Int }
 
-fn cells_of(row: [u8], start: Int = 0) -> List<Cell> {
+fn cells_of(row: [Char], start: Int = 0) -> List<Cell> {
   var cells = List<Cell>(), column = start, left = start
   var right = start + (row.map(width_of).first_where(width => width > 0) else 0)
   for item in row {
@@ -33,8 +33,8 @@ fn moved(cells: [Cell], distance: Int) -> List<Cell> {
   cells.map(cell => Cell { ..cell, column: cell.column + distance })
 }
 
-fn render(cells: [Cell], start: Int = 0) -> List<u8> {
-  var row = List<u8>()
+fn render(cells: [Cell], start: Int = 0) -> List<Char> {
+  var row = List<Char>()
   for cell in cells {
     while cell.item != '.' and start + row.sum(width_of) < cell.column { row.push('.') }
     row.push(cell.item)
@@ -44,7 +44,7 @@ fn render(cells: [Cell], start: Int = 0) -> List<u8> {
 }
 
 // The cells, as a row of a block whose left edge is at `left`.
-fn strip_of(cells: [Cell], left: Int) -> Strip<u8> {
+fn strip_of(cells: [Cell], left: Int) -> Strip<Char> {
   first = cells.first() else return Strip {}
   Strip { offset: first.column - left, items: render(cells, first.column) }
 }
@@ -71,11 +71,11 @@ data Step {
   straddle: Straddle,
   area: Rect,
   to: Position,
-  clipboard: Block<u8>? = none,
+  clipboard: Block<Char>? = none,
 }
 
 // The block that the step removes, pastes or slides.
-fn Step.block(self, rows: [List<u8>]) -> Block<u8> {
+fn Step.block(self, rows: [List<Char>]) -> Block<Char> {
   if @operation is :insert | :overwrite and @clipboard is some(block) { return block }
   @model_copy(rows)
 }
@@ -85,8 +85,8 @@ fn Step.selects(self, index: Int, cell: Cell) -> Bool {
     and cell.is_in(@area.left, @area.left + @area.width, @straddle)
 }
 
-fn Step.model_copy(self, rows: [List<u8>]) -> Block<u8> {
-  var strips = List<Strip<u8>>()
+fn Step.model_copy(self, rows: [List<Char>]) -> Block<Char> {
+  var strips = List<Strip<Char>>()
   for index, row in rows {
     if @area.top <= index < @area.top + @area.height {
       strips.push(strip_of(cells_of(row).filter(cell => @selects(index, cell)), @area.left))
@@ -99,7 +99,7 @@ fn Step.model_copy(self, rows: [List<u8>]) -> Block<u8> {
 // What each row of a block pastes, with columns counted from its left edge.
 data Pasted { width: Size, rows: List<List<Cell>> }
 
-fn pasted_of(block: Block<u8>) -> Pasted {
+fn pasted_of(block: Block<Char>) -> Pasted {
   var rows = block.strips.map(strip => trimmed(cells_of(strip.items, strip.offset)))
   rows.grow_to(block.height, [])
   Pasted { width: block.width, rows }
@@ -169,7 +169,7 @@ fn followed_by(take cells: List<Cell>, tail: [Cell]) -> List<Cell> {
 }
 
 // Returns the new rows, and the removed block.
-fn Step.model(self, rows: [List<u8>]) -> (List<List<u8>>, Block<u8>?) {
+fn Step.model(self, rows: [List<Char>]) -> (List<List<Char>>, Block<Char>?) {
   block = @block(rows)
   var pasted = pasted_of(block)
   if @operation is :insert and block.width == largest {
@@ -178,7 +178,7 @@ fn Step.model(self, rows: [List<u8>]) -> (List<List<u8>>, Block<u8>?) {
   }
 
   corner = if @operation is :cut | :erase { at(@area.top, @area.left) } else { @to }
-  var new_rows = List<List<u8>>(), strips = List<Strip<u8>>()
+  var new_rows = List<List<Char>>(), strips = List<Strip<Char>>()
   for index in 0..max(rows.size, @to.row + block.height) {
     cells = if index < rows.size { cells_of(rows[index]) } else { List<Cell>() }
     (kept, gone) = @model_row(index, cells, pasted)
@@ -212,16 +212,16 @@ fn Step.run<T: Owned + Copy + Equal>(
   (change.inverse, change.removed)
 }
 
-fn without_filler(rows: [List<u8>]) -> List<u8> {
+fn without_filler(rows: [List<Char>]) -> List<Char> {
   rows.flat_map(row => row.filter(item => item != '.'))
 }
 
-fn trailing_filler(row: [u8]) -> Int {
+fn trailing_filler(row: [Char]) -> Int {
   row.size - 1 - (row.find_last_where(item => item != '.') else -1)
 }
 
 // An item that knows whether it was in the rows before the edit. The editor can't see the mark.
-type Marked { item: u8, is_old: Bool }
+type Marked { item: Char, is_old: Bool }
 
 Marked is Equal {
   fn equals(self, other: Marked) -> Bool { @item == other.item }
@@ -229,10 +229,10 @@ Marked is Equal {
 
 fn marked_width(marked: Marked) -> Size { width_of(marked.item) }
 
-fn mark(items: [u8], is_old: Bool) -> List<Marked> { items.map(item => Marked { item, is_old }) }
+fn mark(items: [Char], is_old: Bool) -> List<Marked> { items.map(item => Marked { item, is_old }) }
 
 // Whether the step leaves any padding, or any of a pasted block's filler, with no content after it.
-fn Step.adds_loose_filler(self, before: [List<u8>]) -> Bool {
+fn Step.adds_loose_filler(self, before: [List<Char>]) -> Bool {
   real = Editor<Marked>.new(Marked { item: '.', is_old: false }, marked_width, @straddle)
   block = @block(before)
   strips =
@@ -250,7 +250,7 @@ fn Step.adds_loose_filler(self, before: [List<u8>]) -> Bool {
   rows.any(row => row.last_where(marked => marked.item != '.' or not marked.is_old)?.item == '.')
 }
 
-fn Step.run_and_check(self, edit rows: List<List<u8>>) -> (Edit<u8>, Block<u8>?) {
+fn Step.run_and_check(self, edit rows: List<List<Char>>) -> (Edit<Char>, Block<Char>?) {
   expect editor(@straddle).copy_block(rows, @area) == @model_copy(rows)
 
   before = rows
@@ -286,7 +286,7 @@ type FewRows = List<ShortRow> where it.size <= 4
 type Sideways = Int where -9 <= it <= 9
 type FewStrips = List<(Sideways, ShortRow)> where it.size <= 4
 
-fn row_of(kinds: [Kind]) -> List<u8> { kinds.map(kind => "abc..2340"[kind]) }
+fn row_of(kinds: [Kind]) -> List<Char> { kinds.map(kind => "abc..2340".char_list()[kind]) }
 
 // Each way that a user can come by a block.
 type Source =
@@ -305,16 +305,16 @@ data SmallStep {
   to: (Down, Across),
 }
 
-fn SmallStep.step(self, rows: [List<u8>], last_removed: Block<u8>?) -> Step {
+fn SmallStep.step(self, rows: [List<Char>], last_removed: Block<Char>?) -> Step {
   width = if @size.1 >= 8 { largest } else { @size.1 }
   area = Rect { top: @from.0, left: @from.1, height: @size.0, width }
-  clipboard: Block<u8>? = match @source {
+  clipboard: Block<Char>? = match @source {
     :fresh_copy => none
     :copy_under(straddle) => editor(straddle).copy_block(rows, area)
     :last_removed => last_removed
     :own_rows(kinds) => editor().block_of(kinds.map(row => row_of(row)))
     :by_hand(pairs) => {
-      strips = pairs.map(((offset, kinds)) => Strip<u8> { offset, items: row_of(kinds) })
+      strips = pairs.map(((offset, kinds)) => Strip<Char> { offset, items: row_of(kinds) })
       Block { width: area.width, height: max(area.height, strips.size), strips }
     }
   }
@@ -326,8 +326,8 @@ test "a series of edits matches the model, and can be undone and redone" (
   kinds: FewRows,
   steps: List<SmallStep>,
 ) {
-  var rows = kinds.map(row => row_of(row)), last_removed: Block<u8>? = none
-  var undos = List<(Edit<u8>, List<List<u8>>)>(), redos = List<Edit<u8>>()
+  var rows = kinds.map(row => row_of(row)), last_removed: Block<Char>? = none
+  var undos = List<(Edit<Char>, List<List<Char>>)>(), redos = List<Edit<Char>>()
   for step in steps {
     before = rows
     (undo, removed) = step.step(rows, last_removed).run_and_check(edit rows)
@@ -346,10 +346,10 @@ test "a series of edits matches the model, and can be undone and redone" (
 }
 
 // Every row of up to three items of five kinds.
-fn all_short_rows() -> List<List<u8>> {
+fn all_short_rows() -> List<List<Char>> {
   var rows = parse("")
   for _ in 0..3 {
-    rows = parse("") + rows.flat_map(row => "a.230".bytes.map(item => row + [item]))
+    rows = parse("") + rows.flat_map(row => "a.230".char_list().map(item => row + [item]))
   }
 
   rows
@@ -369,8 +369,8 @@ test "every small edit of every short row matches the model, and can be undone" 
 
 test "a block with any offset can be pasted on every short row, and be undone" {
   original = all_short_rows()
-  items = copy each("x", "2", ".x.", "x.2", "0x", "..0", "..").bytes
-  strips = List.filled(original.size, Strip<u8> { offset: each(-4..5), items })
+  items = each("x", "2", ".x.", "x.2", "0x", "..0", "..").char_list()
+  strips = List.filled(original.size, Strip<Char> { offset: each(-4..5), items })
   step = Step {
     operation: each(Operation.insert, :overwrite),
     straddle: each(Straddle.all),
@@ -388,7 +388,7 @@ test "a block with any offset can be pasted on every short row, and be undone" {
 // A push has to get past several items before the rules for filler differ.
 test "a push through every short row matches the model, and can be undone" {
   prefix = each("3", "a4", "23.", "3a.b")
-  original = all_short_rows().map(row => prefix.bytes + row)
+  original = all_short_rows().map(row => prefix.char_list() + row)
   area = Rect { top: 0, left: each(3..8), height: original.size, width: each(1..5) }
   to = at(each(0..2), each(0..2))
   step = Step { operation: each(Operation.overwrite, :slide), straddle: :exclude, area, to }
@@ -401,7 +401,7 @@ test "a push through every short row matches the model, and can be undone" {
 
 test "a cut before every short row matches the model, and can be undone" {
   prefix = each("3", "a4", "23.", "3a.b")
-  original = all_short_rows().map(row => prefix.bytes + row)
+  original = all_short_rows().map(row => prefix.char_list() + row)
   area = Rect { top: 0, left: each(0..4), height: original.size, width: each(1..5) }
   step = Step { operation: :cut, straddle: :exclude, area, to: at(0, 0) }
 

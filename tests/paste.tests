@@ -1,15 +1,13 @@
 import ragged { Block, Position, Straddle, Strip }
-import ./helpers { at, columns, editor, parse, show, undone }
-
-fn block(text: Str) -> Block<u8> { editor().block_of(parse(text)) }
+import ./helpers/notation { at, block, columns, editor, parse, show, undone }
 
 // Two columns wide. Its first row hangs over the left edge, and its second over the right.
-fn overhanging() -> Block<u8> {
+fn overhanging() -> Block<Char> {
   editor(:include).copy_block(parse("2x|.x2|.xy"), columns(1, 2))
 }
 
 // Returns the new rows, and checks the inverse.
-fn insert(text: Str, to: Position, pasted: Block<u8>, straddle: Straddle = :include) -> Text {
+fn insert(text: Str, to: Position, pasted: Block<Char>, straddle: Straddle = :include) -> Text {
   var rows = parse(text)
   inverse = editor(straddle).insert(edit rows, to, pasted)
   expect undone(rows, inverse) == text
@@ -20,7 +18,7 @@ fn insert(text: Str, to: Position, pasted: Block<u8>, straddle: Straddle = :incl
 fn overwrite(
   text: Str,
   to: Position,
-  pasted: Block<u8>,
+  pasted: Block<Char>,
   straddle: Straddle = :include,
 ) -> (Text, Text) {
   var rows = parse(text)
@@ -43,7 +41,7 @@ test "rows are added only down to the last content" {
 }
 
 test "a block can be pasted where there are no rows at all" {
-  var rows = List<List<u8>>()
+  var rows = List<List<Char>>()
   inverse = editor().insert(edit rows, at(0, 1), block("x"))
   expect show(rows) == ".x"
   _ = inverse.apply(edit rows)
@@ -92,16 +90,16 @@ test "a blank block adds nothing, however far away it's pasted" {
 }
 
 test "a strip that's clear of its block covers the columns between them too" {
-  detached = Block<u8> { width: 1, height: 2, strips: [Strip { offset: 3, items: ['x'] }] }
+  detached = Block<Char> { width: 1, height: 2, strips: [Strip { offset: 3, items: ['x'] }] }
   expect overwrite("abcdef|abcdef", at(0, 1), detached) == ("a...xf|a.cdef", "bcde|b")
   expect insert("ab|ab", at(0, 1), detached) == "a...xb|a....b"
 }
 
 test "the furthest offsets cost nothing where they need no padding" {
   far = 1 << 56
-  blank = Strip<u8> { offset: each(-far, far), items: ['.'] }
+  blank = Strip<Char> { offset: each(-far, far), items: ['.'] }
   expect insert("ab", at(0, 1), Block { width: 1, height: 1, strips: [blank] }) == "a.b"
 
-  leftmost = Block<u8> { width: 1, height: 1, strips: [Strip { offset: -far, items: ['x'] }] }
+  leftmost = Block<Char> { width: 1, height: 1, strips: [Strip { offset: -far, items: ['x'] }] }
   expect overwrite("abc", at(0, 1), leftmost) == ("x.c", "ab")
 }

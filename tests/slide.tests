@@ -1,5 +1,5 @@
 import ragged { Editor, Position, Rect, Straddle }
-import ./helpers { at, columns, editor, parse, show, undone }
+import ./helpers/notation { at, columns, editor, parse, show, undone }
 
 // Returns the new rows and the removed block, and checks the inverse.
 fn slide(text: Str, area: Rect, to: Position, straddle: Straddle = :include) -> (Text, Text) {

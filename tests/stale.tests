@@ -1,8 +1,7 @@
-// Which changes near an edit its undo notices. Rows are written as in swap.tests.
+// Which changes near an edit its undo notices.
 import ragged { Edit, EditGroup, Rect, StaleEdit, Straddle }
 import ./equality { Note, Pitch, Small, ids, numbered, sequencer }
-import ./helpers { at, columns }
-import ./swap { editor, parse, rect, show }
+import ./helpers/notation { at, columns, editor, parse, rect, show }
 
 test "a cut's undo is refused while its rows are swapped" {
   real = editor(each(Straddle.all))

@@ -1,22 +1,5 @@
-// Swaps and moves. Here wide items have to be told apart, so they're written as 日, 本 and 語,
-// which are two columns wide. A dot is the filler, W is four columns wide, and ' has no width.
-import ragged { Editor, NoRoom, Rect, Reorder, RowIndex, StaleEdit, Straddle, UnswappablePair }
-import ./helpers { columns }
-
-table width_of(item: Char) -> Size {
-  '日' or '本' or '語' => 2
-  'W'                  => 4
-  '\''                 => 0
-  else                 => 1
-}
-
-pub fn editor(straddle: Straddle) -> Editor<Char> { Editor<Char>.new('.', width_of, straddle) }
-
-pub fn parse(text: Str) -> List<List<Char>> { text.split('|').map(row => row.char_list()) }
-
-pub fn show(rows: [List<Char>]) -> Text {
-  rows.map(row => row.map(item => "{item}").join("")).join("|")
-}
+import ragged { NoRoom, Rect, Reorder, RowIndex, StaleEdit, Straddle, UnswappablePair }
+import ./helpers/notation { columns, editor, parse, rect, show }
 
 // Returns the new rows and those that were reported, and checks the inverse.
 fn outcome(
@@ -37,8 +20,8 @@ pub fn moved(text: Str, area: Rect, column: Size, straddle: Straddle) -> (Text, 
 }
 
 test "a move reorders a table's columns" {
-  expect moved("tea..12.x|日本.3|salt|", columns(5, 3), 0, each(Straddle.all))
-    == ("12.tea..x|3..日本|...salt|", [])
+  expect moved("tea..pq.x|日本.r|salt|", columns(5, 3), 0, each(Straddle.all))
+    == ("pq.tea..x|r..日本|...salt|", [])
 }
 
 test "a row is reported if wide items miss their aim, even if it doesn't change" {
@@ -62,8 +45,8 @@ test "a row whose content ends up where it was keeps its filler" {
 }
 
 test "filler that carries an item of no width moves, and stands in the way, as content does" {
-  expect moved("a.'.b", columns(1, 2), 0, each(Straddle.all)) == (".'.ab", [])
-  expect moved(".'a日|.a日", columns(3, 1), 1, :include) == (".'日a|日a", [0])
+  expect moved("a.0.b", columns(1, 2), 0, each(Straddle.all)) == (".0.ab", [])
+  expect moved(".0a日|.a日", columns(3, 1), 1, :include) == (".0日a|日a", [0])
 }
 
 // These rows aren't parsed, since a thorough run would damage the text, and send content that far.
@@ -88,10 +71,6 @@ pub fn swapped(text: Str, a: Rect, b: Rect, straddle: Straddle) -> (Text, List<R
   other_reorder = editor(straddle).swap(edit other_rows, b, a)
   expect outcome(text, other_rows, other_reorder) == outcome(text, rows, reorder)
   outcome(text, rows, reorder)
-}
-
-pub fn rect(top: Size, left: Size, height: Size, width: Size) -> Rect {
-  Rect { top, left, height, width }
 }
 
 test "rectangles of different widths swap side by side" {
@@ -162,8 +141,8 @@ test "only the items that are in the way back left" {
 
 test "content that aims into the middle of an excluded item goes after it" {
   (a, b) = (rect(0, 0, 1, 1), rect(1, 2, 1, 1))
-  expect swapped("a|.W.z", a, b, :exclude) == ("|.Waz", [1])
-  expect crowded_row("a|.Wz", a, b, :exclude) == 1
+  expect swapped("a|.4.z", a, b, :exclude) == ("|.4az", [1])
+  expect crowded_row("a|.4z", a, b, :exclude) == 1
 }
 
 test "filler on the left is used up even at a row's end" {

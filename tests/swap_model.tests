@@ -2,7 +2,7 @@
 // in NOTES.md without the model's placing.
 import ragged { NoRoom, Rect, Reorder, RowIndex, Straddle, UnswappablePair }
 import ./equality { Note, Pitch, Small, content_ids, ids, numbered, places, sequencer }
-import ./helpers { largest }
+import ./helpers/notation { largest }
 
 // An item and those of no width that go with it, and the columns where it is and where it aims.
 data Unit { notes: List<Note>, column: Int, aim: Int }
