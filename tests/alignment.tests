@@ -1,21 +1,7 @@
 // An overwrite or a slide that's short of room leaves the rest of the row where it is, if it can.
-import ragged { Block, Straddle, Strip }
-import ./helpers/notation { at, block, columns, editor, parse, show, strip, undone }
-
-// Overwrites from the top row down. Returns the new rows and the removed strips, and checks the
-// inverse and the removed block's size.
-fn overwrite(
-  text: Str,
-  column: Size,
-  pasted: Block<Char>,
-  straddle: Straddle,
-) -> (Text, List<Strip<Char>>) {
-  var rows = parse(text)
-  change = editor(straddle).overwrite(edit rows, at(0, column), pasted)
-  expect undone(rows, change.inverse) == text
-  expect (change.removed.width, change.removed.height) == (pasted.width, pasted.height)
-  (show(rows), change.removed.strips)
-}
+import ragged { Block, Straddle }
+import ./helpers/notation { at, block, columns, editor, parse, show, strip }
+import ./helpers/outcomes { overwrite }
 
 // Columns 1 and 2 of these rows, with any item that hangs over them.
 fn hanging(text: Str = "2p") -> Block<Char> {
@@ -23,37 +9,37 @@ fn hanging(text: Str = "2p") -> Block<Char> {
 }
 
 test "content that would land left of column 0 overwrites, and the block's other rows don't move" {
-  expect overwrite("abcd.e|uvwx.y", 0, hanging("2p|ijk"), :include)
+  expect overwrite("abcd.e|uvwx.y", at(0, 0), hanging("2p|ijk"), :include)
     == ("2pd.e|jkwx.y", [strip(0, "abc"), strip(0, "uv")])
 }
 
 test "the policy settles what's under a row that moved right to column 0" {
-  expect overwrite("ab2c", 0, hanging(), :include) == ("2p.c", [strip(0, "ab2")])
-  expect overwrite("ab2.c", 0, hanging(), :exclude) == ("2p2c", [strip(0, "ab")])
+  expect overwrite("ab2c", at(0, 0), hanging(), :include) == ("2p.c", [strip(0, "ab2")])
+  expect overwrite("ab2.c", at(0, 0), hanging(), :exclude) == ("2p2c", [strip(0, "ab")])
 }
 
 test "a row that moved right to column 0 still covers the block's own columns" {
   wide = editor(:include).copy_block(parse("3"), columns(2, 4))
-  expect overwrite("abcdef", 1, wide, each(Straddle.all)) == ("3..f", [strip(-1, "abcde")])
+  expect overwrite("abcdef", at(0, 1), wide, each(Straddle.all)) == ("3..f", [strip(-1, "abcde")])
 }
 
 test "a push uses up the filler that it lands on, and no more" {
-  expect overwrite("2ab..c.d", 1, block("XY"), :exclude) == ("2XYb.c.d", [strip(1, "a")])
-  expect overwrite("22.a.b.c", 1, block("XY"), :exclude) == ("2XY2ab.c", [strip(0, "")])
+  expect overwrite("2ab..c.d", at(0, 1), block("XY"), :exclude) == ("2XYb.c.d", [strip(1, "a")])
+  expect overwrite("22.a.b.c", at(0, 1), block("XY"), :exclude) == ("2XY2ab.c", [strip(0, "")])
 }
 
 test "a pasted row keeps its own spacing when it's pushed" {
   spaced = block("X.Y")
-  expect overwrite("2ab.c", 1, spaced, :exclude) == ("2X.Yc", [strip(1, "ab")])
+  expect overwrite("2ab.c", at(0, 1), spaced, :exclude) == ("2X.Yc", [strip(1, "ab")])
 }
 
 test "a push doesn't use up filler that carries an item of no width" {
-  expect overwrite("2a.0.c", 1, block("XY"), :exclude) == ("2XY.0c", [strip(1, "a")])
-  expect overwrite("2a..0c", 1, block("XY"), :exclude) == ("2XY.0c", [strip(1, "a")])
+  expect overwrite("2a.0.c", at(0, 1), block("XY"), :exclude) == ("2XY.0c", [strip(1, "a")])
+  expect overwrite("2a..0c", at(0, 1), block("XY"), :exclude) == ("2XY.0c", [strip(1, "a")])
 }
 
 test "a push doesn't use up filler that no content follows" {
-  expect overwrite("2a..", 1, block("XY"), :exclude) == ("2XY..", [strip(1, "a")])
+  expect overwrite("2a..", at(0, 1), block("XY"), :exclude) == ("2XY..", [strip(1, "a")])
 }
 
 test "a push rewrites the row only as far as the last filler that it uses up" {

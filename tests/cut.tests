@@ -1,20 +1,6 @@
 import ragged { Rect, Straddle }
-import ./helpers/notation { columns, editor, parse, show, strip, undone }
-
-// Returns the rows that are left and the removed block, and checks the inverse.
-fn cut(text: Str, area: Rect, straddle: Straddle = :include) -> (Text, Text) {
-  var rows = parse(text)
-  change = editor(straddle).cut(edit rows, area)
-  expect undone(rows, change.inverse) == text
-  (show(rows), show(change.removed.rows()))
-}
-
-fn erase(text: Str, area: Rect, straddle: Straddle = :include) -> (Text, Text) {
-  var rows = parse(text)
-  change = editor(straddle).erase(edit rows, area)
-  expect undone(rows, change.inverse) == text
-  (show(rows), show(change.removed.rows()))
-}
+import ./helpers/notation { columns, editor, parse, show, strip }
+import ./helpers/outcomes { cut, erase }
 
 test "a cut closes the gap, and doesn't pad short rows" {
   expect cut("abcd|ef|g|", columns(1, 2)) == ("ad|e|g|", "bc|f||")

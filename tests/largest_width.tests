@@ -1,7 +1,7 @@
 // Blocks and rectangles that reach "to the end of every row".
 import ragged { Block, Editor, Straddle, UnswappablePair }
 import ./helpers/notation { at, columns, editor, largest, parse, rect, show, strip }
-import ./swap { moved, swapped }
+import ./helpers/outcomes { moved, swapped }
 
 test "a cut to the end of every row can be inserted" {
   real = editor(each(Straddle.all))

@@ -1,30 +1,10 @@
-import ragged { Block, Position, Straddle, Strip }
-import ./helpers/notation { at, block, columns, editor, parse, show, undone }
+import ragged { Block, Straddle, Strip }
+import ./helpers/notation { at, block, columns, editor, parse, show, strip }
+import ./helpers/outcomes { insert, overwrite }
 
 // Two columns wide. Its first row hangs over the left edge, and its second over the right.
 fn overhanging() -> Block<Char> {
   editor(:include).copy_block(parse("2x|.x2|.xy"), columns(1, 2))
-}
-
-// Returns the new rows, and checks the inverse.
-fn insert(text: Str, to: Position, pasted: Block<Char>, straddle: Straddle = :include) -> Text {
-  var rows = parse(text)
-  inverse = editor(straddle).insert(edit rows, to, pasted)
-  expect undone(rows, inverse) == text
-  show(rows)
-}
-
-// Returns the new rows and the removed block, and checks the inverse.
-fn overwrite(
-  text: Str,
-  to: Position,
-  pasted: Block<Char>,
-  straddle: Straddle = :include,
-) -> (Text, Text) {
-  var rows = parse(text)
-  change = editor(straddle).overwrite(edit rows, to, pasted)
-  expect undone(rows, change.inverse) == text
-  (show(rows), show(change.removed.rows()))
 }
 
 test "an insertion pads a short row only if it puts content there" {
@@ -37,7 +17,7 @@ test "an insertion doesn't pad for a tail that's all filler" {
 
 test "rows are added only down to the last content" {
   expect insert("a", at(2, 1), block("x||y|.|")) == "a||.x||.y"
-  expect overwrite("a", at(2, 1), block("x||y|.|")) == ("a||.x||.y", "")
+  expect overwrite("a", at(2, 1), block("x||y|.|")) == ("a||.x||.y", [])
 }
 
 test "a block can be pasted where there are no rows at all" {
@@ -59,39 +39,43 @@ test "an insertion makes room in every row for items that hang over" {
 
 test "a block's blanks overwrite too" {
   expect overwrite("abcd|abcd|abc|", at(0, 1), block("xy|x||.y"))
-    == ("axyd|ax.d|a|..y", "bc|bc|bc|")
+    == ("axyd|ax.d|a|..y", [strip(0, "bc"), strip(0, "bc"), strip(0, "bc"), strip(0, "")])
 }
 
 test "overwriting removes all of an included item, and moves nothing else" {
-  expect overwrite("22a", at(0, 1), block("xy"), :include) == (".xy.a", "22")
+  expect overwrite("22a", at(0, 1), block("xy"), :include) == (".xy.a", [strip(-1, "22")])
 }
 
 test "overwriting keeps an excluded item, and pushes the row only if it must" {
-  expect overwrite("2ab|2ab|2ab", at(0, 1), block("x|.y|xy"), :exclude) == ("2xb|2yb|2xyb", "a|a|a")
-  expect overwrite("4a", at(0, 1), block("xy"), :exclude) == ("4xya", "")
+  expect overwrite("2ab|2ab|2ab", at(0, 1), block("x|.y|xy"), :exclude)
+    == ("2xb|2yb|2xyb", [strip(1, "a"), strip(1, "a"), strip(1, "a")])
+  expect overwrite("4a", at(0, 1), block("xy"), :exclude) == ("4xya", [strip(0, "")])
 }
 
 test "an item that hangs over overwrites only in its own row" {
-  expect overwrite("abcd|abcd|abcd", at(0, 1), overhanging()) == ("2xd|ax2|axyd", "abc|bcd|bc")
+  expect overwrite("abcd|abcd|abcd", at(0, 1), overhanging())
+    == ("2xd|ax2|axyd", [strip(-1, "abc"), strip(0, "bcd"), strip(0, "bc")])
 }
 
 test "an item that would hang over column 0 starts there" {
-  expect overwrite("abcd", at(0, 0), overhanging()) == ("2xd|x2|xy", "abc")
+  expect overwrite("abcd", at(0, 0), overhanging()) == ("2xd|x2|xy", [strip(0, "abc")])
 }
 
 test "an item of no width keeps the filler that it's on" {
-  expect overwrite("2", at(0, 1), block(".0"), :exclude) == ("2.0", "")
+  expect overwrite("2", at(0, 1), block(".0"), :exclude) == ("2.0", [strip(0, "")])
 }
 
 test "a blank block adds nothing, however far away it's pasted" {
   far = at(each(0, 1 << 56), 1 << 56)
+  removed: List<Strip<Char>> = if far.row == 0 { [strip(0, "")] } else { [] }
   expect insert("a", far, block("..|.")) == "a"
-  expect overwrite("a", far, block("..|.")) == ("a", "")
+  expect overwrite("a", far, block("..|.")) == ("a", removed)
 }
 
 test "a strip that's clear of its block covers the columns between them too" {
   detached = Block<Char> { width: 1, height: 2, strips: [Strip { offset: 3, items: ['x'] }] }
-  expect overwrite("abcdef|abcdef", at(0, 1), detached) == ("a...xf|a.cdef", "bcde|b")
+  expect overwrite("abcdef|abcdef", at(0, 1), detached)
+    == ("a...xf|a.cdef", [strip(0, "bcde"), strip(0, "b")])
   expect insert("ab|ab", at(0, 1), detached) == "a...xb|a....b"
 }
 
@@ -101,5 +85,5 @@ test "the furthest offsets cost nothing where they need no padding" {
   expect insert("ab", at(0, 1), Block { width: 1, height: 1, strips: [blank] }) == "a.b"
 
   leftmost = Block<Char> { width: 1, height: 1, strips: [Strip { offset: -far, items: ['x'] }] }
-  expect overwrite("abc", at(0, 1), leftmost) == ("x.c", "ab")
+  expect overwrite("abc", at(0, 1), leftmost) == ("x.c", [strip(-1, "ab")])
 }

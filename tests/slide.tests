@@ -1,13 +1,6 @@
-import ragged { Editor, Position, Rect, Straddle }
-import ./helpers/notation { at, columns, editor, parse, show, undone }
-
-// Returns the new rows and the removed block, and checks the inverse.
-fn slide(text: Str, area: Rect, to: Position, straddle: Straddle = :include) -> (Text, Text) {
-  var rows = parse(text)
-  change = editor(straddle).slide(edit rows, area, to)
-  expect undone(rows, change.inverse) == text
-  (show(rows), show(change.removed.rows()))
-}
+import ragged { Editor, Rect, Straddle }
+import ./helpers/notation { at, columns }
+import ./helpers/outcomes { slide }
 
 test "a block slides past the ends of rows, and its blank rows add no filler" {
   expect slide("axyb|ax|a", columns(1, 2), at(0, 5)) == ("a..b.xy|a....x|a", "||")

@@ -1,23 +1,6 @@
-import ragged { NoRoom, Rect, Reorder, RowIndex, StaleEdit, Straddle, UnswappablePair }
+import ragged { NoRoom, Rect, RowIndex, StaleEdit, Straddle, UnswappablePair }
 import ./helpers/notation { columns, editor, parse, rect, show }
-
-// Returns the new rows and those that were reported, and checks the inverse.
-fn outcome(
-  text: Str,
-  take rows: List<List<Char>>,
-  reorder: Reorder<Char>,
-) -> (Text, List<RowIndex>) {
-  edited = show(rows)
-  _ = reorder.inverse.apply(edit rows)
-  expect rows == parse(text)
-  (edited, reorder.missed_rows)
-}
-
-pub fn moved(text: Str, area: Rect, column: Size, straddle: Straddle) -> (Text, List<RowIndex>) {
-  var rows = parse(text)
-  reorder = editor(straddle).move(edit rows, area, column)
-  outcome(text, rows, reorder)
-}
+import ./helpers/outcomes { moved, outcome, swapped }
 
 test "a move reorders a table's columns" {
   expect moved("tea..pq.x|日本.r|salt|", columns(5, 3), 0, each(Straddle.all))
@@ -62,15 +45,6 @@ test "the undo of a move is refused once its items have changed" {
   rows[0][0] = 'x'
   expect undo.apply(edit rows) fails StaleEdit {}
   expect show(rows) == "xac"
-}
-
-// Tries the rectangles in both orders.
-pub fn swapped(text: Str, a: Rect, b: Rect, straddle: Straddle) -> (Text, List<RowIndex>) {
-  var rows = parse(text), other_rows = parse(text)
-  reorder = editor(straddle).swap(edit rows, a, b)
-  other_reorder = editor(straddle).swap(edit other_rows, b, a)
-  expect outcome(text, other_rows, other_reorder) == outcome(text, rows, reorder)
-  outcome(text, rows, reorder)
 }
 
 test "rectangles of different widths swap side by side" {
