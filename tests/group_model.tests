@@ -1,8 +1,8 @@
 // Compares a group with a list of inverses that's walked by hand, on generated series of edits.
 // The notes have ids, so one that's taken for an equal one is noticed.
 import ragged { Edit, EditGroup, Rect, RowIndex, StaleEdit, Straddle }
-import ./equality { Note, Pitch, Small, ids, numbered, sequencer }
 import ./helpers/notation { at }
+import ./helpers/notes { Note, Pitch, Small, ids, numbered, sequencer }
 
 type Track = List<(Pitch, Small)> where it.size <= 5
 type Pattern = List<Track> where it.size <= 4

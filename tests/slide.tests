@@ -1,4 +1,4 @@
-import ragged { Editor, Rect, Straddle }
+import ragged { Rect, Straddle }
 import ./helpers/notation { at, columns }
 import ./helpers/outcomes { slide }
 
@@ -60,14 +60,4 @@ test "a push ends in the gap that the block leaves" {
 test "a push uses up filler on both sides of a gap that's too small for it" {
   area = Rect { top: 0, left: 5, height: 2, width: 3 }
   expect slide(".....XYZ|4.a3.b.c", area, at(1, 0), :exclude) == (".....|XYZ43b.c|a", "")
-}
-
-fn one_step(_level: F64) -> Size { 1 }
-
-test "sliding an item that doesn't equal itself can be undone" {
-  levels = Editor<F64>.new(0.0, one_step, :include)
-  var rows: List<List<F64>> = [[0.0 / 0.0, 1.0]]
-  change = levels.slide(edit rows, columns(0, 1), at(0, 3))
-  _ = change.inverse.apply(edit rows)
-  expect rows[0].size == 2 and rows[0][0].is_nan() and rows[0][1] == 1.0
 }

@@ -1,7 +1,7 @@
 // Which changes near an edit its undo notices.
 import ragged { Edit, EditGroup, Rect, StaleEdit, Straddle }
-import ./equality { Note, Pitch, Small, ids, numbered, sequencer }
 import ./helpers/notation { at, columns, editor, parse, rect, show }
+import ./helpers/notes { Note, Pitch, Small, ids, numbered, sequencer }
 
 test "a cut's undo is refused while its rows are swapped" {
   real = editor(each(Straddle.all))
@@ -41,7 +41,7 @@ fn expect_to_notice_nearby_changes(undo: Edit<Note>, left: [List<Note>]) {
   for index, row in left {
     for place, note in row {
       var rows = copy left
-      rows[index][place] = numbered([[(1 - note.pitch, 1)]], 999)[0][0]
+      rows[index][place] = Note(if note.is_rest() { 1 } else { 0 }, id: 999)
       before = ids(rows)
       if undo.splices.get(index) is some(splice) and splice.at - 16 <= place < splice.end() + 16 {
         expect undo.apply(edit rows) fails StaleEdit {}

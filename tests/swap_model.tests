@@ -1,8 +1,8 @@
 // Compares swaps and moves with a slow model that places one item at a time, and checks the rules
 // in NOTES.md without the model's placing.
 import ragged { NoRoom, Rect, Reorder, RowIndex, Straddle, UnswappablePair }
-import ./equality { Note, Pitch, Small, content_ids, ids, numbered, places, sequencer }
 import ./helpers/notation { largest }
+import ./helpers/notes { Note, Pitch, Small, content_ids, ids, numbered, places, sequencer }
 
 // An item and those of no width that go with it, and the columns where it is and where it aims.
 data Unit { notes: List<Note>, column: Int, aim: Int }
@@ -11,9 +11,9 @@ fn width_of(notes: [Note]) -> Int { notes.sum(note => Int(note.length)) }
 
 fn Unit.end(self) -> Int { @column + width_of(@notes) }
 
-fn Unit.is_content(self) -> Bool { @notes.any(note => note.pitch != 0) }
+fn Unit.is_content(self) -> Bool { @notes.any(note => not note.is_rest()) }
 
-fn Unit.is_spare(self) -> Bool { @notes.all(note => note.pitch == 0 and note.length > 0) }
+fn Unit.is_spare(self) -> Bool { @notes.all(note => note.is_rest() and note.length > 0) }
 
 fn Unit.is_in(self, area: Rect, straddle: Straddle) -> Bool {
   if @column == @end() { return area.left <= @column < area.left + area.width }
@@ -109,7 +109,7 @@ fn render(units: [Unit]) -> List<Note> {
   var row = List<Note>()
   for at, unit in units {
     while width_of(row) < unit.column and has_content(units[at..]) {
-      row.push(equality.rest(1, id: 0))
+      row.push(notes.rest(1, id: 0))
     }
 
     row.extend(unit.notes)
@@ -130,7 +130,9 @@ fn Pair.model_row(self, rows: [List<Note>], index: Int) -> (List<Note>, Bool)? {
   var tail = staying.filter(unit => unit.column >= area.left)
   var arriving = selected.filter(unit => not unit.is_spare())
   if not @is_side_by_side() and not has_content(tail) {
-    while edit arriving.last() is some(unit) and unit.notes.last()?.pitch == 0 {
+    while edit arriving.last() is some(unit)
+        and unit.notes.last() is some(last)
+        and last.is_rest() {
       if unit.notes.size > 1 { _ = unit.notes.pop() } else { _ = arriving.pop() }
     }
   }
@@ -192,7 +194,7 @@ fn Pair.check_rules(self, before: [List<Note>], after: [List<Note>], reorder: Re
 
   // A row can only end in filler that it already had.
   for index, row in after {
-    last_content = row.find_last_where(note => note.pitch != 0) else -1
+    last_content = row.find_last_where(note => not note.is_rest()) else -1
     for filler in row[last_content + 1..] { expect before[index].any(note => note.id == filler.id) }
   }
 
