@@ -1,20 +1,13 @@
 // Pastes the blocks that edits return.
 import ragged { Block, Rect, Straddle }
-import ./helpers/notation { at, block, columns, editor, parse, show, strip }
-
-type Removal = cut | erase | overwrite | slide
+import ./helpers/notation { at, block, columns, editor, parse, rect, show, strip }
+import ./helpers/operations { Operation }
 
 test "a removed block has its rectangle's size, and strips for the rows that existed" {
   var rows = parse("wxyz|2ab|c")
-  area = Rect { top: 1, left: 1, height: 4, width: 5 }
-  pasted = block("p|p|p|ppppp")
-  change = match each(Removal.all) {
-    :cut => editor().cut(edit rows, area)
-    :erase => editor().erase(edit rows, area)
-    :overwrite => editor().overwrite(edit rows, at(1, 1), pasted)
-    :slide => editor().slide(edit rows, Rect { ..area, top: 0, left: 9 }, at(1, 1))
-  }
-
+  operation = each(Operation.cut, :erase, :overwrite, :slide)
+  area = if operation is :slide { rect(0, 9, 4, 5) } else { rect(1, 1, 4, 5) }
+  change = operation.run(editor(), edit rows, area, at(1, 1), block("p|p|p|ppppp"))
   expect change.removed == Block { width: 5, height: 4, strips: [strip(-1, "2ab"), strip(0, "")] }
 }
 

@@ -1,7 +1,8 @@
 // Items that are equal without being the same.
-import ragged { Change, EditGroup, Rect, StaleEdit, Straddle }
+import ragged { EditGroup, Rect, StaleEdit, Straddle }
 import ./helpers/notation { at }
 import ./helpers/notes { Note, Pattern, Small, SmallRect, content_ids, ids, numbered, sequencer }
+import ./helpers/operations { Operation }
 
 test "a note that slides onto an equal one takes its place" {
   var rows: List<List<Note>> = [[Note(60, id: 1)], [Note(60, id: 2)]]
@@ -31,8 +32,6 @@ test "a refused group puts back the very notes that it found, and not equal ones
   expect ids(rows) == [[1], [2]]
 }
 
-type Operation = cut | erase | insert | overwrite | slide
-
 test "no edit, undo or redo takes a note for an equal one" (
   pattern: Pattern,
   clipboard: Pattern,
@@ -53,15 +52,9 @@ test "no edit, undo or redo takes a note for an equal one" (
   to = at(row, column)
 
   var rows = copy before
-  change = match operation {
-    :cut => editor.cut(edit rows, area.rect())
-    :erase => editor.erase(edit rows, area.rect())
-    :insert => Change { removed: editor.block_of([]), inverse: editor.insert(edit rows, to, block) }
-    :overwrite => editor.overwrite(edit rows, to, block)
-    :slide => editor.slide(edit rows, area.rect(), to)
-  }
-
-  expect content_ids(rows + change.removed.rows()) == content_ids(before + pasted)
+  change = operation.run(editor, edit rows, area.rect(), to, block) catch _ { return }
+  removed = change.removed?.rows() else []
+  expect content_ids(rows + removed) == content_ids(before + pasted)
 
   edited = ids(rows)
   redo = change.inverse.apply(edit rows)

@@ -3,10 +3,10 @@
 import ragged { Edit, EditGroup, Rect, RowIndex, StaleEdit, Straddle }
 import ./helpers/notation { at }
 import ./helpers/notes { Note, Pitch, Small, ids, numbered, sequencer }
+import ./helpers/operations { Operation }
 
 type Track = List<(Pitch, Small)> where it.size <= 5
 type Pattern = List<Track> where it.size <= 4
-type Operation = cut | erase | insert | overwrite | slide | move | swap
 
 data Step {
   operation: Operation,
@@ -25,19 +25,8 @@ fn Step.run(self, edit rows: List<List<Note>>, first_id: Int) -> Edit<Note>? {
   area = Rect { top: @from.0, left: @from.1, height: @size.0, width: @size.1 }
   to = at(@to.0, @to.1)
   block = editor.block_of(numbered(@clipboard, first_id))
-  match @operation {
-    :cut => editor.cut(edit rows, area).inverse
-    :erase => editor.erase(edit rows, area).inverse
-    :insert => editor.insert(edit rows, to, block)
-    :overwrite => editor.overwrite(edit rows, to, block).inverse
-    :slide => editor.slide(edit rows, area, to).inverse
-    :move => editor.move(edit rows, area, to.column).inverse
-    :swap => {
-      other = Rect { ..area, top: to.row, left: to.column }
-      swapped = editor.swap(edit rows, area, other) catch _ { return none }
-      swapped.inverse
-    }
-  }
+  edited = @operation.run(editor, edit rows, area, to, block) catch _ { return none }
+  edited.inverse
 }
 
 fn run_all(edit rows: List<List<Note>>, steps: [Step]) -> List<Edit<Note>> {

@@ -2,6 +2,7 @@
 // NOTES.md without the model.
 import ragged { Block, Edit, Editor, Position, Rect, Straddle, Strip }
 import ./helpers/notation { at, editor, largest, parse, show, width_of }
+import ./helpers/operations { Edited, Operation }
 
 // An item at its column. It's selected as if it covered left..right, which for an item of no width
 // are the columns of the item that it goes with.
@@ -63,11 +64,12 @@ fn widened(cells: [Cell], width: Int) -> (Int, Int) {
   (min(left, 0), max(right, width))
 }
 
-type Operation = cut | erase | insert | overwrite | slide
+// swap_model.tests has the model of the other two.
+type Modeled = Operation where it is not :move | :swap
 
 // A paste puts the clipboard at `to`, or if there's none, a copy of the area.
 data Step {
-  operation: Operation,
+  operation: Modeled,
   straddle: Straddle,
   area: Rect,
   to: Position,
@@ -119,6 +121,7 @@ fn Step.model_row(self, index: Int, cells: [Cell], block: Pasted) -> (List<Cell>
     :insert => (@model_insert(index, cells, block), [])
     :overwrite => @model_overwrite(index, cells, block)
     :slide => @model_overwrite(index, unselected, block)
+    :move | :swap => panic("this model has no {@operation}")
   }
 }
 
@@ -194,24 +197,6 @@ fn Step.model(self, rows: [List<Char>]) -> (List<List<Char>>, Block<Char>?) {
   (new_rows, Block { ..block, strips })
 }
 
-// Runs the real operation, and returns its inverse and what it removed.
-fn Step.run<T: Owned + Copy + Equal>(
-  self,
-  real: Editor<T>,
-  edit rows: List<List<T>>,
-  block: Block<T>,
-) -> (Edit<T>, Block<T>?) {
-  change = match @operation {
-    :cut => real.cut(edit rows, @area)
-    :erase => real.erase(edit rows, @area)
-    :insert => return (real.insert(edit rows, @to, block), none)
-    :overwrite => real.overwrite(edit rows, @to, block)
-    :slide => real.slide(edit rows, @area, @to)
-  }
-
-  (change.inverse, change.removed)
-}
-
 fn without_filler(rows: [List<Char>]) -> List<Char> {
   rows.flat_map(row => row.filter(item => item != '.'))
 }
@@ -246,7 +231,8 @@ fn Step.adds_loose_filler(self, before: [List<Char>]) -> Bool {
     }
   }
 
-  _ = @run(real, edit rows, Block { width: block.width, height: block.height, strips })
+  pasted = Block { width: block.width, height: block.height, strips }
+  _ = @operation.run(real, edit rows, @area, @to, pasted)
   rows.any(row => row.last_where(marked => marked.item != '.' or not marked.is_old)?.item == '.')
 }
 
@@ -254,7 +240,8 @@ fn Step.run_and_check(self, edit rows: List<List<Char>>) -> (Edit<Char>, Block<C
   expect editor(@straddle).copy_block(rows, @area) == @model_copy(rows)
 
   before = rows
-  (inverse, removed) = @run(editor(@straddle), edit rows, @block(before))
+  Edited { inverse, removed } =
+    @operation.run(editor(@straddle), edit rows, @area, @to, @block(before))
   (expected_rows, expected_removed) = @model(before)
   expect (show(rows), rows.size, removed)
     == (show(expected_rows), expected_rows.size, expected_removed)
@@ -298,7 +285,7 @@ type Source =
 
 data SmallStep {
   source: Source,
-  operation: Operation,
+  operation: Modeled,
   straddle: Straddle,
   from: (Down, Across),
   size: (Down, Width),
@@ -358,7 +345,8 @@ fn all_short_rows() -> List<List<Char>> {
 test "every small edit of every short row matches the model, and can be undone" {
   original = all_short_rows()
   area = Rect { top: 1, left: each(0..5), height: original.size, width: each(0..4) }
-  step = Step { operation: each(Operation.all), straddle: each(Straddle.all), area, to: at(0, 0) }
+  operation = each(Operation.cut, :erase, :insert, :overwrite, :slide)
+  step = Step { operation, straddle: each(Straddle.all), area, to: at(0, 0) }
   to = if step.operation is :cut | :erase { step.to } else { at(each(0..3), each(0..5)) }
 
   var rows = copy original

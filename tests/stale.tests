@@ -2,6 +2,7 @@
 import ragged { Edit, EditGroup, Rect, StaleEdit, Straddle }
 import ./helpers/notation { at, columns, editor, parse, rect, show }
 import ./helpers/notes { Note, Pitch, Small, ids, numbered, sequencer }
+import ./helpers/operations { Operation }
 
 test "a cut's undo is refused while its rows are swapped" {
   real = editor(each(Straddle.all))
@@ -55,7 +56,6 @@ fn expect_to_notice_nearby_changes(undo: Edit<Note>, left: [List<Note>]) {
   }
 }
 
-type Operation = cut | erase | insert | overwrite | slide | move | swap
 type Across = Int where 0 <= it <= 40
 type Bar = List<(Pitch, Small)> where it.size <= 6
 
@@ -69,24 +69,13 @@ test "every undo and redo notices the changes within 16 items, and keeps the oth
 ) {
   real = sequencer(straddle)
   var rows = numbered([bars.0, bars.1].map(bar => List.filled(8, bar).flat_map(notes => notes)), 1)
-  area = Rect { top: 0, left, height: 2, width }
+
+  // A swap's rectangles can't share a row.
+  area = Rect { top: 0, left, height: if operation is :swap { 1 } else { 2 }, width }
   block = real.copy_block(rows, area)
-  undo = match operation {
-    :cut => real.cut(edit rows, area).inverse
-    :erase => real.erase(edit rows, area).inverse
-    :insert => real.insert(edit rows, at(1, column), block)
-    :overwrite => real.overwrite(edit rows, at(1, column), block).inverse
-    :slide => real.slide(edit rows, area, at(1, column)).inverse
-    :move => real.move(edit rows, area, column).inverse
-    :swap => {
-      swapped = real.swap(edit rows, rect(0, left, 1, width), rect(1, column, 1, width)) catch _ {
-        return
-      }
+  edited = operation.run(real, edit rows, area, at(1, column), block) catch _ { return }
 
-      swapped.inverse
-    }
-  }
-
+  undo = edited.inverse
   expect_to_notice_nearby_changes(undo, rows)
   redo = undo.apply(edit rows)
   expect_to_notice_nearby_changes(redo, rows)
