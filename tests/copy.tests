@@ -1,10 +1,5 @@
-import ragged { Editor, FillerNotOneColumn, Rect, Straddle }
-import ./helpers/notation { columns, editor, parse, show, width_of }
-
-test "the filler has to be one column wide" {
-  filler: Char = each('0', '2')
-  expect Editor<Char>.new(filler, width_of, :include) fails FillerNotOneColumn { .. }
-}
+import ragged { Rect, Straddle }
+import ./helpers/notation { columns, editor, parse, show }
 
 test "a rectangle may reach past short rows and below the last" {
   area = Rect { top: 1, left: 1, height: 9, width: 2 }

@@ -1,4 +1,4 @@
-import ragged { NoRoom, Rect, RowIndex, StaleEdit, Straddle, UnswappablePair }
+import ragged { NoRoom, Rect, RowIndex, Straddle, UnswappablePair }
 import ./helpers/notation { columns, editor, parse, rect, show }
 import ./helpers/outcomes { moved, outcome, swapped }
 
@@ -37,14 +37,6 @@ test "a blank block can move as far as a Size goes" {
   var rows: List<List<Char>> = [['a', '.', '.', 'b']]
   reorder = editor(each(Straddle.all)).move(edit rows, columns(1, 2), 1 << 56)
   expect outcome("a..b", rows, reorder) == ("ab", [])
-}
-
-test "the undo of a move is refused once its items have changed" {
-  var rows = parse("abc")
-  undo = editor(:include).move(edit rows, columns(0, 1), 1).inverse
-  rows[0][0] = 'x'
-  expect undo.apply(edit rows) fails StaleEdit {}
-  expect show(rows) == "xac"
 }
 
 test "rectangles of different widths swap side by side" {

@@ -1,8 +1,67 @@
-// Which changes near an edit its undo notices.
+// Undoing one edit, and which later changes get that refused. Groups are in group.tests.
 import ragged { Edit, EditGroup, Rect, StaleEdit, Straddle }
-import ./helpers/notation { at, columns, editor, parse, rect, show }
+import ./helpers/notation { at, block, columns, editor, parse, rect, show }
 import ./helpers/notes { Note, Pitch, Small, ids, numbered, sequencer }
 import ./helpers/operations { Operation }
+
+fn sample() -> List<List<Char>> { parse("a2c|d") }
+
+// Changes the first row, and writes a row that's two below the last.
+fn change(edit rows: List<List<Char>>) -> Edit<Char> {
+  editor().overwrite(edit rows, at(0, 1), block("xy|||z")).inverse
+}
+
+test "an inverse restores the rows, and its own inverse redoes the change" {
+  var rows = sample()
+  undo = change(edit rows)
+  changed = parse("axyc|d||.z")
+  expect rows == changed
+  redo = undo.apply(edit rows)
+  expect rows == sample()
+  expect redo.apply(edit rows) == undo
+  expect rows == changed
+}
+
+type Meddling =
+  | change_item
+  | change_later_item
+  | lengthen_row
+  | add_row
+  | drop_row
+  | write_in_added_row
+
+test "an inverse that no longer fits is refused, and changes nothing" {
+  var rows = sample()
+  undo = change(edit rows)
+  match each(Meddling.all) {
+    :change_item => rows[3][1] = 'q'
+    :change_later_item => rows[0][2] = 'q'
+    :lengthen_row => rows[0].push('q')
+    :add_row => rows.push([])
+    :drop_row => rows.truncate(3)
+    :write_in_added_row => rows[2].push('q')
+  }
+
+  before = rows
+  expect undo.apply(edit rows) fails StaleEdit {}
+  expect rows == before
+}
+
+test "an inverse keeps a later change to a row that it doesn't touch" {
+  var rows = sample()
+  undo = change(edit rows)
+  rows[1].push('e')
+  _ = undo.apply(edit rows)
+  expect show(rows) == "a2c|de"
+}
+
+test "the undo of a move is refused once its items have changed" {
+  var rows = parse("abc")
+  undo = editor(:include).move(edit rows, columns(0, 1), 1).inverse
+  rows[0][0] = 'x'
+  expect undo.apply(edit rows) fails StaleEdit {}
+  expect show(rows) == "xac"
+}
 
 test "a cut's undo is refused while its rows are swapped" {
   real = editor(each(Straddle.all))
@@ -72,8 +131,8 @@ test "every undo and redo notices the changes within 16 items, and keeps the oth
 
   // A swap's rectangles can't share a row.
   area = Rect { top: 0, left, height: if operation is :swap { 1 } else { 2 }, width }
-  block = real.copy_block(rows, area)
-  edited = operation.run(real, edit rows, area, at(1, column), block) catch _ { return }
+  copied = real.copy_block(rows, area)
+  edited = operation.run(real, edit rows, area, at(1, column), copied) catch _ { return }
 
   undo = edited.inverse
   expect_to_notice_nearby_changes(undo, rows)

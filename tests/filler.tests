@@ -1,0 +1,8 @@
+// Which fillers an editor accepts. nan.tests has one that doesn't equal itself.
+import ragged { Editor, FillerNotOneColumn }
+import ./helpers/notation { width_of }
+
+test "the filler has to be one column wide" {
+  filler: Char = each('0', '2')
+  expect Editor<Char>.new(filler, width_of, :include) fails FillerNotOneColumn { .. }
+}
