@@ -1,4 +1,4 @@
-import ./ragged { Edit, Position, Rect }
+import ./ragged { Edit, Position, Rect, StaleEdit }
 
 fn cut_line(line: Str, left: Size, width: Size, tool: Editor<Text>) -> (Text, Text) {
   var rows = from_lines([line])
@@ -62,4 +62,24 @@ test "undoing, and inserting the whole word again, keeps its letters in order" {
   expect to_lines(rows) == ["\tXYZb"]
   _ = undo.apply(edit rows)
   expect to_lines(rows) == ["\tb"]
+}
+
+test "an undo fits the rows that its edit left, but may not fit rows made from their lines" {
+  line = "\u{915}\u{94d} \u{937}"
+  var rows = from_lines([line])
+  cut = editor(each(Straddle.all)).cut(edit rows, Rect { top: 0, left: 1, height: 1, width: 1 })
+  var remade = from_lines([to_lines(rows)[0]])
+  expect rows[0].size == 2 and remade[0].size == 1
+  expect cut.inverse.apply(edit remade) fails StaleEdit {}
+  expect "{StaleEdit {}}" == "the rows have changed since this edit was made"
+
+  _ = cut.inverse.apply(edit rows)
+  expect to_lines(rows) == [line]
+}
+
+test "a byte order mark doesn't stay first" {
+  tool = editor(each(Straddle.all))
+  var rows = from_lines(["\u{feff}ab"])
+  _ = tool.insert(edit rows, Position { row: 0, column: 0 }, tool.block_of(from_lines(["#"])))
+  expect to_lines(rows) == ["#\u{feff}ab"]
 }

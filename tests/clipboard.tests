@@ -26,6 +26,21 @@ test "inserting a cut block where it was puts the rows back" {
   expect show(rows) == "abcde|a2b|a..b|ab|a|"
 }
 
+test "where items straddle the edges, only the inverses put the rows back" {
+  (straddle, after_cut, after_insert) =
+    each((Straddle.include, "..語x", ".日本.語x"), (:exclude, "日本語x", "日..本語x"))
+  real = editor(straddle)
+  var rows = parse("日本語x")
+  cut = real.cut(edit rows, columns(1, 2))
+  expect show(rows) == after_cut
+  undo_insert = real.insert(edit rows, at(0, 1), cut.removed)
+  expect show(rows) == after_insert
+
+  _ = undo_insert.apply(edit rows)
+  _ = cut.inverse.apply(edit rows)
+  expect show(rows) == "日本語x"
+}
+
 test "a cut block opens a gap of its whole size, even where it's blank" {
   var source = parse("ax"), rows = parse("ab|cd|ef|gh")
   cut = editor().cut(edit source, Rect { top: 0, left: 1, height: 3, width: 3 })

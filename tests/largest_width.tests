@@ -31,6 +31,10 @@ test "the ends of the rows can be moved" {
     == ("xyztea|w..日本|...salt", [])
 }
 
+test "the ends of the rows can be moved right" {
+  expect moved("abc|de", rect(0, 1, 2, largest), 3, each(Straddle.all)) == ("a..bc|d..e", [])
+}
+
 test "the ends of the rows can be swapped with what's beside them" {
   ends = rect(0, 5, 3, largest)
   expect swapped("tea..xyz|日本.w|salt", ends, rect(0, 0, 3, 4), each(Straddle.all))

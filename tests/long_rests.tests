@@ -1,12 +1,19 @@
 // Rests that equal the filler, but are longer than it or have no length.
 import ragged { NoRoom, Rect }
 import ./helpers/notation { at }
-import ./helpers/notes { Note, ids, rest, sequencer }
+import ./helpers/notes { Note, ids, places, rest, sequencer }
 
 test "a note keeps its place after a long rest that equals the filler" {
   var rows: List<List<Note>> = [[Note(0, length: 4), Note(60)]]
   _ = sequencer().slide(edit rows, Rect { top: 0, left: 0, height: 1, width: 5 }, at(1, 0))
   expect sequencer().width(rows[1]) == 5
+}
+
+test "a long rest moves into the gap that a slide leaves" {
+  var rows: List<List<Note>> = [[Note(60, length: 2, id: 1), rest(4, 2), Note(62, id: 3)]]
+  _ = sequencer(:exclude).slide(edit rows, Rect { top: 0, left: 0, height: 1, width: 2 }, at(0, 3))
+  expect ids(rows) == [[2, 1, 3]]
+  expect places(rows) == Map.of_pairs([(1, (0, 4)), (3, (0, 6))])
 }
 
 // Overwrites the track with note 9, which is two steps long, and returns the ids. Padding's is 0.

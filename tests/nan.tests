@@ -6,6 +6,7 @@ fn one_step(_level: F64) -> Size { 1 }
 
 test "a filler that doesn't equal itself is refused" {
   expect Editor<F64>.new(0.0 / 0.0, one_step, :include) fails FillerNotEqualToItself {}
+  expect "{FillerNotEqualToItself {}}" == "the filler has to equal itself, so it can't hold a NaN"
 }
 
 test "sliding an item that doesn't equal itself can be undone" {

@@ -1,5 +1,5 @@
 import ragged { Rect, Straddle }
-import ./helpers/notation { at, columns }
+import ./helpers/notation { at, columns, editor, parse, show }
 import ./helpers/outcomes { slide }
 
 test "a block slides past the ends of rows, and its blank rows add no filler" {
@@ -60,4 +60,14 @@ test "a push ends in the gap that the block leaves" {
 test "a push uses up filler on both sides of a gap that's too small for it" {
   area = Rect { top: 0, left: 5, height: 2, width: 3 }
   expect slide(".....XYZ|4.a3.b.c", area, at(1, 0), :exclude) == (".....|XYZ43b.c|a", "")
+}
+
+test "dragging a block by undoing and sliding again brings back what it passed" {
+  real = editor(each(Straddle.all))
+  var rows = parse("Xabc")
+  first = real.slide(edit rows, columns(0, 1), at(0, 1))
+  expect show(rows) == ".Xbc"
+  _ = first.inverse.apply(edit rows)
+  _ = real.slide(edit rows, columns(0, 1), at(0, 2))
+  expect show(rows) == ".aXc"
 }

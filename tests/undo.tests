@@ -1,5 +1,5 @@
 // Undoing one edit, and which later changes get that refused. Groups are in group.tests.
-import ragged { Edit, EditGroup, Rect, StaleEdit, Straddle }
+import ragged { Edit, EditGroup, Rect, Splice, StaleEdit, Straddle }
 import ./helpers/notation { at, block, columns, editor, parse, rect, show }
 import ./helpers/notes { Note, Pitch, Small, ids, numbered, sequencer }
 import ./helpers/operations { Operation }
@@ -53,6 +53,20 @@ test "an inverse keeps a later change to a row that it doesn't touch" {
   rows[1].push('e')
   _ = undo.apply(edit rows)
   expect show(rows) == "a2c|de"
+}
+
+test "an inverse holds what to put back, where, and the items on either side" {
+  var rows = parse("abcd")
+  inverse = editor(each(Straddle.all)).cut(edit rows, columns(1, 1)).inverse
+  expect inverse.splices.keys() == [0]
+  expect inverse.splices[0] == Splice<Char> {
+    row_size: 3,
+    at: 1,
+    removed: [],
+    inserted: ['b'],
+    leading: ['a'],
+    trailing: ['c', 'd'],
+  }
 }
 
 test "the undo of a move is refused once its items have changed" {
