@@ -277,7 +277,7 @@ memory.
 - **Filler.** No edit pads a row after its last content. If a row ends in filler, that's filler which it
   already had.
 
-proved.stet has the laws. rules.stet, swap_rules.stet and places.stet define the words in the claims on
+proved.stet has the laws. rules.stet, swap_rules.stet and proofs/places.stet define the words in the claims on
 the editor's methods.
 
 ## What's only tested

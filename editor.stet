@@ -6,8 +6,8 @@ import ./blocks { Block, Position, Rect, Strip }
 import ./columns { Boundary, Range, Ruler, Span, Straddle, without }
 import ./edits { Edit, RowIndex, Splice, planned_row, row_at }
 import ./layout { Group, Piece }
-import ./padding { is_padded }
-import ./places { Arrival, Grid, Paste }
+import ./proofs/padding { is_padded }
+import ./proofs/places { Arrival, Grid, Paste }
 
 // Says how to measure and pad rows. The rows stay with the caller, so one editor serves many.
 pub type Editor<T: Owned + Copy + Equal> {

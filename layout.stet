@@ -4,8 +4,8 @@ part fitting, proofs/pushing, proofs/refilling
 
 import ./columns { Boundary, Range, Ruler, Span, without }
 import ./edits { Splice }
-import ./padding { content, is_padded, is_spaced }
-import ./places { Arrival, Grid, Paste, shifted }
+import ./proofs/padding { content, is_padded, is_spaced }
+import ./proofs/places { Arrival, Grid, Paste, shifted }
 
 // A run of items that's `width` columns wide, and should start at `column`.
 pub data Piece<T: Owned + Copy + Equal> { column: Int, width: Int, items: [T] }

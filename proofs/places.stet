@@ -1,6 +1,6 @@
 // Which columns a row's content is in, and where a push puts it. Only proofs use this.
 
-import ./columns { Range, Ruler }
+import ../columns { Range, Ruler }
 import ./padding { is_spaced }
 
 // How to measure items, and to tell content from filler.
