@@ -5,9 +5,9 @@ part swaps, rules, swap_rules, proofs/conservation, proofs/landing, proofs/swapp
 import ./blocks { Block, Position, Rect, Strip }
 import ./columns { Boundary, Range, Ruler, Span, Straddle, without }
 import ./edits { Edit, RowIndex, Splice, planned_row, row_at }
+import ./grids { Arrival, Grid, Paste }
 import ./layout { Group, Piece }
 import ./proofs/padding { is_padded }
-import ./proofs/places { Arrival, Grid, Paste }
 
 // Says how to measure and pad rows. The rows stay with the caller, so one editor serves many.
 pub type Editor<T: Owned + Copy + Equal> {
@@ -43,6 +43,8 @@ pub fn Editor.new(take filler: T, take width_of: fn(T) -> Size, straddle: Stradd
   if filler != filler { fail FillerNotEqualToItself {} }
   Editor { filler, straddle, ruler: Ruler { width_of } }
 }
+
+fn Editor.grid(self) -> Grid<T> { Grid { ruler: @ruler, filler: @filler } }
 
 // The number of columns that the items take up.
 pub fn Editor.width(self, items: [T]) -> Int { items.sum(item => Int(@ruler.width_of(item))) }
@@ -135,7 +137,7 @@ fn Editor.remove(self, edit rows: List<List<T>>, area: Rect, distance: Size) -> 
     row = rows[index]
     span = @select(row, area.left, area.right())
     strips.push(strip_of(row, span, area.left))
-    splices[index] = layout.close_up(row, span, distance, @ruler, @filler)
+    splices[index] = layout.close_up(row, span, distance, @grid())
   }
 
   removed = Block { width: area.width, height: area.height, strips }
@@ -219,7 +221,7 @@ pub fn Editor.overwrite(
     piece = @landing(block, index - at.row, at.column)
     span = @select_under(row, at.column, block.width, piece)
     if index < rows.size { strips.push(strip_of(row, span, at.column)) }
-    splices[index] = layout.lift_and_cover(row, span.start.gap(), span, piece, @ruler, @filler)
+    splices[index] = layout.lift_and_cover(row, span.start.gap(), span, piece, @grid())
     proof layout.one_piece(row, span, piece, @pasted(block, index - at.row), @filler)
     proof @lands(splices[index].applied_to(row), row, at.column, block, index - at.row, none)
   }
@@ -302,7 +304,7 @@ pub fn Editor.slide(self, edit rows: List<List<T>>, area: Rect, to: Position) ->
     is_source = area.top <= index < area.bottom()
     lifted = if is_source { @select(row, area.left, area.right()) } else { covered.start.gap() }
     if index < rows.size { strips.push(@strip_without(row, covered, lifted, to.column)) }
-    splices[index] = layout.lift_and_cover(row, lifted, covered, piece, @ruler, @filler)
+    splices[index] = layout.lift_and_cover(row, lifted, covered, piece, @grid())
     prove @is_slid(splices[index].applied_to(row), rows, index, area, to, block) by {
       head = without(row, 0, covered.start.index, @lifted(row, index, area))
       tail = without(row, covered.end.index, row.size, @lifted(row, index, area))

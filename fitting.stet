@@ -7,15 +7,9 @@ pub data Group { span: Span, shift: Int }
 
 // The group's runs of items between spare filler, each at the column that it aims for. Items that
 // touch are pushed and backed equally far, so a run never has to be taken apart.
-pub fn pieces_of<T: Owned + Copy + Equal>(
-  row: [T],
-  group: Group,
-  ruler: Ruler<T>,
-  filler: T,
-) -> List<Piece<T>> {
-  spec grid = Grid { ruler, filler }
+pub fn pieces_of<T: Owned + Copy + Equal>(row: [T], group: Group, grid: Grid<T>) -> List<Piece<T>> {
   spec from = group.span.start.index
-  spec is_true_span = group.span.is_in(row, ruler)
+  spec is_true_span = group.span.is_in(row, grid.ruler)
 
   claim if is_true_span {
     are_aimed(result, grid.arrival(row, from, group.span.end.index, group.shift), grid)
@@ -28,8 +22,8 @@ pub fn pieces_of<T: Owned + Copy + Equal>(
   for index in span.start.index..span.end.index {
     invariant if is_true_span {
       from <= start.index <= index
-        and start.is_in(row, ruler)
-        and column == ruler.column_of(row, index)
+        and start.is_in(row, grid.ruler)
+        and column == grid.ruler.column_of(row, index)
     }
 
     invariant not is_true_span
@@ -40,8 +34,8 @@ pub fn pieces_of<T: Owned + Copy + Equal>(
 
     proof if is_true_span { grid.arrival_grows(row, from, start.index, index, shift) }
     here = Boundary { index, column }
-    column += ruler.width_of(row[index])
-    if is_spare(row, here, ruler, filler) {
+    column += grid.ruler.width_of(row[index])
+    if grid.is_spare_at(row, here) {
       if start.index < index {
         pieces.push(piece_of(row, Span { start, end: here }).moved(shift))
       }
@@ -71,24 +65,19 @@ pub fn room_around<T: Owned + Copy + Equal>(
   row: [T],
   span: Span,
   left: Int,
-  ruler: Ruler<T>,
-  filler: T,
+  grid: Grid<T>,
 ) -> Room {
-  claim if span.is_in(row, ruler) { result.is_around(row, span, Grid { ruler, filler }) }
+  claim if span.is_in(row, grid.ruler) { result.is_around(row, span, grid) }
 
   // An excluded item on the left edge is kept, even if it's filler.
   is_straddled = span.start.column > left
-  start = if is_straddled {
-    span.start
-  } else {
-    back_over_filler(row, span.start, 0, ruler, filler)
-  }
+  start = if is_straddled { span.start } else { back_over_filler(row, span.start, 0, grid) }
 
-  if not has_content(row[span.end.index..], filler) {
+  if not has_content(row[span.end.index..], grid.filler) {
     return Room { start: start.column, end: none }
   }
 
-  end = skip_filler(row, span.end, Int.max_value(), ruler, filler)
+  end = skip_filler(row, span.end, Int.max_value(), grid)
   Room { start: start.column, end: end.column }
 }
 
@@ -146,11 +135,8 @@ pub fn refill<T: Owned + Copy + Equal>(
   row: [T],
   span: Span,
   placed: [Piece<T>],
-  ruler: Ruler<T>,
-  filler: T,
+  grid: Grid<T>,
 ) -> Splice<T> {
-  spec grid = Grid { ruler, filler }
-
   claim result.fits(row)
   claim if can_replace(placed, row, span, grid) {
     has_in_place_of(result.applied_to(row), placed, row, span, grid)
@@ -158,16 +144,16 @@ pub fn refill<T: Owned + Copy + Equal>(
 
   var used = span
   if placed.first() is some(first) and placed.last() is some(last) {
-    used.start = back_over_filler(row, span.start, first.column, ruler, filler)
-    if has_content(row[span.end.index..], filler) {
-      used.end = skip_filler(row, span.end, last.end(), ruler, filler)
+    used.start = back_over_filler(row, span.start, first.column, grid)
+    if has_content(row[span.end.index..], grid.filler) {
+      used.end = skip_filler(row, span.end, last.end(), grid)
     }
   }
 
   tail = row[used.end.index..]
-  var run = space_out(used.start.column, placed, tail, ruler, filler)
+  var run = space_out(used.start.column, placed, tail, grid)
   spec spaced = run
-  run.pad_for(tail, used.end.column, filler)
+  run.pad_for(tail, used.end.column, grid.filler)
   proof if can_replace(placed, row, span, grid) {
     spaced.refills(run.items, placed, row, span, used, grid)
   }
@@ -181,36 +167,35 @@ fn space_out<T: Owned + Copy + Equal>(
   start: Int,
   pieces: [Piece<T>],
   tail: [T],
-  ruler: Ruler<T>,
-  filler: T,
+  grid: Grid<T>,
 ) -> Run<T> {
-  spec grid = Grid { ruler, filler }
-  spec is_sound =
-    ruler.width(filler) == 1 and are_measured(pieces, grid) and are_in_order(pieces, start)
+  spec is_sound = grid.ruler.width(grid.filler) == 1
+    and are_measured(pieces, grid)
+    and are_in_order(pieces, start)
 
   claim if is_sound {
-    is_padded(result.items + tail, items_of(pieces) + tail, filler)
+    is_padded(result.items + tail, items_of(pieces) + tail, grid.filler)
   }
 
   claim if is_sound { result.has_pieces(pieces, start, grid) }
 
-  last_padded = if has_content(tail, filler) {
+  last_padded = if has_content(tail, grid.filler) {
     pieces.size - 1
   } else {
-    pieces.find_last_where(piece => has_content(piece.items, filler)) else -1
+    pieces.find_last_where(piece => has_content(piece.items, grid.filler)) else -1
   }
 
   var run = Run<T> { items: [], end: start }
   for at, piece in pieces {
     invariant if is_sound {
-      is_padded(run.items + items_of(pieces[at..]) + tail, items_of(pieces) + tail, filler)
+      is_padded(run.items + items_of(pieces[at..]) + tail, items_of(pieces) + tail, grid.filler)
     }
 
     invariant if is_sound { run.has_pieces(pieces[..at], start, grid) }
 
     spec before = run
     gap = if at <= last_padded { piece.column - run.end } else { 0 }
-    run.items.grow_by(gap, filler)
+    run.items.grow_by(gap, grid.filler)
     run.items.extend(piece.items)
     run.end += gap + piece.width
     proof if is_sound {
@@ -227,12 +212,9 @@ fn back_over_filler<T: Owned + Copy + Equal>(
   row: [T],
   from: Boundary,
   column: Int,
-  ruler: Ruler<T>,
-  filler: T,
+  grid: Grid<T>,
 ) -> Boundary {
-  spec grid = Grid { ruler, filler }
-
-  claim if from.is_in(row, ruler) {
+  claim if from.is_in(row, grid.ruler) {
     is_all_spare(row, Span { start: result, end: from }, grid)
       and (result.column <= column or result.index == 0 or not grid.is_spare(row, result.index - 1))
   }
@@ -240,8 +222,8 @@ fn back_over_filler<T: Owned + Copy + Equal>(
   var here = from
   while here.index > 0 and here.column > column {
     index = here.index - 1
-    previous = Boundary { index, column: here.column - ruler.width_of(row[index]) }
-    if not is_spare(row, previous, ruler, filler) { break }
+    previous = Boundary { index, column: here.column - grid.ruler.width_of(row[index]) }
+    if not grid.is_spare_at(row, previous) { break }
     here = previous
   }
 
@@ -253,12 +235,9 @@ fn skip_filler<T: Owned + Copy + Equal>(
   row: [T],
   from: Boundary,
   column: Int,
-  ruler: Ruler<T>,
-  filler: T,
+  grid: Grid<T>,
 ) -> Boundary {
-  spec grid = Grid { ruler, filler }
-
-  claim if from.is_in(row, ruler) {
+  claim if from.is_in(row, grid.ruler) {
     is_all_spare(row, Span { start: from, end: result }, grid)
       and (result.column >= column
         or result.index == row.size
@@ -266,18 +245,12 @@ fn skip_filler<T: Owned + Copy + Equal>(
   }
 
   var here = from
-  while here.index < row.size and here.column < column and is_spare(row, here, ruler, filler) {
-    here = Boundary { index: here.index + 1, column: here.column + ruler.width_of(row[here.index]) }
+  while here.index < row.size and here.column < column and grid.is_spare_at(row, here) {
+    here = Boundary {
+      index: here.index + 1,
+      column: here.column + grid.ruler.width_of(row[here.index]),
+    }
   }
 
   here
-}
-
-// Whether the item that starts here is filler that carries nothing.
-fn is_spare<T: Owned + Copy + Equal>(row: [T], here: Boundary, ruler: Ruler<T>, filler: T) -> Bool {
-  row[here.index] == filler and ruler.is_bare(row, here.index, here.column)
-}
-
-pub fn has_content<T: Owned + Copy + Equal>(items: [T], filler: T) -> Bool {
-  items.any(item => item != filler)
 }

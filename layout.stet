@@ -4,8 +4,8 @@ part fitting, proofs/pushing, proofs/refilling
 
 import ./columns { Boundary, Range, Ruler, Span, without }
 import ./edits { Splice }
+import ./grids { Arrival, Grid, Paste, has_content, shifted }
 import ./proofs/padding { content, is_padded, is_spaced }
-import ./proofs/places { Arrival, Grid, Paste, shifted }
 
 // A run of items that's `width` columns wide, and should start at `column`.
 pub data Piece<T: Owned + Copy + Equal> { column: Int, width: Int, items: [T] }
@@ -51,14 +51,12 @@ fn Run.add(edit self, piece: Piece<T>, filler: T) {
 
 // Adds the span `kept`, and leads up to the rest of the row, which starts at `tail`. Both keep
 // their columns if they can. Returns the index from which the row's own items follow the run.
-fn Run.rejoin(edit self, row: [T], kept: Span, tail: Boundary, ruler: Ruler<T>, filler: T) -> Size {
+fn Run.rejoin(edit self, row: [T], kept: Span, tail: Boundary, grid: Grid<T>) -> Size {
   require kept.start.index <= kept.end.index <= tail.index <= row.size
 
-  spec grid = Grid { ruler, filler }
-
   claim @has_rejoined(old self, row, kept, tail, result, grid)
-  claim if kept.is_empty() and (old @items).last() != filler {
-    has_no_loose_filler(@items, row[result..], filler)
+  claim if kept.is_empty() and (old @items).last() != grid.filler {
+    has_no_loose_filler(@items, row[result..], grid.filler)
   }
 
   claim if kept == tail.gap() and old @end <= tail.column {
@@ -68,23 +66,23 @@ fn Run.rejoin(edit self, row: [T], kept: Span, tail: Boundary, ruler: Ruler<T>, 
         old @items,
         tail.column - old @end,
         row[result..],
-        filler,
+        grid.filler,
       )
   }
 
   // Filler is only used up if content follows it in the new row.
   is_pushing = @end > kept.start.column
   lifted = Span { start: kept.end, end: tail }
-  limit = if is_pushing { kept_content_end(row, lifted, filler) } else { 0 }
+  limit = if is_pushing { kept_content_end(row, lifted, grid.filler) } else { 0 }
 
-  start = @use_up_filler(row, kept.start, min(limit, kept.end.index), ruler, filler)
+  start = @use_up_filler(row, kept.start, min(limit, kept.end.index), grid)
   spec in_kept = self
-  @add(piece_of(row, Span { ..kept, start }), filler)
+  @add(piece_of(row, Span { ..kept, start }), grid.filler)
   spec after_kept = self
 
-  end = @use_up_filler(row, tail, limit, ruler, filler)
+  end = @use_up_filler(row, tail, limit, grid)
   spec in_tail = self
-  @pad_for(row[end.index..], end.column, filler)
+  @pad_for(row[end.index..], end.column, grid.filler)
   proof {
     stages = Stages { before: old self, in_kept, after_kept, in_tail }
     @stages_rejoin(stages, row, kept, tail, Span { start, end }, limit, grid)
@@ -96,33 +94,24 @@ fn Run.rejoin(edit self, row: [T], kept: Span, tail: Boundary, ruler: Ruler<T>, 
 // If the run reaches past `from`, it pushes the row's items from there. This adds those that it
 // pushes, without the bare filler that's landed on before the index `limit`. It stops after the
 // last such filler, and returns that place.
-fn Run.use_up_filler(
-  edit self,
-  row: [T],
-  from: Boundary,
-  limit: Int,
-  ruler: Ruler<T>,
-  filler: T,
-) -> Boundary {
+fn Run.use_up_filler(edit self, row: [T], from: Boundary, limit: Int, grid: Grid<T>) -> Boundary {
   require from.index <= row.size, limit <= row.size
-
-  spec grid = Grid { ruler, filler }
 
   claim @has_used_up(old self, row, from, result, limit, grid)
   claim if limit <= from.index { result == from and identical(self, old self) }
 
   var done = from, column = from.column
   for index in from.index..limit {
-    invariant if from.is_in(row, ruler) { column == ruler.column_of(row, index) }
+    invariant if from.is_in(row, grid.ruler) { column == grid.ruler.column_of(row, index) }
     invariant @has_used_up(old self, row, from, done, index, grid)
 
     if @end <= done.column { break }
 
     here = Boundary { index, column }
-    column += ruler.width_of(row[index])
-    if is_spare(row, here, ruler, filler) {
+    column += grid.ruler.width_of(row[index])
+    if grid.is_spare_at(row, here) {
       spec previous = self
-      @add(piece_of(row, Span { start: done, end: here }), filler)
+      @add(piece_of(row, Span { start: done, end: here }), grid.filler)
       proof @uses_up_one(old self, previous, row, from, done, here, grid)
       done = Boundary { index: index + 1, column }
     }
@@ -136,7 +125,7 @@ fn Run.pad_for(edit self, next: [T], column: Int, filler: T) {
   claim is_padded(@items + next, old @items + next, filler)
   claim is_spaced(@items + next, old @items, column - old @end, next, filler)
 
-  if column > @end and next.any(item => item != filler) {
+  if column > @end and has_content(next, filler) {
     @items.grow_by(column - @end, filler)
     @end = column
     spec gap = @items[(old @items).size..]
@@ -185,27 +174,28 @@ pub fn close_up<T: Owned + Copy + Equal>(
   row: [T],
   span: Span,
   distance: Size,
-  ruler: Ruler<T>,
-  filler: T,
+  grid: Grid<T>,
 ) -> Splice<T> {
   require span.start.index <= span.end.index <= row.size
 
-  spec grid = Grid { ruler, filler }
   spec head = row[..span.start.index]
   spec tail = row[span.end.index..]
   spec gap = span.end.column - distance - span.start.column
 
   claim result.fits(row)
-  claim is_padded(result.applied_to(row), head + tail, filler)
-  claim has_no_loose_filler(result.inserted, row[result.end()..], filler)
-  claim if gap >= 0 { is_spaced(result.applied_to(row), head, gap, tail, filler) }
-  claim if ruler.width(filler) == 1 and span.is_in(row, ruler) {
+  claim is_padded(result.applied_to(row), head + tail, grid.filler)
+  claim has_no_loose_filler(result.inserted, row[result.end()..], grid.filler)
+  claim if gap >= 0 {
+    is_spaced(result.applied_to(row), head, gap, tail, grid.filler)
+  }
+
+  claim if grid.ruler.width(grid.filler) == 1 and span.is_in(row, grid.ruler) {
     grid.is_closed_up(result.applied_to(row), row, span.range(), distance)
   }
 
   // The run is counted in the columns from before the move, so the rest has only to keep its own.
   var run = Run<T> { items: [], end: span.start.column + distance }
-  end = run.rejoin(row, span.end.gap(), span.end, ruler, filler)
+  end = run.rejoin(row, span.end.gap(), span.end, grid)
   proof run.closes_up(row, span, distance, end, grid)
   edits.splice_of(row, span.start.index, end, run.items)
 }
@@ -217,22 +207,19 @@ pub fn lift_and_cover<T: Owned + Copy + Equal>(
   lifted: Span,
   covered: Span,
   piece: Piece<T>,
-  ruler: Ruler<T>,
-  filler: T,
+  grid: Grid<T>,
 ) -> Splice<T> {
   claim result.fits(row)
   claim if lifted.start.index <= lifted.end.index <= row.size
       and covered.start.index <= covered.end.index <= row.size {
     head = without(row, 0, covered.start.index, lifted.range())
     tail = without(row, covered.end.index, row.size, lifted.range())
-    is_padded(result.applied_to(row), head + piece.items + tail, filler)
+    is_padded(result.applied_to(row), head + piece.items + tail, grid.filler)
   }
 
-  claim if lifted == covered.start.gap() and piece.items.last() != filler {
-    has_no_loose_filler(result.inserted, row[result.end()..], filler)
+  claim if lifted == covered.start.gap() and piece.items.last() != grid.filler {
+    has_no_loose_filler(result.inserted, row[result.end()..], grid.filler)
   }
-
-  spec grid = Grid { ruler, filler }
 
   claim if is_measured(row, lifted, covered, piece, grid) {
     grid.is_laid_out(result.applied_to(row), row, paste_of(lifted, covered, piece))
@@ -245,11 +232,11 @@ pub fn lift_and_cover<T: Owned + Copy + Equal>(
   kept_after = whole.after(covered.end).before(lifted.start)
 
   var run = Run<T> { items: [], end: whole.start.column }
-  run.add(piece_of(row, kept_before), filler)
+  run.add(piece_of(row, kept_before), grid.filler)
   spec led = run
-  run.add(piece, filler)
+  run.add(piece, grid.filler)
   spec pasted = run
-  end = run.rejoin(row, kept_after, whole.end, ruler, filler)
+  end = run.rejoin(row, kept_after, whole.end, grid)
   proof {
     parts = Parts { whole, kept_before, kept_after, end }
     run.keeps_content(led, pasted, row, parts, piece, grid)

@@ -82,7 +82,7 @@ pub spec fn Editor.is_closed_up(
 
   row = rows[index]
   taken = @selection(row, area.left, area.left + area.width)
-  Grid { ruler: @ruler, filler: @filler }.is_closed_up(after, row, taken, distance)
+  @grid().is_closed_up(after, row, taken, distance)
 }
 
 // A row beside the block has all of its items, and the block's content. Any other row is as it was.
@@ -168,7 +168,7 @@ spec fn Editor.has_landed(
   lifted: Range?,
 ) -> Bool {
   opaque
-  grid = Grid { ruler: @ruler, filler: @filler }
+  grid = @grid()
   paste = @paste(row, left, block, down, lifted)
   grid.is_laid_out(after, row, paste)
     and (@straddle is :exclude or grid.moves_nothing_else(after, row, paste))

@@ -87,7 +87,7 @@ spec fn Editor.is_reordered_at(
 // What takes part, in its new order, and where it aims.
 spec fn Editor.reordered(self, row: [T], pair: Pair) -> Arrival<T> {
   opaque
-  grid = Grid { ruler: @ruler, filler: @filler }
+  grid = @grid()
   Pair { left, right } = pair
   whole = @selection(row, left.from, right.to)
   rest = @between(row, pair)
@@ -121,7 +121,7 @@ spec fn Editor.is_refilled(
   opaque
   if not 0 <= leaving.from <= leaving.to <= row.size { return false }
 
-  grid = Grid { ruler: @ruler, filler: @filler }
+  grid = @grid()
   plain = row[..leaving.from] + arrival.items + row[leaving.to..]
   head = grid.own_places(row, 0, leaving.from)
   tail = grid.own_places(row, leaving.to, row.size)
@@ -225,7 +225,7 @@ spec fn Editor.has_arrived(
 
 // The content that the area selects, aimed at the same offsets from the column `left`.
 spec fn Editor.sent(self, row: [T], area: Rect, left: Int) -> Arrival<T> {
-  grid = Grid { ruler: @ruler, filler: @filler }
+  grid = @grid()
   Range { from, to } = @selection(row, area.left, area.left + area.width)
   aims = grid.places(row[from..to], @ruler.column_of(row, from) - area.left + left)
   Arrival { items: padding.content(row[from..to], @filler), aims }

@@ -161,14 +161,14 @@ fn Editor.plan_sides(self, row: [T], sides: Sides) -> RowPlan<T> {
   whole = @select(row, sides.start, sides.end)
   (left, rest, right) = @groups(row, whole, sides)
   aimed = @pieces(row, right) + @pieces(row, rest) + @pieces(row, left)
-  spec grid = Grid { ruler: @ruler, filler: @filler }
+  spec grid = @grid()
   prove rest.span.range() == @between(row, pair) and rest.span.is_in(row, @ruler)
   prove left.span == Span { start: whole.start, end: rest.span.start }
     and left.span.is_in(row, @ruler)
   prove right.span == Span { start: rest.span.end, end: whole.end }
     and right.span.is_in(row, @ruler)
   prove layout.are_aimed(aimed, @reordered(row, pair), grid)
-  room = layout.room_around(row, whole, sides.start, @ruler, @filler)
+  room = layout.room_around(row, whole, sides.start, @grid())
   placed = room.settle(aimed)
   has_missed = not layout.is_off_by(placed, aimed, 0, @filler)
 
@@ -179,7 +179,7 @@ fn Editor.plan_sides(self, row: [T], sides: Sides) -> RowPlan<T> {
     return RowPlan { splice: no_change(row), has_missed }
   }
 
-  splice = layout.refill(row, whole, placed, @ruler, @filler)
+  splice = layout.refill(row, whole, placed, @grid())
   proof {
     @reordered_fits(row, pair)
     layout.widths_add_up(aimed, grid)
@@ -293,19 +293,19 @@ fn Editor.plan_arrival(self, row: [T], area: Rect, source_row: [T], source: Rect
   }
 
   // No filler goes to a row's end, even if it carries filler of no width.
-  if not layout.has_content(row[leaving.end.index..], @filler) {
+  if not grids.has_content(row[leaving.end.index..], @filler) {
     arriving = @through_content(source_row, arriving)
   }
 
   aimed = @pieces(source_row, Group { span: arriving, shift: area.left - source.left })
-  room = layout.room_around(row, leaving, area.left, @ruler, @filler)
+  room = layout.room_around(row, leaving, area.left, @grid())
   if not room.holds(aimed) { return none }
 
   placed = room.settle(aimed)
-  splice = layout.refill(row, leaving, placed, @ruler, @filler)
+  splice = layout.refill(row, leaving, placed, @grid())
   has_missed = not layout.is_off_by(placed, aimed, 0, @filler)
   proof {
-    grid = Grid { ruler: @ruler, filler: @filler }
+    grid = @grid()
     Range { from, to } = arriving.range()
     arrival = grid.arrival(source_row, from, to, area.left - source.left)
     prove arriving.is_in(source_row, @ruler)
@@ -327,11 +327,11 @@ fn Editor.through_content(self, row: [T], span: Span) -> Span {
 }
 
 fn Editor.pieces(self, row: [T], group: Group) -> List<Piece<T>> {
-  layout.pieces_of(row, group, @ruler, @filler)
+  layout.pieces_of(row, group, @grid())
 }
 
 fn Editor.has_content(self, row: [T], span: Span) -> Bool {
-  layout.has_content(row[span.start.index..span.end.index], @filler)
+  grids.has_content(row[span.start.index..span.end.index], @filler)
 }
 
 // A splice that `commit` leaves out.

@@ -317,7 +317,7 @@ proof fn reordering_conserves(
     is_reported = missed_rows.has(index)
     if band.from <= index < min(band.to, before.size) {
       row = before[index]
-      grid = Grid { ruler: editor.ruler, filler: editor.filler }
+      grid = editor.grid()
       whole = editor.selection(row, pair.left.from, pair.right.to)
       rest = editor.between(row, pair)
       editor.groups_are_in_order(row, pair)

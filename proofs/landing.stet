@@ -11,7 +11,7 @@ proof fn Editor.lands(
   down: Int,
   lifted: Range?,
 ) {
-  spec grid = Grid { ruler: @ruler, filler: @filler }
+  spec grid = @grid()
   spec paste = @paste(row, left, block, down, lifted)
   spec reach = @reach(block, down)
 

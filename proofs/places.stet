@@ -1,10 +1,7 @@
-// Which columns a row's content is in, and where a push puts it. Only proofs use this.
+// Which columns a row's content is in, and where a push puts it. Only claims and proofs use this,
+// and it mustn't call the code in grids.stet, or one slip would change both.
 
-import ../columns { Range, Ruler }
-import ./padding { is_spaced }
-
-// How to measure items, and to tell content from filler.
-pub spec data Grid<T: Owned + Copy + Equal> { ruler: Ruler<T>, filler: T }
+part of grids
 
 pub spec fn Grid.width(self, items: [T]) -> Int { @ruler.column_of(items, items.size) }
 

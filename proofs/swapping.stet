@@ -38,7 +38,7 @@ proof fn Editor.refills(
   aimed: [Piece<T>],
   arrival: Arrival<T>,
 ) {
-  spec grid = Grid { ruler: @ruler, filler: @filler }
+  spec grid = @grid()
 
   require layout.are_aimed(aimed, arrival, grid), layout.are_alike(placed, aimed)
   require layout.has_in_place_of(after, placed, row, leaving, grid)
@@ -58,7 +58,7 @@ proof fn Editor.refills(
 proof fn Editor.reordered_fits(self, row: [T], pair: Pair) {
   require pair.is_in_order()
 
-  spec grid = Grid { ruler: @ruler, filler: @filler }
+  spec grid = @grid()
   spec whole = @selection(row, pair.left.from, pair.right.to)
   spec items = @reordered(row, pair).items
 
@@ -74,7 +74,7 @@ proof fn Editor.reordered_fits(self, row: [T], pair: Pair) {
 
 // If all the content that takes part is in one group, how far that aims to shift.
 spec fn Editor.lone_shift(self, row: [T], pair: Pair) -> Int? {
-  grid = Grid { ruler: @ruler, filler: @filler }
+  grid = @grid()
   Pair { left, right } = pair
   whole = @selection(row, left.from, right.to)
   rest = @between(row, pair)
@@ -98,7 +98,7 @@ proof fn Editor.needs_no_change(
   aimed: [Piece<T>],
   shift: Int,
 ) {
-  spec grid = Grid { ruler: @ruler, filler: @filler }
+  spec grid = @grid()
   spec whole = @selection(row, pair.left.from, pair.right.to)
   spec arrival = @reordered(row, pair)
 
@@ -122,7 +122,7 @@ proof fn Editor.needs_no_change(
 proof fn Editor.lone_group_is_all(self, row: [T], pair: Pair, shift: Int) {
   require @lone_shift(row, pair) == shift
 
-  spec grid = Grid { ruler: @ruler, filler: @filler }
+  spec grid = @grid()
   spec whole = @selection(row, pair.left.from, pair.right.to)
   spec selected = row[whole.from..whole.to]
   spec arrival = @reordered(row, pair)
@@ -145,7 +145,7 @@ proof fn Editor.lone_group_is_all(self, row: [T], pair: Pair, shift: Int) {
 
 // A row that no content leaves or arrives in is as the rules say without any change.
 proof fn Editor.nothing_arrives(self, row: [T], area: Rect, source_row: [T], source: Rect) {
-  spec grid = Grid { ruler: @ruler, filler: @filler }
+  spec grid = @grid()
   spec leaving = @selection(row, area.left, area.left + area.width)
   spec arriving = @selection(source_row, source.left, source.left + source.width)
 
@@ -173,7 +173,7 @@ proof fn Editor.arrives(
   end: Int,
   is_reported: Bool,
 ) {
-  spec grid = Grid { ruler: @ruler, filler: @filler }
+  spec grid = @grid()
   spec leaving = @selection(row, area.left, area.left + area.width)
   spec selected = @selection(source_row, source.left, source.left + source.width)
   spec arrival = grid.arrival(source_row, selected.from, end, area.left - source.left)
