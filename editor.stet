@@ -82,10 +82,6 @@ pub fn Editor.cut(self, edit rows: List<List<T>>, area: Rect) -> Change<T> {
   claim @is_copy(result.removed, old rows, area)
   claim every index: RowIndex { @is_cleared(row_at(rows, index), old rows, index, area) }
   claim every index: RowIndex {
-    @is_shifted(row_at(rows, index), old rows, index, area, -area.width)
-  }
-
-  claim every index: RowIndex {
     @is_closed_up(row_at(rows, index), old rows, index, area, area.width)
   }
 
@@ -99,7 +95,7 @@ pub fn Editor.erase(self, edit rows: List<List<T>>, area: Rect) -> Change<T> {
   claim @wrote_no_loose_filler(rows, result.inverse)
   claim @is_copy(result.removed, old rows, area)
   claim every index: RowIndex { @is_cleared(row_at(rows, index), old rows, index, area) }
-  claim every index: RowIndex { @is_shifted(row_at(rows, index), old rows, index, area, 0) }
+  claim every index: RowIndex { @is_closed_up(row_at(rows, index), old rows, index, area, 0) }
 
   @remove(edit rows, area, distance: 0)
 }
@@ -110,10 +106,6 @@ fn Editor.remove(self, edit rows: List<List<T>>, area: Rect, distance: Size) -> 
   claim @wrote_no_loose_filler(rows, result.inverse)
   claim @is_copy(result.removed, old rows, area)
   claim every index: RowIndex { @is_cleared(row_at(rows, index), old rows, index, area) }
-  claim every index: RowIndex {
-    @is_shifted(row_at(rows, index), old rows, index, area, -distance)
-  }
-
   claim every index: RowIndex {
     @is_closed_up(row_at(rows, index), old rows, index, area, distance)
   }
@@ -127,7 +119,6 @@ fn Editor.remove(self, edit rows: List<List<T>>, area: Rect, distance: Size) -> 
       if other < index {
         planned = planned_row(rows, splices, other)
         @is_cleared(planned, rows, other, area)
-          and @is_shifted(planned, rows, other, area, -distance)
           and @is_closed_up(planned, rows, other, area, distance)
       } else {
         not splices.has(other)
@@ -170,9 +161,8 @@ pub fn Editor.insert(self, edit rows: List<List<T>>, at: Position, block: Block<
     row = row_at(rows, index)
     (boundary, left) = @ruler.insertion_point(row, at.column, @straddle)
     piece = @content(block, index - at.row, left - first_offset)
-    gap = boundary.gap()
-    splices[index] = layout.replace_span(row, gap, [piece], end_offset - first_offset, @filler)
-    proof layout.one_piece(row, gap, piece, @pasted(block, index - at.row), @filler)
+    splices[index] = layout.open_up(row, boundary, piece, end_offset - first_offset, @filler)
+    proof @pastes(row, boundary.gap(), piece, block, index - at.row)
   }
 
   edits.commit(edit rows, splices)
@@ -222,7 +212,7 @@ pub fn Editor.overwrite(
     span = @select_under(row, at.column, block.width, piece)
     if index < rows.size { strips.push(strip_of(row, span, at.column)) }
     splices[index] = layout.lift_and_cover(row, span.start.gap(), span, piece, @grid())
-    proof layout.one_piece(row, span, piece, @pasted(block, index - at.row), @filler)
+    proof @pastes(row, span, piece, block, index - at.row)
     proof @lands(splices[index].applied_to(row), row, at.column, block, index - at.row, none)
   }
 
@@ -261,14 +251,14 @@ pub fn Editor.slide(self, edit rows: List<List<T>>, area: Rect, to: Position) ->
     invariant every other: RowIndex {
       if other < index {
         planned = planned_row(rows, splices, other)
-        @is_cleared(planned, rows, other, area) and @is_shifted(planned, rows, other, area, 0)
+        @is_cleared(planned, rows, other, area) and @is_closed_up(planned, rows, other, area, 0)
       } else {
         not splices.has(other)
       }
     }
 
     row = rows[index]
-    splices[index] = layout.replace_span(row, @select(row, area.left, area.right()), [], 0, @filler)
+    splices[index] = layout.close_up(row, @select(row, area.left, area.right()), 0, @grid())
   }
 
   // A row that's in both places is planned again, in one step. Erasing it first could add filler
@@ -294,7 +284,7 @@ pub fn Editor.slide(self, edit rows: List<List<T>>, area: Rect, to: Position) ->
       if other < index {
         @is_placed_by_slide(planned, rows, other, area, to, block)
       } else {
-        @is_shifted(planned, rows, other, area, 0)
+        @is_closed_up(planned, rows, other, area, 0)
       }
     }
 

@@ -133,39 +133,34 @@ fn Run.pad_for(edit self, next: [T], column: Int, filler: T) {
   }
 }
 
-// Plans to replace the span with the pieces, and to move the rest of the row `shift` columns right.
-pub fn replace_span<T: Owned + Copy + Equal>(
+// Plans to move the row from `at` on `distance` columns right, and to put the piece in the gap.
+pub fn open_up<T: Owned + Copy + Equal>(
   row: [T],
-  span: Span,
-  pieces: [Piece<T>],
-  shift: Int,
+  at: Boundary,
+  piece: Piece<T>,
+  distance: Int,
   filler: T,
 ) -> Splice<T> {
   claim result.fits(row)
   claim is_padded(
     result.applied_to(row),
-    row[..span.start.index] + items_of(pieces) + row[span.end.index..],
+    row[..at.index] + piece.items + row[at.index..],
     filler,
   ) by {
-    head = row[..span.start.index]
-    tail = row[span.end.index..]
-    padding.padded_join(head, head, result.inserted + tail, items_of(pieces) + tail, filler)
+    (head, tail) = (row[..at.index], row[at.index..])
+    padding.padded_join(head, head, result.inserted + tail, piece.items + tail, filler)
   }
 
-  claim if pieces.all(piece => piece.items.last() != filler) {
+  claim if piece.items.last() != filler {
     has_no_loose_filler(result.inserted, row[result.end()..], filler)
   }
 
-  claim if pieces.is_empty() {
-    gap = span.end.column + shift - span.start.column
-    is_spaced(result.applied_to(row), row[..span.start.index], gap, row[span.end.index..], filler)
-  }
-
-  var run = join(span.start.column, pieces, filler)
-  tail = row[span.end.index..]
-  proof padding.padded_join(run.items, items_of(pieces), tail, tail, filler)
-  run.pad_for(tail, span.end.column + shift, filler)
-  edits.splice_of(row, span.start.index, span.end.index, run.items)
+  var run = Run<T> { items: [], end: at.column }
+  run.add(piece, filler)
+  tail = row[at.index..]
+  proof padding.padded_join(run.items, piece.items, tail, tail, filler)
+  run.pad_for(tail, at.column + distance, filler)
+  edits.splice_of(row, at.index, at.index, run.items)
 }
 
 // Plans to take out the span, and to move the rest of the row `distance` columns left. What can't
@@ -180,15 +175,10 @@ pub fn close_up<T: Owned + Copy + Equal>(
 
   spec head = row[..span.start.index]
   spec tail = row[span.end.index..]
-  spec gap = span.end.column - distance - span.start.column
 
   claim result.fits(row)
   claim is_padded(result.applied_to(row), head + tail, grid.filler)
   claim has_no_loose_filler(result.inserted, row[result.end()..], grid.filler)
-  claim if gap >= 0 {
-    is_spaced(result.applied_to(row), head, gap, tail, grid.filler)
-  }
-
   claim if grid.ruler.width(grid.filler) == 1 and span.is_in(row, grid.ruler) {
     grid.is_closed_up(result.applied_to(row), row, span.range(), distance)
   }
@@ -290,24 +280,6 @@ pub spec fn paste_of<T: Owned + Copy + Equal>(
 
 pub spec fn items_of<T: Owned + Copy + Equal>(pieces: [Piece<T>]) -> [T] {
   pieces.flat_map(piece => piece.items)
-}
-
-// What replace_span's claim comes to when it's given a single piece.
-pub proof fn one_piece<T: Owned + Copy + Equal>(
-  row: [T],
-  span: Span,
-  piece: Piece<T>,
-  plain: [T],
-  filler: T,
-) {
-  require span.start.index <= span.end.index <= row.size, is_padded(piece.items, plain, filler)
-
-  spec head = row[..span.start.index]
-  spec tail = row[span.end.index..]
-
-  claim is_padded(head + items_of([piece]) + tail, head + plain + tail, filler)
-
-  padding.padded_between(head, piece.items, plain, tail, filler)
 }
 
 // Every filler that was written has content somewhere after it, there or in the rest of the row.

@@ -50,26 +50,9 @@ pub spec fn Editor.is_cleared(
   is_padded(after, row[..taken.from] + row[taken.to..], @filler)
 }
 
-// In a row of the area, what follows the selected items has moved `shift` columns right as one,
-// if there's room for that. There always is unless the shift is negative.
-pub spec fn Editor.is_shifted(
-  self,
-  after: [T],
-  rows: [List<T>],
-  index: RowIndex,
-  area: Rect,
-  shift: Int,
-) -> Bool {
-  if not area.top <= index < min(area.top + area.height, rows.size) { return true }
-
-  row = rows[index]
-  taken = @selection(row, area.left, area.left + area.width)
-  gap = @ruler.column_of(row, taken.to) + shift - @ruler.column_of(row, taken.from)
-  gap < 0 or padding.is_spaced(after, row[..taken.from], gap, row[taken.to..], @filler)
-}
-
 // In a row of the area, what's before the selected items is as it was. Each item of content after
-// them has moved `distance` columns left, or else is in the first free column.
+// them has moved `distance` columns left, or else is in the first free column. If there's room, as
+// there always is for a distance of 0, they've moved as one, with all their filler.
 pub spec fn Editor.is_closed_up(
   self,
   after: [T],
@@ -145,7 +128,9 @@ pub spec fn Editor.is_placed_by_slide(
   block: Block<T>,
 ) -> Bool {
   if to.row == area.top and to.column == area.left { return true }
-  if not to.row <= index < to.row + area.height { return @is_shifted(after, rows, index, area, 0) }
+  if not to.row <= index < to.row + area.height {
+    return @is_closed_up(after, rows, index, area, 0)
+  }
 
   row = row_at(rows, index)
   lifted: Range? = if area.top <= index < area.top + area.height {

@@ -45,3 +45,16 @@ proof fn Editor.nothing_lands(self, left: Size, block: Block<T>, down: Int, lift
 
   claim down < block.strips.size or @has_landed([], [], left, block, down, lifted)
 }
+
+// The spacing in a row of a block is only padding, wherever that row goes.
+proof fn Editor.pastes(self, row: [T], span: Span, piece: Piece<T>, block: Block<T>, down: Int) {
+  require span.start.index <= span.end.index <= row.size
+  require is_padded(piece.items, @pasted(block, down), @filler)
+
+  spec head = row[..span.start.index]
+  spec tail = row[span.end.index..]
+
+  claim is_padded(head + piece.items + tail, head + @pasted(block, down) + tail, @filler)
+
+  padding.padded_between(head, piece.items, @pasted(block, down), tail, @filler)
+}

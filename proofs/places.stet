@@ -54,14 +54,18 @@ pub spec fn Grid.pushed_places(self, row: [T], from: Int, to: Int, free: Int) ->
 }
 
 // The row has lost the range, and what followed it has moved `distance` columns left if it could.
-// Columns are counted as they were before that move, so an item that got there has its own.
+// If there was room for all of it, it moved as one. Columns are counted as they were before that
+// move, so an item that got there has its own.
 pub spec fn Grid.is_closed_up(self, after: [T], row: [T], taken: Range, distance: Int) -> Bool {
   opaque
-  if not 0 <= taken.from <= min(row.size, after.size) { return false }
+  if not 0 <= taken.from <= min(taken.to, after.size) or taken.to > row.size { return false }
 
+  (head, tail) = (row[..taken.from], row[taken.to..])
   free = @ruler.column_of(row, taken.from) + distance
-  after[..taken.from] == row[..taken.from]
+  room = @ruler.column_of(row, taken.to) - free
+  after[..taken.from] == head
     and @places(after[taken.from..], free) == @pushed_places(row, taken.to, row.size, free)
+    and if room >= 0 { is_spaced(after, head, room, tail, @filler) } else { true }
 }
 
 // One row of a paste. The row loses the ranges `lifted` and `covered`, which may overlap, and gets

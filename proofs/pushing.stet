@@ -360,6 +360,9 @@ proof fn Run.closes_up(self, row: [T], span: Span, distance: Int, end: Int, grid
 
   spec head = row[..span.start.index]
   spec rest = @items + row[end..]
+  spec room = span.end.column - empty.end
+
+  require room < 0 or is_spaced(rest, [], room, row[span.end.index..], grid.filler)
 
   claim is_padded(head + rest, head + row[span.end.index..], grid.filler)
   claim if grid.ruler.width(grid.filler) == 1 and span.is_in(row, grid.ruler) {
