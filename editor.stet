@@ -85,7 +85,8 @@ pub fn Editor.cut(self, edit rows: List<List<T>>, area: Rect) -> Change<T> {
     @is_closed_up(row_at(rows, index), old rows, index, area, area.width)
   }
 
-  @remove(edit rows, area, distance: area.width)
+  (removed, splices) = @plan_removal(rows, area, distance: area.width)
+  Change { removed, inverse: edits.commit(edit rows, splices) }
 }
 
 // Removes what's in the area, and leaves the rest of the content in its columns.
@@ -97,41 +98,7 @@ pub fn Editor.erase(self, edit rows: List<List<T>>, area: Rect) -> Change<T> {
   claim every index: RowIndex { @is_cleared(row_at(rows, index), old rows, index, area) }
   claim every index: RowIndex { @is_closed_up(row_at(rows, index), old rows, index, area, 0) }
 
-  @remove(edit rows, area, distance: 0)
-}
-
-fn Editor.remove(self, edit rows: List<List<T>>, area: Rect, distance: Size) -> Change<T> {
-  claim result.inverse.turns(rows, old rows)
-  claim edits.adds_only_needed_rows(old rows, rows)
-  claim @wrote_no_loose_filler(rows, result.inverse)
-  claim @is_copy(result.removed, old rows, area)
-  claim every index: RowIndex { @is_cleared(row_at(rows, index), old rows, index, area) }
-  claim every index: RowIndex {
-    @is_closed_up(row_at(rows, index), old rows, index, area, distance)
-  }
-
-  var strips = List<Strip<T>>(), splices = Map<RowIndex, Splice<T>>()
-  for index in area.top..min(area.bottom(), rows.size) {
-    invariant strips.size == index - area.top
-    invariant every down, strip in strips { @is_row_copy(strip, rows[area.top + down], area) }
-    invariant @plans_no_loose_filler(rows, splices)
-    invariant every other: RowIndex {
-      if other < index {
-        planned = planned_row(rows, splices, other)
-        @is_cleared(planned, rows, other, area)
-          and @is_closed_up(planned, rows, other, area, distance)
-      } else {
-        not splices.has(other)
-      }
-    }
-
-    row = rows[index]
-    span = @select(row, area.left, area.right())
-    strips.push(strip_of(row, span, area.left))
-    splices[index] = layout.close_up(row, span, distance, @grid())
-  }
-
-  removed = Block { width: area.width, height: area.height, strips }
+  (removed, splices) = @plan_removal(rows, area, distance: 0)
   Change { removed, inverse: edits.commit(edit rows, splices) }
 }
 
@@ -162,7 +129,10 @@ pub fn Editor.insert(self, edit rows: List<List<T>>, at: Position, block: Block<
     (boundary, left) = @ruler.insertion_point(row, at.column, @straddle)
     piece = @content(block, index - at.row, left - first_offset)
     splices[index] = layout.open_up(row, boundary, piece, end_offset - first_offset, @filler)
-    proof @pastes(row, boundary.gap(), piece, block, index - at.row)
+    proof {
+      (head, tail) = (row[..boundary.index], row[boundary.index..])
+      padding.padded_between(head, piece.items, @pasted(block, index - at.row), tail, @filler)
+    }
   }
 
   edits.commit(edit rows, splices)
@@ -189,34 +159,8 @@ pub fn Editor.overwrite(
     @nothing_lands(at.column, block, index - at.row, none)
   }
 
-  var strips = List<Strip<T>>(), splices = Map<RowIndex, Splice<T>>()
-  for index in at.row..paste_bottom(rows.size, at.row, block) {
-    invariant strips.size == max(0, min(index, rows.size) - at.row)
-    invariant every down, strip in strips {
-      @is_row_under(strip, rows[at.row + down], at.column, block, down)
-    }
-
-    invariant @plans_no_loose_filler(rows, splices)
-    invariant every other: RowIndex {
-      if other < index {
-        planned = planned_row(rows, splices, other)
-        @is_overwritten(planned, rows, other, at, block)
-          and @is_placed(planned, rows, other, at, block)
-      } else {
-        not splices.has(other)
-      }
-    }
-
-    row = row_at(rows, index)
-    piece = @landing(block, index - at.row, at.column)
-    span = @select_under(row, at.column, block.width, piece)
-    if index < rows.size { strips.push(strip_of(row, span, at.column)) }
-    splices[index] = layout.lift_and_cover(row, span.start.gap(), span, piece, @grid())
-    proof @pastes(row, span, piece, block, index - at.row)
-    proof @lands(splices[index].applied_to(row), row, at.column, block, index - at.row, none)
-  }
-
-  removed = Block { width: block.width, height: block.height, strips }
+  var splices = Map<RowIndex, Splice<T>>()
+  removed = @plan_paste(edit splices, rows, at, block, source: none)
   Change { removed, inverse: edits.commit(edit rows, splices) }
 }
 
@@ -225,93 +169,96 @@ pub fn Editor.overwrite(
 pub fn Editor.slide(self, edit rows: List<List<T>>, area: Rect, to: Position) -> Change<T> {
   claim result.inverse.turns(rows, old rows)
   claim edits.adds_only_needed_rows(old rows, rows)
-  claim @is_landed_on(result.removed, old rows, area, to, @copy_block(old rows, area))
-  claim every index: RowIndex {
-    @is_slid(row_at(rows, index), old rows, index, area, to, @copy_block(old rows, area))
+  claim every block: Block<T> {
+    if @is_copy(block, old rows, area) {
+      @has_slid(rows, result.removed, old rows, area, to, block)
+    }
   }
-
-  claim every index: RowIndex {
-    @is_placed_by_slide(row_at(rows, index), old rows, index, area, to, @copy_block(old rows, area))
-  } by {
-    @nothing_lands(to.column, @copy_block(old rows, area), index - to.row, none)
-    @nothing_lands(to.column, @copy_block(old rows, area), index - to.row, Range { from: 0, to: 0 })
-  }
-
-  block = @copy_block(rows, area)
-  var strips = List<Strip<T>>(), splices = Map<RowIndex, Splice<T>>()
 
   // Otherwise a block that stays where it is would lose its trailing filler.
-  if to.row == area.top and to.column == area.left {
-    strips.grow_to(block.strips.size, Strip {})
-    return Change { removed: Block { ..block, strips }, inverse: edits.commit(edit rows, splices) }
-  }
+  if to.row == area.top and to.column == area.left { return no_slide(edit rows, area) }
 
+  var (sliding, splices) = @plan_removal(rows, area, distance: 0)
+  spec erased = splices
+  removed = @plan_paste(edit splices, rows, to, sliding, source: area)
+  proof @plans_slide(splices, erased, removed, rows, area, to, sliding)
+  Change { removed, inverse: edits.commit(edit rows, splices) }
+}
+
+// Changes nothing, and removes a blank block of the area's size.
+fn no_slide<T: Owned + Copy + Equal>(edit rows: List<List<T>>, area: Rect) -> Change<T> {
+  strips = List.filled(max(min(area.bottom(), rows.size) - area.top, 0), Strip<T> {})
+  removed = Block { width: area.width, height: area.height, strips }
+  Change { removed, inverse: edits.commit(edit rows, Map<RowIndex, Splice<T>>()) }
+}
+
+// Plans to take out what's in the area, and to move what's to its right `distance` columns left.
+// Returns the block that's taken out, and the plan.
+fn Editor.plan_removal(
+  self,
+  rows: [List<T>],
+  area: Rect,
+  distance: Size,
+) -> (Block<T>, Map<RowIndex, Splice<T>>) {
+  claim @is_copy(result.0, rows, area)
+  claim @plans_no_loose_filler(rows, result.1)
+  claim @plans_removal(result.1, rows, area, distance, min(area.bottom(), rows.size))
+
+  var strips = List<Strip<T>>(), splices = Map<RowIndex, Splice<T>>()
   for index in area.top..min(area.bottom(), rows.size) {
-    invariant every other, splice in splices { splice.fits(row_at(rows, other)) }
-    invariant every other: RowIndex {
-      if other < index {
-        planned = planned_row(rows, splices, other)
-        @is_cleared(planned, rows, other, area) and @is_closed_up(planned, rows, other, area, 0)
-      } else {
-        not splices.has(other)
-      }
-    }
+    invariant strips.size == index - area.top
+    invariant every down, strip in strips { @is_row_copy(strip, rows[area.top + down], area) }
+    invariant @plans_no_loose_filler(rows, splices)
+    invariant @plans_removal(splices, rows, area, distance, index)
 
     row = rows[index]
-    splices[index] = layout.close_up(row, @select(row, area.left, area.right()), 0, @grid())
+    span = @select(row, area.left, area.right())
+    strips.push(strip_of(row, span, area.left))
+    splices[index] = layout.close_up(row, span, distance, @grid())
   }
 
-  // A row that's in both places is planned again, in one step. Erasing it first could add filler
-  // before content that the block then overwrites with a blank.
-  for index in to.row..paste_bottom(rows.size, to.row, block) {
-    invariant every other, splice in splices { splice.fits(row_at(rows, other)) }
-    invariant strips.size == max(0, min(index, rows.size) - to.row)
-    invariant every down, strip in strips {
-      @is_row_landed_on(strip, rows[to.row + down], area, to, block, down)
-    }
+  (Block { width: area.width, height: area.height, strips }, splices)
+}
 
-    invariant every other: RowIndex {
-      planned = planned_row(rows, splices, other)
-      if other < index {
-        @is_slid(planned, rows, other, area, to, block)
-      } else {
-        @is_cleared(planned, rows, other, area)
-      }
-    }
+// Plans to overwrite with the block, and returns what it lands on. If it slides from `source`, a
+// row that's in both places is planned again, in one step. Erasing that row first could add filler
+// before content that the block then overwrites with a blank.
+fn Editor.plan_paste(
+  self,
+  edit splices: Map<RowIndex, Splice<T>>,
+  rows: [List<T>],
+  at: Position,
+  block: Block<T>,
+  source: Rect?,
+) -> Block<T> {
+  spec bottom = paste_bottom(rows.size, at.row, block)
 
-    invariant every other: RowIndex {
-      planned = planned_row(rows, splices, other)
-      if other < index {
-        @is_placed_by_slide(planned, rows, other, area, to, block)
-      } else {
-        @is_closed_up(planned, rows, other, area, 0)
-      }
-    }
+  claim has_shape(result, area_of(block, at), rows.size)
+  claim @are_covered(result.strips, rows, at, block, source)
+  claim @plans_paste(splices, old splices, rows, at, block, source, bottom)
+
+  var strips = List<Strip<T>>()
+  for index in at.row..paste_bottom(rows.size, at.row, block) {
+    invariant strips.size == max(0, min(index, rows.size) - at.row)
+    invariant @are_covered(strips, rows, at, block, source)
+    invariant @plans_paste(splices, old splices, rows, at, block, source, index)
 
     row = row_at(rows, index)
-    piece = @landing(block, index - to.row, to.column)
-    covered = @select_under(row, to.column, block.width, piece)
-    is_source = area.top <= index < area.bottom()
-    lifted = if is_source { @select(row, area.left, area.right()) } else { covered.start.gap() }
-    if index < rows.size { strips.push(@strip_without(row, covered, lifted, to.column)) }
+    piece = @landing(block, index - at.row, at.column)
+    covered = @select_under(row, at.column, block.width, piece)
+    lifted = @select_source(row, index, source) else covered.start.gap()
+    if index < rows.size { strips.push(@strip_without(row, covered, lifted, at.column)) }
     splices[index] = layout.lift_and_cover(row, lifted, covered, piece, @grid())
-    prove @is_slid(splices[index].applied_to(row), rows, index, area, to, block) by {
-      head = without(row, 0, covered.start.index, @lifted(row, index, area))
-      tail = without(row, covered.end.index, row.size, @lifted(row, index, area))
-      prove head == without(row, 0, covered.start.index, lifted.range())
-      prove tail == without(row, covered.end.index, row.size, lifted.range())
-      prove covered.range() == @covered(row, to.column, block, index - to.row)
-      padding.padded_between(head, piece.items, @pasted(block, index - to.row), tail, @filler)
-    }
-
-    prove @is_placed_by_slide(splices[index].applied_to(row), rows, index, area, to, block) by {
-      hole: Range? = if is_source { lifted.range() } else { none }
-      @lands(splices[index].applied_to(row), row, to.column, block, index - to.row, hole)
-    }
+    proof @pastes_row(splices[index], row, index, at, block, source)
   }
 
-  removed = Block { width: block.width, height: block.height, strips }
-  Change { removed, inverse: edits.commit(edit rows, splices) }
+  Block { width: block.width, height: block.height, strips }
+}
+
+// The items that slide away from the row at this index, or none if it isn't one of the source's.
+fn Editor.select_source(self, row: [T], index: Int, source: Rect?) -> Span? {
+  area = try source
+  if area.top <= index < area.bottom() { @select(row, area.left, area.right()) } else { none }
 }
 
 // The items that were covered and not lifted, as a row of a block whose left edge is at `left`.

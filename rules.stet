@@ -200,6 +200,22 @@ spec fn Editor.is_row_under(
   @is_strip_of(strip, row, @covered(row, left, block, down), left)
 }
 
+// All that a slide does to the rows, and what it removes. `block` is the copy of the area.
+pub spec fn Editor.has_slid(
+  self,
+  after: [List<T>],
+  removed: Block<T>,
+  rows: [List<T>],
+  area: Rect,
+  to: Position,
+  block: Block<T>,
+) -> Bool {
+  @is_landed_on(removed, rows, area, to, block) and every index: RowIndex {
+    @is_slid(row_at(after, index), rows, index, area, to, block)
+      and @is_placed_by_slide(row_at(after, index), rows, index, area, to, block)
+  }
+}
+
 // A row where the block lands has its content, and has lost just the items that slid away and those
 // that were covered. `block` is the copy of the area.
 pub spec fn Editor.is_slid(
