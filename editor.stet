@@ -6,7 +6,7 @@ import ./blocks { Block, Position, Rect, Strip }
 import ./columns { Boundary, Range, Ruler, Span, Straddle, without }
 import ./edits { Edit, RowIndex, Splice, planned_row, row_at }
 import ./grids { Arrival, Grid, Paste }
-import ./layout { Group, Piece }
+import ./layout { Group, Piece, Room }
 import ./proofs/padding { is_padded }
 
 // Says how to measure and pad rows. The rows stay with the caller, so one editor serves many.

@@ -89,8 +89,7 @@ pub fn Room.holds<T: Owned + Copy + Equal>(self, pieces: [Piece<T>]) -> Bool {
 // Puts each piece where it aims, or else just after the one before it, but never so far right that
 // those after it wouldn't fit.
 pub fn Room.settle<T: Owned + Copy + Equal>(self, aimed: [Piece<T>]) -> List<Piece<T>> {
-  spec has_room = aimed.all(piece => piece.width >= 0)
-    and if @end is some(end) { @start + aimed.sum(piece => piece.width) <= end } else { true }
+  spec has_room = @has_space_for(aimed)
 
   claim are_alike(result, aimed)
   claim if has_room { @has_settled(result) }

@@ -75,13 +75,12 @@ spec fn Editor.is_reordered_at(
 ) -> Bool {
   row = row_at(rows, index)
   if not band.from <= index < min(band.to, rows.size) { return after == row and not is_reported }
-  @is_refilled(
-    after,
-    row,
-    @selection(row, pair.left.from, pair.right.to),
-    @reordered(row, pair),
-    is_reported,
-  )
+  @is_row_reordered(after, row, pair, is_reported)
+}
+
+spec fn Editor.is_row_reordered(self, after: [T], row: [T], pair: Pair, is_reported: Bool) -> Bool {
+  taking_part = @selection(row, pair.left.from, pair.right.to)
+  @is_refilled(after, row, taking_part, @reordered(row, pair), is_reported)
 }
 
 // What takes part, in its new order, and where it aims.

@@ -146,28 +146,13 @@ fn Editor.swap_sides(
 
 // There's always room, since the content goes back between the same neighbors.
 fn Editor.plan_sides(self, row: [T], sides: Sides) -> RowPlan<T> {
-  spec pair = sides.pair()
-  spec taking_part = @selection(row, sides.start, sides.end)
-
   claim result.splice.fits(row)
-  claim @is_refilled(
-    result.splice.applied_to(row),
-    row,
-    taking_part,
-    @reordered(row, pair),
-    result.has_missed,
-  )
+  claim @is_row_reordered(result.splice.applied_to(row), row, sides.pair(), result.has_missed)
 
   whole = @select(row, sides.start, sides.end)
   (left, rest, right) = @groups(row, whole, sides)
   aimed = @pieces(row, right) + @pieces(row, rest) + @pieces(row, left)
-  spec grid = @grid()
-  prove rest.span.range() == @between(row, pair) and rest.span.is_in(row, @ruler)
-  prove left.span == Span { start: whole.start, end: rest.span.start }
-    and left.span.is_in(row, @ruler)
-  prove right.span == Span { start: rest.span.end, end: whole.end }
-    and right.span.is_in(row, @ruler)
-  prove layout.are_aimed(aimed, @reordered(row, pair), grid)
+  prove layout.are_aimed(aimed, @reordered(row, sides.pair()), @grid())
   room = layout.room_around(row, whole, sides.start, @grid())
   placed = room.settle(aimed)
   has_missed = not layout.is_off_by(placed, aimed, 0, @filler)
@@ -175,18 +160,12 @@ fn Editor.plan_sides(self, row: [T], sides: Sides) -> RowPlan<T> {
   // Groups change places, so all the content can only keep its columns if it's in one of them.
   if @lone_group(row, left, rest, right) is some(group)
       and layout.is_off_by(placed, aimed, -group.shift, @filler) {
-    proof @needs_no_change(row, pair, placed, aimed, group.shift)
+    proof @needs_no_change(row, sides.pair(), placed, aimed, group.shift)
     return RowPlan { splice: no_change(row), has_missed }
   }
 
   splice = layout.refill(row, whole, placed, @grid())
-  proof {
-    @reordered_fits(row, pair)
-    layout.widths_add_up(aimed, grid)
-    room.makes_way(placed, aimed, row, whole, grid)
-    @refills(splice.applied_to(row), row, whole, placed, aimed, @reordered(row, pair))
-  }
-
+  proof @reorders(splice.applied_to(row), row, sides.pair(), whole, room, placed, aimed)
   RowPlan { splice, has_missed }
 }
 
@@ -203,6 +182,10 @@ fn Editor.lone_group(self, row: [T], a: Group, b: Group, c: Group) -> Group? {
 // Divides what's between the outer edges into the left side's items, the rest and the right side's.
 // An item that both sides select belongs to the left.
 fn Editor.groups(self, row: [T], whole: Span, sides: Sides) -> (Group, Group, Group) {
+  claim if whole.is_in(row, @ruler) and whole.range() == @selection(row, sides.start, sides.end) {
+    @is_divided(row, whole, sides.pair(), result.0.span, result.1.span, result.2.span)
+  }
+
   Sides { start, left_width, right_width, end } = sides
   left = @select(row, start, start + left_width)
   right = @select(row, end - right_width, end)

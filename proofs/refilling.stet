@@ -45,6 +45,11 @@ pub spec fn Room.is_around<T: Owned + Copy + Equal>(
     }
 }
 
+pub spec fn Room.has_space_for<T: Owned + Copy + Equal>(self, pieces: [Piece<T>]) -> Bool {
+  pieces.all(piece => piece.width >= 0)
+    and if @end is some(end) { @start + pieces.sum(piece => piece.width) <= end } else { true }
+}
+
 // The pieces are in the room, in order, and don't overlap.
 pub spec fn Room.has_settled<T: Owned + Copy + Equal>(self, pieces: [Piece<T>]) -> Bool {
   last = pieces.last() else return true

@@ -16,6 +16,24 @@ spec fn Plan.is_above(self, index: Int, rows: [List<T>]) -> Bool {
     and is_ascending(@missed_rows)
 }
 
+// The three spans make up `whole`, and the middle one has what neither rectangle selects.
+spec fn Editor.is_divided(
+  self,
+  row: [T],
+  whole: Span,
+  pair: Pair,
+  left: Span,
+  rest: Span,
+  right: Span,
+) -> Bool {
+  rest.range() == @between(row, pair)
+    and left == Span { start: whole.start, end: rest.start }
+    and right == Span { start: rest.end, end: whole.end }
+    and left.is_in(row, @ruler)
+    and rest.is_in(row, @ruler)
+    and right.is_in(row, @ruler)
+}
+
 // What each rectangle selects is at its own end of what takes part.
 proof fn Editor.groups_are_in_order(self, row: [T], pair: Pair) {
   require pair.is_in_order()
@@ -70,6 +88,38 @@ proof fn Editor.reordered_fits(self, row: [T], pair: Pair) {
   grid.only_filler_is_spare(row, whole.from, rest.from)
   grid.only_filler_is_spare(row, rest.from, rest.to)
   grid.only_filler_is_spare(row, rest.to, whole.to)
+}
+
+// So the pieces are settled in their room, and the row that's refilled with them is as the rules
+// say.
+proof fn Editor.reorders(
+  self,
+  after: [T],
+  row: [T],
+  pair: Pair,
+  whole: Span,
+  room: Room,
+  placed: [Piece<T>],
+  aimed: [Piece<T>],
+) {
+  spec grid = @grid()
+
+  require pair.is_in_order(), whole.range() == @selection(row, pair.left.from, pair.right.to)
+  require room.is_around(row, whole, grid), layout.are_aimed(aimed, @reordered(row, pair), grid)
+  require layout.are_alike(placed, aimed), not room.has_space_for(aimed) or room.has_settled(placed)
+  require if @lone_shift(row, pair) is some(shift) {
+    not layout.are_off_by(placed, aimed, -shift, @filler)
+  }
+
+  require not layout.can_replace(placed, row, whole, grid)
+    or layout.has_in_place_of(after, placed, row, whole, grid)
+
+  claim @is_row_reordered(after, row, pair, not layout.are_off_by(placed, aimed, 0, @filler))
+
+  @reordered_fits(row, pair)
+  layout.widths_add_up(aimed, grid)
+  room.makes_way(placed, aimed, row, whole, grid)
+  @refills(after, row, whole, placed, aimed, @reordered(row, pair))
 }
 
 // If all the content that takes part is in one group, how far that aims to shift.
