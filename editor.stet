@@ -6,7 +6,7 @@ import ./blocks { Block, Position, Rect, Strip }
 import ./columns { Boundary, Range, Ruler, Span, Straddle, without }
 import ./edits { Edit, RowIndex, Splice, planned_row, row_at }
 import ./grids { Arrival, Grid, Paste }
-import ./layout { Group, Piece, Room }
+import ./layout { AimedSpan, Piece, Room }
 import ./proofs/padding { is_padded }
 
 // Says how to measure and pad rows. The rows stay with the caller, so one editor serves many.
@@ -127,7 +127,7 @@ pub fn Editor.insert(self, edit rows: List<List<T>>, at: Position, block: Block<
 
     row = row_at(rows, index)
     (boundary, left) = @ruler.insertion_point(row, at.column, @straddle)
-    piece = @content(block, index - at.row, left - first_offset)
+    piece = @trimmed_piece(block, index - at.row, left - first_offset)
     splices[index] = layout.open_up(row, boundary, piece, end_offset - first_offset, @filler)
     proof {
       (head, tail) = (row[..boundary.index], row[boundary.index..])
@@ -280,9 +280,9 @@ fn Editor.strip_without(self, row: [T], covered: Span, lifted: Span, left: Int) 
   Strip { offset: before.start.column - left, items: run.items }
 }
 
-// One row of a block whose left edge is at `left`. Filler at its ends is left off, so that it's
-// only put back where something follows it.
-fn Editor.content(self, block: Block<T>, index: Int, left: Int) -> Piece<T> {
+// One row of a block whose left edge is at `left`. It keeps the filler inside it, but that at its
+// ends is left off, so that it's only put back where something follows it.
+fn Editor.trimmed_piece(self, block: Block<T>, index: Int, left: Int) -> Piece<T> {
   claim is_padded(result.items, @pasted(block, index), @filler) and result.items.last() != @filler
   claim result.items == @trimmed(block, index)
     and result.width == @ruler.column_of(result.items, result.items.size)
@@ -311,7 +311,7 @@ fn Editor.content(self, block: Block<T>, index: Int, left: Int) -> Piece<T> {
 // One row of a block, where an overwrite or a slide puts it. If it would start left of column 0, it
 // moves right as a whole.
 fn Editor.landing(self, block: Block<T>, index: Int, left: Size) -> Piece<T> {
-  piece = @content(block, index, left)
+  piece = @trimmed_piece(block, index, left)
   Piece { ..piece, column: max(piece.column, 0) }
 }
 
@@ -325,7 +325,7 @@ fn Editor.extent(self, block: Block<T>) -> (Int, Int) {
   }
 
   for index in 0..block.strips.size {
-    piece = @content(block, index, 0)
+    piece = @trimmed_piece(block, index, 0)
     start = min(start, piece.column)
     end = max(end, piece.end())
   }

@@ -2,22 +2,26 @@
 
 part of layout
 
-// Items that all aim for `shift` columns right of where they are.
-pub data Group { span: Span, shift: Int }
+// A span whose items all aim for `shift` columns right of where they are.
+pub data AimedSpan { span: Span, shift: Int }
 
-// The group's runs of items between spare filler, each at the column that it aims for. Items that
+// The span's runs of items between spare filler, each at the column that it aims for. Items that
 // touch are pushed and backed equally far, so a run never has to be taken apart.
-pub fn pieces_of<T: Owned + Copy + Equal>(row: [T], group: Group, grid: Grid<T>) -> List<Piece<T>> {
-  spec from = group.span.start.index
-  spec is_true_span = group.span.is_in(row, grid.ruler)
+pub fn pieces_of<T: Owned + Copy + Equal>(
+  row: [T],
+  aimed: AimedSpan,
+  grid: Grid<T>,
+) -> List<Piece<T>> {
+  spec from = aimed.span.start.index
+  spec is_true_span = aimed.span.is_in(row, grid.ruler)
 
   claim if is_true_span {
-    are_aimed(result, grid.arrival(row, from, group.span.end.index, group.shift), grid)
+    are_aimed(result, grid.arrival(row, from, aimed.span.end.index, aimed.shift), grid)
   }
 
-  claim if group.span.is_empty() { result.is_empty() }
+  claim if aimed.span.is_empty() { result.is_empty() }
 
-  Group { span, shift } = group
+  AimedSpan { span, shift } = aimed
   var pieces = List<Piece<T>>(), start = span.start, column = span.start.column
   for index in span.start.index..span.end.index {
     invariant if is_true_span {

@@ -150,17 +150,17 @@ fn Editor.plan_sides(self, row: [T], sides: Sides) -> RowPlan<T> {
   claim @is_row_reordered(result.splice.applied_to(row), row, sides.pair(), result.has_missed)
 
   whole = @select(row, sides.start, sides.end)
-  (left, rest, right) = @groups(row, whole, sides)
+  (left, rest, right) = @divide(row, whole, sides)
   aimed = @pieces(row, right) + @pieces(row, rest) + @pieces(row, left)
   prove layout.are_aimed(aimed, @reordered(row, sides.pair()), @grid())
   room = layout.room_around(row, whole, sides.start, @grid())
   placed = room.settle(aimed)
   has_missed = not layout.is_off_by(placed, aimed, 0, @filler)
 
-  // Groups change places, so all the content can only keep its columns if it's in one of them.
-  if @lone_group(row, left, rest, right) is some(group)
-      and layout.is_off_by(placed, aimed, -group.shift, @filler) {
-    proof @needs_no_change(row, sides.pair(), placed, aimed, group.shift)
+  // The spans change places, so all the content can only keep its columns if it's in one of them.
+  if @lone_span(row, left, rest, right) is some(lone)
+      and layout.is_off_by(placed, aimed, -lone.shift, @filler) {
+    proof @needs_no_change(row, sides.pair(), placed, aimed, lone.shift)
     return RowPlan { splice: no_change(row), has_missed }
   }
 
@@ -169,8 +169,8 @@ fn Editor.plan_sides(self, row: [T], sides: Sides) -> RowPlan<T> {
   RowPlan { splice, has_missed }
 }
 
-// A group that has all the content that's in the three.
-fn Editor.lone_group(self, row: [T], a: Group, b: Group, c: Group) -> Group? {
+// The one span of the three that has all their content, if there is one.
+fn Editor.lone_span(self, row: [T], a: AimedSpan, b: AimedSpan, c: AimedSpan) -> AimedSpan? {
   match (@has_content(row, a.span), @has_content(row, b.span), @has_content(row, c.span)) {
     (_, false, false) => a
     (false, _, false) => b
@@ -181,7 +181,7 @@ fn Editor.lone_group(self, row: [T], a: Group, b: Group, c: Group) -> Group? {
 
 // Divides what's between the outer edges into the left side's items, the rest and the right side's.
 // An item that both sides select belongs to the left.
-fn Editor.groups(self, row: [T], whole: Span, sides: Sides) -> (Group, Group, Group) {
+fn Editor.divide(self, row: [T], whole: Span, sides: Sides) -> (AimedSpan, AimedSpan, AimedSpan) {
   claim if whole.is_in(row, @ruler) and whole.range() == @selection(row, sides.start, sides.end) {
     @is_divided(row, whole, sides.pair(), result.0.span, result.1.span, result.2.span)
   }
@@ -194,9 +194,9 @@ fn Editor.groups(self, row: [T], whole: Span, sides: Sides) -> (Group, Group, Gr
   if not left.is_empty() { rest = rest.after(left.end) }
   if not right.is_empty() { rest = rest.before(right.start) }
   (
-    Group { span: whole.before(rest.start), shift: end - left_width - start },
-    Group { span: rest, shift: right_width - left_width },
-    Group { span: whole.after(rest.end), shift: start + right_width - end },
+    AimedSpan { span: whole.before(rest.start), shift: end - left_width - start },
+    AimedSpan { span: rest, shift: right_width - left_width },
+    AimedSpan { span: whole.after(rest.end), shift: start + right_width - end },
   )
 }
 
@@ -280,7 +280,7 @@ fn Editor.plan_arrival(self, row: [T], area: Rect, source_row: [T], source: Rect
     arriving = @through_content(source_row, arriving)
   }
 
-  aimed = @pieces(source_row, Group { span: arriving, shift: area.left - source.left })
+  aimed = @pieces(source_row, AimedSpan { span: arriving, shift: area.left - source.left })
   room = layout.room_around(row, leaving, area.left, @grid())
   if not room.holds(aimed) { return none }
 
@@ -309,8 +309,8 @@ fn Editor.through_content(self, row: [T], span: Span) -> Span {
   Span { ..span, end: Boundary { index: span.start.index + last + 1, column } }
 }
 
-fn Editor.pieces(self, row: [T], group: Group) -> List<Piece<T>> {
-  layout.pieces_of(row, group, @grid())
+fn Editor.pieces(self, row: [T], aimed: AimedSpan) -> List<Piece<T>> {
+  layout.pieces_of(row, aimed, @grid())
 }
 
 fn Editor.has_content(self, row: [T], span: Span) -> Bool {

@@ -320,7 +320,7 @@ proof fn reordering_conserves(
       grid = editor.grid()
       whole = editor.selection(row, pair.left.from, pair.right.to)
       rest = editor.between(row, pair)
-      editor.groups_are_in_order(row, pair)
+      editor.sides_are_in_order(row, pair)
       count_of_refilled(
         editor,
         row_at(after, index),

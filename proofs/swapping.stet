@@ -35,7 +35,7 @@ spec fn Editor.is_divided(
 }
 
 // What each rectangle selects is at its own end of what takes part.
-proof fn Editor.groups_are_in_order(self, row: [T], pair: Pair) {
+proof fn Editor.sides_are_in_order(self, row: [T], pair: Pair) {
   require pair.is_in_order()
 
   spec whole = @selection(row, pair.left.from, pair.right.to)
@@ -84,7 +84,7 @@ proof fn Editor.reordered_fits(self, row: [T], pair: Pair) {
   claim grid.has_content(items) == grid.has_content(row[whole.from..whole.to])
 
   rest = @between(row, pair)
-  @groups_are_in_order(row, pair)
+  @sides_are_in_order(row, pair)
   grid.only_filler_is_spare(row, whole.from, rest.from)
   grid.only_filler_is_spare(row, rest.from, rest.to)
   grid.only_filler_is_spare(row, rest.to, whole.to)
@@ -122,7 +122,7 @@ proof fn Editor.reorders(
   @refills(after, row, whole, placed, aimed, @reordered(row, pair))
 }
 
-// If all the content that takes part is in one group, how far that aims to shift.
+// If all the content that takes part is in one of the three spans, how far that aims to shift.
 spec fn Editor.lone_shift(self, row: [T], pair: Pair) -> Int? {
   grid = @grid()
   Pair { left, right } = pair
@@ -139,7 +139,7 @@ spec fn Editor.lone_shift(self, row: [T], pair: Pair) -> Int? {
   none
 }
 
-// If that group is settled where it already is, the row is as the rules say without any change.
+// If that span is settled where it already is, the row is as the rules say without any change.
 proof fn Editor.needs_no_change(
   self,
   row: [T],
@@ -159,7 +159,7 @@ proof fn Editor.needs_no_change(
 
   selected = row[whole.from..whole.to]
   start = @ruler.column_of(row, whole.from)
-  @lone_group_is_all(row, pair, shift)
+  @lone_span_is_all(row, pair, shift)
   layout.pieces_move_whole(placed, aimed, 0, grid)
   layout.pieces_move_whole(placed, aimed, -shift, grid)
   grid.places_shift(selected, start + shift, -shift)
@@ -169,7 +169,7 @@ proof fn Editor.needs_no_change(
   prove row == row[..whole.from] + selected + row[whole.to..]
 }
 
-proof fn Editor.lone_group_is_all(self, row: [T], pair: Pair, shift: Int) {
+proof fn Editor.lone_span_is_all(self, row: [T], pair: Pair, shift: Int) {
   require @lone_shift(row, pair) == shift
 
   spec grid = @grid()
