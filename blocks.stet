@@ -3,8 +3,11 @@
 // Rows and columns are counted from 0. A position may be past a row's end, or below the last row.
 pub data Position { row: Size, column: Size }
 
+// The largest width. For a rectangle or a block, it means "to the end of every row".
+pub const width_to_end: Size = 1 << 56
+
 // A rectangle may reach past the end of any row, and below the last one. The largest width,
-// `1 << 56`, means "to the end of every row".
+// `1 << 56`, takes it to the end of every row.
 pub data Rect { top: Size, left: Size, height: Size, width: Size }
 
 // The first row below the rectangle.

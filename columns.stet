@@ -138,6 +138,9 @@ pub spec fn Span.is_in<T: Owned>(self, row: [T], ruler: Ruler<T>) -> Bool {
   @start.is_in(row, ruler) and @end.is_in(row, ruler) and @start.index <= @end.index
 }
 
+// The columns from..to.
+pub spec data ColumnRange { from: Int, to: Int }
+
 // The items from..to of a row.
 pub spec data Range { from: Int, to: Int }
 

@@ -2,8 +2,8 @@
 
 part swaps, rules, swap_rules, proofs/conservation, proofs/landing, proofs/swapping
 
-import ./blocks { Block, Position, Rect, Strip }
-import ./columns { Boundary, Range, Ruler, Span, Straddle, without }
+import ./blocks { Block, Position, Rect, Strip, width_to_end }
+import ./columns { Boundary, ColumnRange, Range, Ruler, Span, Straddle, without }
 import ./edits { Edit, RowIndex, Splice, planned_row, row_at }
 import ./grids { Arrival, Grid, Paste }
 import ./layout { AimedSpan, Piece, Room }
@@ -315,11 +315,11 @@ fn Editor.landing(self, block: Block<T>, index: Int, left: Size) -> Piece<T> {
   Piece { ..piece, column: max(piece.column, 0) }
 }
 
-// The offsets where the block starts and ends, counting the items that hang over its edges. One of
-// the largest width ends where its longest row does.
+// The offsets where the block starts and ends, counting the items that hang over its edges. One
+// whose width is width_to_end ends where its longest row does.
 fn Editor.extent(self, block: Block<T>) -> (Int, Int) {
   var start = 0, end: Int = block.width
-  if block.width == Size.largest() {
+  if block.width == width_to_end {
     end = 0
     for strip in block.strips { end = max(end, strip.offset + @width(strip.items)) }
   }

@@ -297,12 +297,12 @@ spec fn Editor.covered(self, row: [T], left: Int, block: Block<T>, down: Int) ->
 }
 
 // The columns that one row's content takes up, counted from the block's left edge.
-spec fn Editor.reach(self, block: Block<T>, down: Int) -> Range {
+spec fn Editor.reach(self, block: Block<T>, down: Int) -> ColumnRange {
   opaque
-  blank = Range { from: 0, to: 0 }
+  blank = ColumnRange { from: 0, to: 0 }
   strip = block.strips.get(down) else return blank
   range = @content_range(strip.items) else return blank
-  Range {
+  ColumnRange {
     from: strip.offset + @ruler.column_of(strip.items, range.from),
     to: strip.offset + @ruler.column_of(strip.items, range.to),
   }

@@ -4,10 +4,16 @@
 part of editor
 
 // The columns of a rectangle that's moved, or swapped side by side. One of the largest width ends
-// where its longest row does.
-spec fn Editor.columns_of(self, rows: [List<T>], area: Rect) -> Range {
-  if area.width != 1 << 56 { return Range { from: area.left, to: area.left + area.width } }
-  Range { from: area.left, to: max(area.left, @longest(rows, area.top, area.top + area.height)) }
+// where its longest row does. That width is spelled out here, so that it checks width_to_end.
+spec fn Editor.columns_of(self, rows: [List<T>], area: Rect) -> ColumnRange {
+  if area.width != 1 << 56 {
+    return ColumnRange { from: area.left, to: area.left + area.width }
+  }
+
+  ColumnRange {
+    from: area.left,
+    to: max(area.left, @longest(rows, area.top, area.top + area.height)),
+  }
 }
 
 // The width of the longest of the rows top..bottom.
@@ -21,10 +27,13 @@ spec fn Editor.longest(self, rows: [List<T>], top: Int, bottom: Int) -> Int {
   max(@longest(rows, top, last), @ruler.column_of(rows[last], rows[last].size))
 }
 
-spec fn rows_of(area: Rect) -> Range { Range { from: area.top, to: area.top + area.height } }
+// The rows from..to.
+pub spec data RowRange { from: Int, to: Int }
+
+spec fn rows_of(area: Rect) -> RowRange { RowRange { from: area.top, to: area.top + area.height } }
 
 // The columns of two rectangles that are side by side.
-pub spec data Pair { left: Range, right: Range }
+pub spec data Pair { left: ColumnRange, right: ColumnRange }
 
 spec fn Pair.is_in_order(self) -> Bool { 0 <= @left.from <= @left.to <= @right.from <= @right.to }
 
@@ -32,11 +41,11 @@ spec fn Pair.is_in_order(self) -> Bool { 0 <= @left.from <= @left.to <= @right.f
 spec fn Editor.pair_for_move(self, rows: [List<T>], area: Rect, column: Int) -> Pair {
   moving = @columns_of(rows, area)
   if column < area.left {
-    return Pair { left: Range { from: column, to: column }, right: moving }
+    return Pair { left: ColumnRange { from: column, to: column }, right: moving }
   }
 
   far_side = column + moving.to - moving.from
-  Pair { left: moving, right: Range { from: far_side, to: far_side } }
+  Pair { left: moving, right: ColumnRange { from: far_side, to: far_side } }
 }
 
 pub spec fn Editor.is_moved(
@@ -55,7 +64,7 @@ spec fn Editor.are_reordered(
   self,
   after: [List<T>],
   rows: [List<T>],
-  band: Range,
+  band: RowRange,
   pair: Pair,
   missed_rows: [RowIndex],
 ) -> Bool {
@@ -69,7 +78,7 @@ spec fn Editor.is_reordered_at(
   after: [T],
   rows: [List<T>],
   index: RowIndex,
-  band: Range,
+  band: RowRange,
   pair: Pair,
   is_reported: Bool,
 ) -> Bool {
@@ -170,7 +179,8 @@ pub spec fn Editor.is_swapped(
 // The left one stops at the right one, even if a row is longer than the largest width.
 spec fn Editor.pair_of(self, rows: [List<T>], a: Rect, b: Rect) -> Pair {
   (left, right) = if is_left_of(a, b) { (a, b) } else { (b, a) }
-  Pair { left: @columns_of(rows, left).before(right.left), right: @columns_of(rows, right) }
+  end = min(@columns_of(rows, left).to, right.left)
+  Pair { left: ColumnRange { from: left.left, to: end }, right: @columns_of(rows, right) }
 }
 
 // A row of either rectangle has the other's content. Any other row is as it was, and isn't

@@ -74,18 +74,18 @@ fn Editor.sides_of(self, rows: [List<T>], left: Rect, right: Rect) -> Sides? {
     return none
   }
 
-  // The left one stops at the right one, even if a row is longer than the largest width.
+  // The left one stops at the right one, even if a row is longer than width_to_end.
   left_width = min(@side_width(rows, left), right.left - left.left)
   right_width = @side_width(rows, right)
   Sides { start: left.left, left_width, right_width, end: right.left + right_width }
 }
 
-// How wide a rectangle is when it's moved, or swapped side by side. One of the largest width ends
-// where its longest row does.
+// How wide a rectangle is when it's moved, or swapped side by side. One whose width is
+// width_to_end ends where its longest row does.
 fn Editor.side_width(self, rows: [List<T>], area: Rect) -> Int {
   claim result >= 0 and area.left + result == @columns_of(rows, area).to
 
-  if area.width != Size.largest() { return area.width }
+  if area.width != width_to_end { return area.width }
 
   var end: Int = area.left
   for index in area.top..min(area.bottom(), rows.size) {
@@ -122,7 +122,7 @@ fn Editor.swap_sides(
   bottom: Int,
   sides: Sides,
 ) -> Reorder<T> {
-  spec band = Range { from: top, to: bottom }
+  spec band = RowRange { from: top, to: bottom }
 
   claim result.inverse.turns(rows, old rows)
   claim edits.adds_only_needed_rows(old rows, rows)

@@ -302,7 +302,7 @@ proof fn reordering_conserves(
   editor: Editor<Int>,
   before: [List<Int>],
   after: [List<Int>],
-  band: Range,
+  band: RowRange,
   pair: Pair,
   missed_rows: [RowIndex],
   item: Int,

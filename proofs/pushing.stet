@@ -1,4 +1,5 @@
-// Follows a run through lift_and_cover, to show what it keeps and which columns that's in.
+// Follows a run through a paste's lift_and_cover and a removal's close_up, to show what it keeps
+// and which columns that's in.
 
 part of layout
 

@@ -4,8 +4,8 @@ part of editor
 
 spec fn Sides.pair(self) -> Pair {
   Pair {
-    left: Range { from: @start, to: @start + @left_width },
-    right: Range { from: @end - @right_width, to: @end },
+    left: ColumnRange { from: @start, to: @start + @left_width },
+    right: ColumnRange { from: @end - @right_width, to: @end },
   }
 }
 
