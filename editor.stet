@@ -209,6 +209,8 @@ fn Editor.plan_removal(
     invariant strips.size == index - area.top
     invariant every down, strip in strips { @is_row_copy(strip, rows[area.top + down], area) }
     invariant @plans_no_loose_filler(rows, splices)
+
+    // The rows above this one are planned, and no others.
     invariant @plans_removal(splices, rows, area, distance, index)
 
     row = rows[index]
