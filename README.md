@@ -1,11 +1,14 @@
 # ragged
-A Stet package for column editing, as in a text editor or a step sequencer. It cuts, inserts,
-overwrites, slides, swaps and moves rectangular blocks in rows of unequal length, even past a row's end
-or below the last row. Items may be several columns wide, and every edit returns its exact inverse.
+This is a Stet package for editing by columns, as in a text editor or a step sequencer. You keep rows of
+items, such as letters or notes, and it cuts, pastes, slides and swaps rectangular blocks of them.
 
-Add it with `stet add DIR you/ragged`, where DIR is this folder.
+The rows needn't be equally long. A rectangle may reach past a row's end or below the last row, and the
+package pads with a filler item only where it has to. An item may be several columns wide, and is never
+divided. Every edit returns its inverse, which undoes it exactly.
 
-## With text
+## Cut a column, paste it, and undo both
+In your program's folder, run `stet add DIR you/ragged`, where DIR is this package's folder. Then put
+this in your main file, and run it with `stet run`. Rows and columns count from 0.
 ```stet
 import you/ragged { Position, Rect }
 import you/ragged/text_rows
@@ -14,47 +17,29 @@ fn main() {
   editor = text_rows.editor(:include)
   var rows = text_rows.from_lines(["a12z", "b", "c日"])
 
+  // Cut columns 1 and 2 of all three rows.
   cut = editor.cut(edit rows, Rect { top: 0, left: 1, height: 3, width: 2 })
-  undo_insert = editor.insert(edit rows, Position { row: 0, column: 4 }, cut.removed)
+  Console.print(text_rows.to_lines(rows).join("|"))  // az|b|c
+
+  // Paste them at column 4, which is past the end of every row.
+  undo_paste = editor.insert(edit rows, Position { row: 0, column: 4 }, cut.removed)
   Console.print(text_rows.to_lines(rows).join("|"))  // az  12|b|c   日
 
-  _ = undo_insert.apply(edit rows)
+  // Undo the latest edit first.
+  _ = undo_paste.apply(edit rows)
   _ = cut.inverse.apply(edit rows)
   Console.print(text_rows.to_lines(rows).join("|"))  // a12z|b|c日
 }
 ```
-An item here is a grapheme, with its width in a terminal.
+`text_rows` makes an item of each grapheme, which is what a person sees as one character, and gives it
+the width that it has in a terminal. So `日` takes up two columns. The filler is a space, and the row `b`
+gets none, since nothing was pasted there. Before you edit real files, read
+[Cautions about text](#cautions-about-text).
 
-**A tab has a fixed width,** `tab_width`, which is 8 by default. That matches a terminal only if its tab
-stops are that far apart and the tab starts on one, as in indentation that's all tabs. An edit can spoil
-that by moving the tab. Here `→` is a tab. If you insert `//` at column 0 of `→foo`, a terminal still
-shows `foo` at column 8, but the package has it at 10. So a copy of columns 8 to 10 under `:include`
-gives `→f`. To keep to a terminal's columns, expand every tab to spaces, up to its next tab stop, before
-you call `from_lines`. That goes for indentation too, and for text that you paste.
+The editor's policy settles a wide item that's only partly inside a rectangle. `:include` takes all of
+it, and `:exclude` leaves all of it.
 
-## With your own items
-Keep your rows in a `List<List<T>>`, for any T that can be copied and compared. Give the editor a
-filler that's one column wide, a function that measures an item, and a policy. The filler has to equal
-itself, so NaN is refused. For "no value", use an optional and `none`.
-```stet
-import you/ragged { Editor, Position, Rect }
-
-type Sound = rest | note(Size)
-
-fn steps(sound: Sound) -> Size { if sound is :note(length) { length } else { 1 } }
-
-fn main() {
-  editor = Editor<Sound>.new(:rest, steps, :exclude)
-  var tracks: List<List<Sound>> = [[:note(2)], [:note(3)]]
-
-  first_beat = Rect { top: 0, left: 0, height: 2, width: 2 }
-  _ = editor.slide(edit tracks, first_beat, Position { row: 0, column: 2 })
-  Console.print("{tracks}")  // [[rest, rest, note(2)], [note(3)]]
-}
-```
-demo/main.stet has a longer example of each kind.
-
-## Operations
+## The edits
 | An editor's method | What it does |
 |-|-|
 | `copy_block(rows, area)` | Returns the block that's in a rectangle. |
@@ -71,10 +56,98 @@ An edit returns a `Change`, with the `removed` block and the `inverse`. For a sl
 the block landed on. `insert` removes nothing, so it returns just the inverse. `swap` and `move` remove
 nothing either, and return a `Reorder`, with the `inverse` and the `missed_rows`.
 
-`inverse.apply(edit rows)` undoes the edit, and returns the redo. Undo the latest edit first. It fails
-with `StaleEdit` if the number of rows has changed, or if it would drop a row that's been written to.
-In each row that it changes, it also checks the row's length, the items that it would replace, and the
-16 items on either side of them, or as many as there are. A redo checks the same.
+`inverse.apply(edit rows)` undoes the edit, and returns the redo. It fails with `StaleEdit`, and changes
+nothing, if it finds that the rows have changed since.
+
+## Using your own items
+Keep your rows in a `List<List<T>>`, for any T that can be copied and compared. Give the editor a
+filler, a function that measures an item, and a policy. Any item that doesn't equal the filler is called
+content.
+```stet
+import you/ragged { Editor, Position, Rect }
+
+type Sound = rest | note(Size)
+
+fn steps(sound: Sound) -> Size { if sound is :note(length) { length } else { 1 } }
+
+fn main() {
+  editor = Editor<Sound>.new(:rest, steps, :exclude)
+  var tracks: List<List<Sound>> = [[:note(2)], [:note(3)]]
+
+  first_beat = Rect { top: 0, left: 0, height: 2, width: 2 }
+  _ = editor.slide(edit tracks, first_beat, Position { row: 0, column: 2 })
+  Console.print("{tracks}")  // [[rest, rest, note(2)], [note(3)]]
+}
+```
+The filler has to be one column wide. It also has to equal itself, so NaN is refused. For "no value",
+use an optional and `none`. demo/main.stet has longer examples, with text and with notes.
+
+## What's proved, and what's only tested
+An edit here is any call in the table above that takes `edit rows`. The proofs are for rows of Int, with
+any widths. Text and other kinds of item run the same code, but aren't covered. Nor do the proofs rule
+out a panic, or running out of memory.
+- **An undo is exact.** It's accepted by the rows that its edit left, restores every row and the number
+  of rows, and can be redone. The same holds for a group that undoes a series of edits.
+- **A stale undo is refused.** That happens if the number of rows, the length of a row that it writes,
+  what it would replace or the 16 items on either side have changed, and then it changes nothing. A
+  group does what its inverses would do one at a time, or else changes nothing.
+- **No content is lost or doubled.** Each item of it is in the rows or in the removed block.
+- **The policy is the same in every row.** An edit takes out just the content that the policy selects,
+  keeps the rest in order, and leaves other rows alone. A copy, a cut, an erase or an overwrite returns
+  just the selected items, with their offsets.
+- **No row is padded after its last content.** No row is dropped, and the last one that's added isn't
+  empty.
+- **A cut, an erase, an overwrite or a slide leaves each item of content in the right column.** The
+  fine points below say which that is when there's too little room.
+- **A swap or a move leaves the content that takes no part in its columns.** It reports exactly the rows
+  where some content missed the column that it aimed for. A swap that fails changes nothing, and a
+  side-by-side swap never fails.
+
+These are only tested:
+- An insert puts items in the right columns. The proofs allow any amount of filler before an item in the
+  rows that it touches.
+- The strips of a slide's removed block have the right offsets.
+- In a swap or a move, content misses its aim only when it must, and then goes to the right column.
+  `NoRoom` comes only when there's no room, and gives the right row.
+- A swap or a move keeps the right filler, and leaves a row alone if its content doesn't move.
+- An undo is still accepted after a change that's more than 16 items away.
+- Redoing a group returns the first undo again, and a group's time doesn't grow with your other rows.
+- `text_rows` works as described, and so do items whose `==` is unusual, such as floats, or a long rest
+  that equals the filler.
+
+The tests compare every edit with a slow model, on generated rows and on every short row of a few kinds
+of item. The claims are on the functions and in proved.stet, and `stet prove --list-claims` lists
+them.
+
+## Fine points
+In the examples from here on, a dot is the filler, `日` is two columns wide, and `→` is a tab.
+
+### Cautions about text
+**Strip line endings and any byte order mark before `from_lines`.** They'd count as content, and be
+moved with it. If you insert `#` at column 0 of a line that starts with a mark, the mark ends up unseen
+after the `#`.
+
+**Keep the rows themselves for as long as you keep their undos,** and not lines made from them. An edit
+can leave two items side by side that `to_lines` and then `from_lines` make into one, as cutting the
+space out of `क् ष` does. The undo refuses such rows, though their text is just as the edit left it.
+
+**Expand tabs to spaces to keep to a terminal's columns.** Expand each up to its next tab stop before
+you call `from_lines`, even in indentation and in text that you paste. The package gives every tab the
+same width, `tab_width`, which is 8 by default. That matches a terminal only if its tab stops are that
+far apart and the tab starts on one, and an edit can move it off one. If you insert `//` at column 0 of
+`→foo`, a terminal still shows `foo` at column 8, but the package has it at 10. So a copy of columns 8
+to 10 under `:include` gives `→f`.
+
+**Under `:exclude`, typing into a wide item one letter at a time comes out backward,** since each letter
+goes just after that item. In `→b`, inserting `X` at column 4, `Y` at 5 and `Z` at 6 gives `→ZYXb`.
+Instead, for each new letter, undo the last insert, and insert the whole word again at the column where
+it began. Inserting `X`, then `XY` and then `XYZ` at column 4 that way gives `→XYZb`.
+
+### Undoing
+Undo the latest edit first. An undo fails with `StaleEdit` if the number of rows has changed, or if it
+would drop a row that's been written to. In each row that it changes, it also checks the row's length,
+the items that it would replace, and the 16 items on either side of them, or as many as there are. It
+never loses an item from any other row. A redo checks the same.
 
 An undo doesn't hold whole rows, so it doesn't notice a change that's more than 16 items away. If you
 swap two rows that are alike that far, it still puts their text back in the wrong ones. Nor does it
@@ -84,19 +157,7 @@ you've replaced an item with an equal one, the undo goes ahead and removes it.
 `inverse.splices` says which rows were written and where, for redrawing. To drag a block, undo the last
 slide and slide again from the start, so that what it passes over comes back.
 
-To reach the end of every row, use the largest width, `1 << 56`. For an insert, a block of exactly that
-width ends where its longest row ends, counting offsets and filler. For a move or a side-by-side swap,
-so does a rectangle, by the rows that it covers. If no row reaches past its left edge, it has no width.
-So if you cut `abc` and `de` from column 1, and insert that block at column 0, you get `bca` and `e.d`,
-where a dot is the filler. Everything else goes by the full width: the other edits, the width of a
-copied or removed block, and which pairs can be swapped.
-
-An edit's time grows with the lengths of the rows that it touches, which bench/main.stet measures.
-Padding is stored as items, so putting content a billion columns out takes a billion items of memory. So
-does putting it a billion rows down, or inserting a block that wide before content, even a blank one, or
-moving or swapping such a rectangle past content. Only a width of exactly `1 << 56` ends with its rows.
-
-## Undoing several edits in one step
+### Undoing several edits in one step
 Typing over a column selection is a cut and then an insert. Join their inverses into an `EditGroup`, and
 your user can undo and redo them as one action.
 ```stet
@@ -128,7 +189,8 @@ fn main() {
 | `group.written_rows()` | Lists the rows in any inverse's `splices`, in ascending order, each once, for redrawing. |
 
 Any inverse can be joined, whichever editor or policy made it, and `group.inverses` lists them. A group
-of none changes nothing, on any rows. An empty row that's only added or dropped isn't listed as written.
+of none changes nothing, on any rows. An empty row that's only added or dropped isn't listed as written,
+so to redraw, watch the number of rows too.
 
 Each inverse is checked when its turn comes, as it would be alone. If any is refused, the group fails
 with `StaleEdit` and changes nothing, since it puts back what it had already undone.
@@ -136,8 +198,15 @@ with `StaleEdit` and changes nothing, since it puts back what it had already und
 A group takes about as long as its inverses do one at a time, however many other rows you have. One
 that's refused can take twice that.
 
-## Wide items
-An item is never divided. The editor's policy, `straddle`, settles those that cross an edge.
+### Blocks
+A copied or removed block has its rectangle's width and height, but a strip only for each row that
+existed. A strip holds that row's items, and their offset from the block's left edge. `block_of` keeps
+each of your rows as it is, at offset 0, and is as wide as the widest.
+
+### Wide items
+An item is never divided. Under `:include` a rectangle selects the items that overlap it, and under
+`:exclude` those that are wholly inside it. The editor's field `straddle` holds the policy, and this is
+what it does to an item that crosses an edge.
 
 | | `:include` | `:exclude` |
 |-|-|-|
@@ -149,17 +218,17 @@ Each row of a block keeps its offset, so the rows still line up when they're pas
 hang over, `insert` widens the gap in every row, while `overwrite` and `slide` cover more of just their
 own row. Anything whose column is taken goes in the first free one.
 
-**Under `:exclude`, typing into a wide item one letter at a time comes out backward,** since each letter
-goes just after that item. In `→b`, where `→` is a tab, inserting `X` at column 4, `Y` at 5 and `Z` at 6
-gives `→ZYXb`. Instead, for each new letter, undo the last insert, and insert the whole word again at the
-column where it began. Inserting `X`, then `XY` and then `XYZ` at column 4 that way gives `→XYZb`.
-
 An item of no width, such as an accent, goes with the item before it, or at the start of a row with
 the one after it.
 
-## When an edit is short of room
-Here a dot is the filler, and `日` is two columns wide.
+### Filler
+Filler is added only where content follows it in the row. Filler that's already outside the rectangle is
+never trimmed, even at a row's end, though a push, a cut, a swap or a move may use it up.
 
+Rows are added at the bottom only down to the last one that gets content. Only an undo removes rows, so
+a cut that empties a row leaves it there.
+
+### When an edit is short of room
 **Content that would land left of column 0 overwrites.** That row of the block moves right as a whole,
 until its content starts at column 0. It covers all the columns that it takes up there, as well as the
 block's own. The policy settles what's in them, and what it takes goes in the removed block. The
@@ -178,7 +247,7 @@ that column is free. Under `:exclude` it may not be, and then the item goes in t
 the item before it. Filler whose new column is taken is used up, with the same two exceptions. So cutting
 column 0 of `abcdZ` and `日..Z` gives `bcdZ` and `日.Z`, and the Zs still line up.
 
-## Swapping and moving
+### Swapping and moving
 These reorder a table's columns or a song's bars in one edit. They keep all your content, and whatever
 takes no part stays in its columns.
 ```stet
@@ -224,81 +293,18 @@ padded only before content. Filler that isn't selected is used up if it's landed
 filler that no content follows moves along. A row in which no content arrives, leaves or changes column
 is left exactly as it was, even if it's in `missed_rows`.
 
-## Filler
-Filler is added only where content follows it in the row, and content is any item that doesn't equal
-the filler. Rows are added at the bottom only down to the last one that gets content. Filler that's
-already outside the rectangle is never trimmed, though a push, a cut, a swap or a move may use it up.
+### To the end of every row
+To reach the end of every row, use the largest width, `1 << 56`. For an insert, a block of exactly that
+width ends where its longest row ends, counting offsets and filler. For a move or a side-by-side swap,
+so does a rectangle, by the rows that it covers. If no row reaches past its left edge, it has no width.
+So if you cut `abc` and `de` from column 1, and insert that block at column 0, you get `bca` and `e.d`,
+where a dot is the filler. Everything else goes by the full width: the other edits, the width of a
+copied or removed block, and which pairs can be swapped.
 
-## What's proved
-An edit here is a cut, an erase, an insert, an overwrite, a slide, a swap or a move, with any rectangle
-or block. The proofs are checked for rows of Int, with any widths. Text and other kinds of item run
-the same code, but aren't covered by the proofs. Nor do the proofs rule out a panic, or running out of
-memory.
-- **Undo.** An edit's inverse is accepted by the rows that it left, and restores every row, its length
-  and the number of rows. An undo can always be redone.
-- **Stale undos.** An undo or a redo is refused if the number of rows, the length of a row that it
-  changes, the items that it would replace or the 16 on either side of them have changed, and then it
-  changes nothing. It never loses an item from any other row.
-- **Undoing a group.** The group of any series of edits, by any editors, is accepted by the rows that
-  the last one left, and restores those from before the first. Its redo restores the rows that it found.
-- **Refused groups.** A group is accepted exactly if each inverse fits when its turn comes, latest first.
-  Then it does what they would do one at a time. Otherwise it changes nothing.
-- **Joining.** A group keeps every inverse, in order. `written_rows` is exactly the rows that they
-  list, in ascending order, each once.
-- **No content is lost or doubled.** Each item that isn't filler occurs as often in the new rows and
-  the removed block as it did in the old rows and any pasted block.
-- **The policy.** In every row, a rectangle selects exactly the items that overlap it under `:include`,
-  and exactly those inside it under `:exclude`. Items of no width are selected with their neighbor.
-  An overwrite or a slide selects from the block's columns, widened in each row to reach any content
-  that hangs over. An insertion goes before an included item, and after an excluded one.
-- **Each row.** An edit takes just the selected content out of a row, puts the content that arrives in
-  its place, and keeps the rest in order. It leaves the items of other rows alone.
-- **Columns after a cut or an erase.** Everything before the selected items stays as it is. Content
-  after them keeps its columns in an erase. In a cut each item of it moves left by the rectangle's width,
-  or if that column is taken, goes in the first free one after the item before it. Filler after the
-  selected items is in its way only if it carries an item of no width.
-- **Where an overwrite or a slide lands.** The pasted content keeps its own spacing, and starts at its
-  own column, or else at column 0 or just after what's kept on its left.
-- **What an overwrite or a slide pushes.** Content that isn't slid or removed keeps its columns, with
-  one exception. Under `:exclude`, an item on the paste's right whose column has been taken goes in the
-  first free one after the item before it. Filler is in its way only if it carries an item of no width.
-- **Columns after a swap or a move.** Under either policy, content that takes no part keeps its columns.
-  What takes part is in its new order. `missed_rows` lists exactly the rows where some of it missed the
-  column that it aimed for, in ascending order. In a move or a side-by-side swap, those aims take a
-  rectangle of the largest width to end with its longest row.
-- **Refused swaps.** A swap that fails changes nothing. It fails with `UnswappablePair` exactly if its
-  rectangles are neither kind of pair, and never fails if they're side by side.
-- **The number of rows.** An edit drops no row, and the last one that it adds isn't empty.
-- **The returned block.** A copied or removed block has its rectangle's width and height, and a strip
-  for each row that existed. A strip holds exactly that row's selected items, and their offset from the
-  block's left edge. A slide's is only proved to hold the content that was landed on and didn't slide
-  away, in order.
-- **Your own block.** `block_of` keeps each row as it is, at offset 0, and is as wide as the widest.
-- **Filler.** No edit pads a row after its last content. If a row ends in filler, that's filler which it
-  already had.
+### Time and memory
+The package sets no limit on sizes. An edit's time grows with the lengths of the rows that it touches,
+which bench/main.stet measures.
 
-proved.stet has the laws. rules.stet, swap_rules.stet and proofs/places.stet define the words in the claims on
-the editor's methods.
-
-## What's only tested
-- The columns that items end up in after an insert, and so where a block of the largest width ends. In
-  the rows that it touches, the proofs allow any amount of filler before an item, even outside the
-  rectangle.
-- The offsets in a slide's removed block.
-- When a swap fails with `NoRoom`, and which row that gives.
-- When content misses its aim in a swap or a move, and where it goes then. The proofs allow any miss
-  that's reported, even in a row with no wide items.
-- Which filler a swap or a move keeps before a row's last content, and that a row whose content doesn't
-  move is left exactly as it was.
-- That an undo is still accepted after a change that's more than 16 items away.
-- That the group that a redo returns equals the first undo, and how long a group takes.
-- `text_rows`, and items such as floats, whose `==` is unusual. That includes what a push or a cut does
-  to a long rest, which equals the filler but has another width.
-
-The first two are compared with a slow model, on every short row and on generated series of edits.
-Those paste blocks that were copied under either policy, returned by an earlier edit, made by
-`block_of` or built by hand. Items that are equal without being the same are followed one by one
-through generated edits. Swaps and moves have a slow model of their own, which is compared with them on
-short and generated rows of such items, with long rests and filler of no width. Groups are compared with
-walking their inverses by hand, on generated edits of such items, including series that leave an edit
-out. test/many_rows.stet times 1,000 groups among 200,000 rows.
+Padding is stored as items, so putting content a billion columns out takes a billion items of memory. So
+does putting it a billion rows down, or inserting a block that wide before content, even a blank one, or
+moving or swapping such a rectangle past content. Only a width of exactly `1 << 56` ends with its rows.

@@ -19,7 +19,8 @@ fn grapheme_width(grapheme: Text, tab_width: Size) -> Size {
   if grapheme == "\t" { tab_width } else { unicode.display_width(grapheme) }
 }
 
-// The lines shouldn't have their line endings, which would count as content.
+// The lines shouldn't have their line endings or a byte order mark, which would count as content.
+// Keep the rows for as long as their undos, which may not fit rows that are made again from lines.
 pub fn from_lines(lines: [Str]) -> List<List<Text>> {
   lines.map(line => unicode.graphemes(line).map(grapheme => copy grapheme))
 }
